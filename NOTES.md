@@ -1,0 +1,28 @@
+# Notes
+
+## Open questions about the spec
+
+Each has the answer that the program takes today.
+
+- **Does a floor cover sales of single chapters?** No. It's a share of the whole book, and a chapter
+  may hold nothing of that author's. Step-downs do cover single chapters.
+- **Does a floor last after all of an author's material has gone?** Yes, until a later edition
+  replaces the contract.
+- **In what proportion do active writers share the difference?** By their contributions to the whole
+  edition, for a single chapter's sale too. If none of them has any material, they share it equally.
+- **What if the contracts can't all be kept?** If the retired authors' shares and the active
+  authors' floors come to more than one, the edition is refused. No promise is quietly cut.
+- **Whose material goes when part of a chapter is moved, cut or rewritten?** Everyone's in that
+  chapter, in proportion. The program doesn't know who wrote which page.
+
+## Rules that must always hold
+
+1. The shares of each edition, and of each chapter, total exactly one.
+2. The payments equal the royalty to the cent, and nobody is a cent or more from their exact share
+   of a product's royalty.
+3. Moving or splitting a chapter without rewriting it never changes anyone's contribution.
+4. A new edition never alters the shares of an older one.
+5. Nobody's share of an edition is below their floor.
+6. A retired author gets their stepped-down contribution or their floor, whichever is more, and
+   never pays for someone else's floor.
+7. Every page is credited once, and the ancestry on a statement adds up to the contribution.

@@ -1,0 +1,111 @@
+// Exact fractions. Each edition multiplies the denominators of the one before, so they soon outgrow
+// an Int.
+import big { Nat }
+
+// A number that's zero or more. It's kept in lowest terms, so `==` compares values.
+pub type Fraction { pub readonly numerator: Nat, pub readonly denominator: Nat }
+  claim @denominator.value() > 0
+
+// A part of a whole, such as a floor or the part of a chapter that was rewritten.
+pub type Portion = Fraction where it.is_at_most(Fraction.one()), "can't be more than 100%"
+
+pub type Count = Int where it >= 0
+
+// Says that the fraction equals `top / bottom`. Proofs have only whole numbers.
+pub spec fn Fraction.is_ratio(self, top: Int, bottom: Int) -> Bool {
+  @numerator.value() * bottom == top * @denominator.value()
+}
+
+fn nat(count: Count) -> Nat { Nat.from_u64(u64(count)) }
+
+fn divide_exactly(number: Nat, divisor: Nat) -> Nat {
+  claim result.value() * divisor.value() == number.value() and divisor.value() > 0
+
+  division = number.div_rem(divisor) else panic("a common divisor isn't zero")
+  if not division.remainder.is_zero() { panic("a common divisor leaves no remainder") }
+  division.quotient
+}
+
+pub fn Fraction.new(top: Nat, bottom: Nat) -> Fraction {
+  require not bottom.is_zero()
+  claim result.is_ratio(top.value(), bottom.value())
+
+  common = top.gcd(bottom)
+  Fraction { numerator: divide_exactly(top, common), denominator: divide_exactly(bottom, common) }
+}
+
+pub fn Fraction.whole(count: Count) -> Fraction {
+  Fraction { numerator: nat(count), denominator: nat(1) }
+}
+
+pub fn Fraction.zero() -> Fraction { Fraction.whole(0) }
+pub fn Fraction.one() -> Fraction { Fraction.whole(1) }
+pub fn Fraction.is_zero(self) -> Bool { @numerator.is_zero() }
+
+pub fn Fraction.is_at_most(self, other: Fraction) -> Bool {
+  claim result
+    == (@numerator.value() * other.denominator.value()
+      <= other.numerator.value() * @denominator.value())
+
+  @numerator.mul(other.denominator).compare(other.numerator.mul(@denominator)) <= 0
+}
+
+pub fn Fraction.plus(self, other: Fraction) -> Fraction {
+  top = @numerator.mul(other.denominator).add(other.numerator.mul(@denominator))
+  Fraction(top, @denominator.mul(other.denominator))
+}
+
+// Returns none if `other` is the larger.
+pub fn Fraction.minus(self, other: Fraction) -> Fraction? {
+  top = try @numerator.mul(other.denominator).checked_sub(other.numerator.mul(@denominator))
+  Fraction(top, @denominator.mul(other.denominator))
+}
+
+pub fn Fraction.times(self, other: Fraction) -> Fraction {
+  claim result.is_ratio(
+    @numerator.value() * other.numerator.value(),
+    @denominator.value() * other.denominator.value(),
+  )
+
+  Fraction(@numerator.mul(other.numerator), @denominator.mul(other.denominator))
+}
+
+pub fn Fraction.over(self, divisor: Fraction) -> Fraction {
+  require not divisor.is_zero()
+
+  Fraction(@numerator.mul(divisor.denominator), @denominator.mul(divisor.numerator))
+}
+
+pub fn total(fractions: [Fraction]) -> Fraction {
+  var sum = Fraction.zero()
+  for fraction in fractions { sum = sum.plus(fraction) }
+  sum
+}
+
+pub Fraction is Shown {
+  fn text(self) -> Text {
+    if @denominator == nat(1) { "{@numerator}" } else { "{@numerator}/{@denominator}" }
+  }
+}
+
+// Reads "1/3", "12.5%" or "0.25".
+pub Fraction is FromText {
+  misfit = "must be a fraction, such as \"1/3\", \"12.5%\" or \"0.25\""
+
+  fn read(text: Str) -> Fraction? {
+    if text.strip_suffix("%") is some(percent) {
+      return (try read_decimal(percent)).over(Fraction.whole(100))
+    }
+
+    (top, some(bottom)) = text.cut('/') else return read_decimal(text)
+    denominator = try Nat.parse_decimal(bottom)
+    if denominator.is_zero() { return none }
+    Fraction(try Nat.parse_decimal(top), denominator)
+  }
+}
+
+fn read_decimal(text: Str) -> Fraction? {
+  (whole, after_point) = text.cut('.')
+  places = after_point else ""
+  Fraction(try Nat.parse_decimal("{whole}{places}"), nat(10).pow(places.size))
+}

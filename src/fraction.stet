@@ -82,6 +82,34 @@ pub fn total(fractions: [Fraction]) -> Fraction {
   sum
 }
 
+// Returns the numerators that the fractions have over their least common denominator, and that
+// denominator.
+pub fn over_common_denominator(fractions: [Fraction]) -> (List<Nat>, Nat) {
+  claim result.0.size == fractions.size and result.1.value() > 0
+  claim every at, fraction in fractions {
+    fraction.is_ratio(result.0[at].value(), result.1.value())
+  }
+
+  var common = nat(1)
+  for fraction in fractions {
+    invariant common.value() > 0
+
+    common = common.mul(divide_exactly(fraction.denominator, common.gcd(fraction.denominator)))
+  }
+
+  var numerators = List<Nat>()
+  for done, fraction in fractions {
+    invariant numerators.size == done
+    invariant every at in 0..done {
+      fractions[at].is_ratio(numerators[at].value(), common.value())
+    }
+
+    numerators.push(divide_exactly(fraction.numerator.mul(common), fraction.denominator))
+  }
+
+  (numerators, common)
+}
+
 pub Fraction is Shown {
   fn text(self) -> Text {
     if @denominator == nat(1) { "{@numerator}" } else { "{@numerator}/{@denominator}" }

@@ -1,0 +1,98 @@
+// The only two places where anything is rounded: a royalty, and its division into payments.
+import big { Nat }
+import ./fraction { Portion }
+import ./shares { Shares }
+
+pub type Money = Decimal(2)
+
+// Rounds to the nearest cent, and half a cent away from zero.
+pub fn royalty(receipts: Money, rate: Portion) -> Money {
+  claim big.is_rounded_quotient(
+    result.units,
+    receipts.units * rate.numerator.value(),
+    rate.denominator.value(),
+    :half_up,
+  )
+
+  exact = rate.numerator.to_integer().mul_int(receipts.units)
+  cents = exact.div_rounded(rate.denominator.to_integer(), :half_up)?.to_int()
+  Money.units(cents else panic("a royalty is no more than the receipts"))
+}
+
+// Says that `cents` is less than a cent away from `part / whole` of `amount`.
+pub spec fn is_within_a_cent(cents: Int, amount: Int, part: Nat, whole: Nat) -> Bool {
+  -whole.value() < cents * whole.value() - amount * part.value() < whole.value()
+}
+
+// Divides an amount by the largest remainder method, in which a tie goes to the earlier share. A
+// negative amount is divided as the positive one is, so a refund takes back just what was paid.
+pub fn pay(amount: Money, shares: Shares) -> List<Money> {
+  claim result.size == shares.parts.size
+  claim result.sum(payment => payment.units) == amount.units
+  claim every at, payment in result {
+    is_within_a_cent(payment.units, amount.units, shares.parts[at], shares.whole)
+  }
+
+  if amount >= 0 {
+    divide_cents(u64(amount.units), shares).map(cents => Money.units(Int(cents)))
+  } else {
+    divide_cents(u64(-i128(amount.units)), shares).map(cents => Money.units(Int(-i128(cents))))
+  }
+}
+
+fn divide_cents(amount: u64, shares: Shares) -> List<u64> {
+  claim result.size == shares.parts.size and result.sum() == amount
+  claim every at, cents in result {
+    is_within_a_cent(cents, amount, shares.parts[at], shares.whole)
+  }
+
+  spec whole = shares.whole.value()
+  var cents = List<u64>(), remainders = List<Nat>()
+  for done, part in shares.parts {
+    invariant cents.size == done and remainders.size == done
+    invariant cents.sum() * whole + remainders.sum(remainder => remainder.value())
+      == amount * shares.parts[..done].sum(each => each.value())
+    invariant every at in 0..done {
+      cents[at] * whole + remainders[at].value() == amount * shares.parts[at].value()
+        and remainders[at].value() < whole
+    }
+
+    division =
+      Nat.from_u64(amount).mul(part).div_rem(shares.whole) else panic("the whole is above zero")
+    cents.push(division.quotient.to_u64() else panic("a share is no more than the amount"))
+    remainders.push(division.remainder)
+  }
+
+  spare = amount - cents.sum()
+  prove spare * whole == remainders.sum(remainder => remainder.value())
+  for given in 0..spare {
+    invariant cents.size == shares.parts.size and remainders.size == cents.size
+    invariant cents.sum() == amount - spare + given
+    invariant every remainder in remainders { remainder.value() < whole }
+    invariant (spare - given) * whole <= remainders.sum(remainder => remainder.value())
+    invariant every at in 0..cents.size {
+      is_within_a_cent(cents[at], amount, shares.parts[at], shares.whole)
+        and (remainders[at].value() == 0 or cents[at] * whole < amount * shares.parts[at].value())
+    }
+
+    at = find_largest(remainders)
+    prove remainders[at].value() > 0 by {
+      prove remainders.sum(remainder => remainder.value()) > 0
+      sum_bounds(remainders, remainder => remainder.value(), 0, remainders[at].value())
+    }
+
+    cents[at] += 1
+    remainders[at] = Nat.zero()
+  }
+
+  cents
+}
+
+fn find_largest(numbers: [Nat]) -> Size {
+  var largest: Size = 0
+  for at, number in numbers {
+    if number.compare(numbers[largest]) > 0 { largest = at }
+  }
+
+  largest
+}

@@ -26,3 +26,12 @@ Each has the answer that the program takes today.
 6. A retired author gets their stepped-down contribution or their floor, whichever is more, and
    never pays for someone else's floor.
 7. Every page is credited once, and the ancestry on a statement adds up to the contribution.
+
+## Other rules
+
+- An edition needs at least one active author.
+- A new contract replaces the whole of the old one, and doesn't start a step-down again. An author
+  who returns and retires again does start again.
+- A step-down can't rise from one step to the next.
+- Names are compared exactly. They can't be blank, begin or end with a space, or hold a control
+  character.

@@ -16,6 +16,10 @@ pub spec fn Fraction.is_ratio(self, top: Int, bottom: Int) -> Bool {
   @numerator.value() * bottom == top * @denominator.value()
 }
 
+pub spec fn Fraction.is_no_more_than(self, other: Fraction) -> Bool {
+  @numerator.value() * other.denominator.value() <= other.numerator.value() * @denominator.value()
+}
+
 fn nat(count: Count) -> Nat { Nat.from_u64(u64(count)) }
 
 fn divide_exactly(number: Nat, divisor: Nat) -> Nat {
@@ -43,9 +47,7 @@ pub fn Fraction.one() -> Fraction { Fraction.whole(1) }
 pub fn Fraction.is_zero(self) -> Bool { @numerator.is_zero() }
 
 pub fn Fraction.is_at_most(self, other: Fraction) -> Bool {
-  claim result
-    == (@numerator.value() * other.denominator.value()
-      <= other.numerator.value() * @denominator.value())
+  claim result == @is_no_more_than(other)
 
   @numerator.mul(other.denominator).compare(other.numerator.mul(@denominator)) <= 0
 }

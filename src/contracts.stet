@@ -1,0 +1,138 @@
+// Who the authors are, and how their contracts turn contributions into shares. In this module, a
+// list of contributions has one for each author, in the authors' order, and they total one.
+import ./fraction { Fraction, Portion }
+import ./names { Name }
+import ./problems { Problem }
+import ./shares { Shares }
+
+pub data Contract {
+  author: Name,
+  floor: Portion = Fraction.zero(),  // the least share of each edition
+  step_down: StepDown = [],
+}
+
+// The part of their contribution that a retired author keeps in the first edition without them, in
+// the second, and so on. The last step goes on for good, and with no steps they keep it all.
+pub type StepDown = List<Portion>
+  where every at in 1..it.size { it[at].is_at_most(it[at - 1]) },
+    "is what the author keeps, so it can't rise"
+
+// An author as of one edition.
+pub data Author {
+  contract: Contract,
+  editions_retired: Size = 0,  // 1 in the first edition without them
+}
+
+pub fn Author.name(self) -> Str { @contract.author }
+pub fn Author.is_retired(self) -> Bool { @editions_retired > 0 }
+
+pub fn find_author(authors: [Author], name: Name) -> Size {
+  authors.find_where(author => author.name() == name) else fail Problem.no_contract(name)
+}
+
+// Returns the authors of the next edition. Nobody is ever removed or moved, so a position means the
+// same person in every edition.
+pub fn next_authors(
+  previous: [Author],
+  contracts: [Contract],
+  retiring: [Name],
+  returning: [Name],
+) -> List<Author> {
+  var authors = copy previous
+  for edit author in authors {
+    if author.is_retired() { author.editions_retired += 1 }
+  }
+
+  var signed = Set<Text>()
+  for contract in contracts {
+    if signed.has(contract.author) { fail Problem.two_contracts(contract.author) }
+    signed.add(contract.author)
+    match authors.find_where(author => author.name() == contract.author) {
+      some(at) => authors[at].contract = contract
+      none => authors.push(Author { contract })
+    }
+  }
+
+  for name in retiring {
+    edit author = authors[find_author(authors, name)]
+    if author.is_retired() { fail Problem.already_retired(name) }
+    author.editions_retired = 1
+  }
+
+  for name in returning {
+    edit author = authors[find_author(authors, name)]
+
+    // Someone who retires in this very edition hadn't retired before it.
+    if author.editions_retired < 2 { fail Problem.not_retired(name) }
+    author.editions_retired = 0
+  }
+
+  if authors.all(author => author.is_retired()) { fail Problem.nobody_active }
+  authors
+}
+
+// The part of their contribution that the author keeps in this edition.
+pub fn Author.keeps(self) -> Portion {
+  @contract.step_down.first_items(@editions_retired).last() else Fraction.one()
+}
+
+// The share of an edition that the author gets whatever the others get.
+fn Author.guarantee(self, contribution: Fraction) -> Fraction {
+  claim @contract.floor.is_no_more_than(result)
+
+  if not @is_retired() { return @contract.floor }
+  stepped_down = contribution.times(@keeps())
+  if stepped_down.is_at_most(@contract.floor) { @contract.floor } else { stepped_down }
+}
+
+// The proportions in which the active authors gain from step-downs and pay for floors.
+fn active_weights(authors: [Author], contributions: [Fraction]) -> List<Fraction> {
+  claim result.size == authors.size
+  claim every at, author in authors {
+    if author.is_retired() { result[at].is_zero() }
+  }
+
+  weights = List.filled_by(authors.size, at => if authors[at].is_retired() {
+    Fraction.zero()
+  } else {
+    contributions[at]
+  })
+
+  if weights.any(weight => not weight.is_zero()) { return weights }
+  authors.map(author => if author.is_retired() { Fraction.zero() } else { Fraction.one() })
+}
+
+pub fn edition_shares(authors: [Author], contributions: [Fraction]) -> Shares {
+  require contributions.size == authors.size
+  claim if succeeds { result.parts.size == authors.size }
+
+  // Nobody is below their floor.
+  claim if succeeds {
+    every at, author in authors { result.is_at_least(at, author.contract.floor) }
+  }
+
+  // A retired author neither gains from a step-down nor pays for a floor.
+  claim if succeeds {
+    every at, author in authors {
+      if author.is_retired() { result.is_exactly(at, author.guarantee(contributions[at])) }
+    }
+  }
+
+  guarantees = List.filled_by(authors.size, at => authors[at].guarantee(contributions[at]))
+  shares.with_minimums(guarantees, active_weights(authors, contributions))
+    else fail Problem.overpromised(fraction.total(guarantees))
+}
+
+// Floors don't cover a single chapter. What its retired authors give up goes to the active authors
+// of the whole edition, since the chapter itself may have none.
+pub fn chapter_shares(
+  authors: [Author],
+  contributions: [Fraction],
+  edition_contributions: [Fraction],
+) -> Shares {
+  claim result.parts.size == authors.size
+
+  kept = List.filled_by(authors.size, at => contributions[at].times(authors[at].keeps()))
+  shares.spread(kept, active_weights(authors, edition_contributions))
+    else panic("nobody keeps more than their contribution")
+}

@@ -35,3 +35,5 @@ Each has the answer that the program takes today.
 - A step-down can't rise from one step to the next.
 - Names are compared exactly. They can't be blank, begin or end with a space, or hold a control
   character.
+- A chapter has to have pages, and a title that no other in its edition has. It has writers if, and
+  only if, some of it is rewritten or added, and none of them may be retired.

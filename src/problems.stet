@@ -9,6 +9,19 @@ pub type Problem =
   | not_retired(Name)
   | nobody_active
   | overpromised(total: Fraction)
+  | two_editions
+  | no_chapters
+  | two_chapters
+  | no_earlier_edition
+  | unknown_edition(Name)
+  | unknown_chapter(edition: Name, title: Name)
+  | too_few_pages(title: Name, wanted: Int, left: Int)
+  | no_pages
+  | too_long
+  | nothing_to_rewrite
+  | no_writers
+  | nothing_written
+  | retired_writer(Name)
 
 pub Problem is Shown {
   fn text(self) -> Text {
@@ -20,6 +33,30 @@ pub Problem is Shown {
       :nobody_active => "there has to be an active author"
       :overpromised(total) =>
         "the floors and the retired authors' shares come to {total}, which is more than the whole"
+      :two_editions => "an earlier edition has this name"
+      :no_chapters => "it has no chapters"
+      :two_chapters => "another chapter of this edition has this title"
+      :no_earlier_edition => "a first edition has nothing to take pages from"
+      :unknown_edition(name) => "there's no edition \"{name}\""
+      :unknown_chapter(edition, title) => "edition \"{edition}\" has no chapter \"{title}\""
+      :too_few_pages(title, wanted, left) =>
+        "it takes {wanted.with_noun("page", "pages")} from \"{title}\", which has {left} left"
+      :no_pages => "it neither takes nor adds any pages"
+      :too_long => "it has too many pages to count"
+      :nothing_to_rewrite => "it's rewritten, but takes no pages from an earlier chapter"
+      :no_writers => "it has rewritten or added pages, but no writers"
+      :nothing_written => "it has writers, but no rewritten or added pages"
+      :retired_writer(author) => "{author} has retired, and can't be one of its writers"
     }
+  }
+}
+
+// A problem with an edition's entry, and where it is.
+pub data Refusal { edition: Name, chapter: Name? = none, problem: Problem }
+
+pub Refusal is Shown {
+  fn text(self) -> Text {
+    chapter = @chapter.map(title => ", chapter \"{title}\"") else ""
+    "edition \"{@edition}\"{chapter}: {@problem}"
   }
 }

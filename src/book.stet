@@ -1,0 +1,151 @@
+// A book and its editions. This is where a user of the library starts.
+import ./contracts { Author }
+import ./entries { ChapterEntry, EditionEntry, SourceEntry }
+import ./fraction { Count, Fraction, Portion }
+import ./lineage { Chapter, Pages, Source, Writing }
+import ./names { Name }
+import ./problems { Problem, Refusal }
+import ./shares { Shares }
+
+pub type Book {
+  pub readonly title: Name,
+  pub readonly editions: List<Edition> = [],
+  pub readonly chapters: List<Chapter> = [],  // of all the editions, oldest first
+  untaken: List<Count> = [],                  // each chapter's pages that no later one has taken
+}
+
+pub type Edition {
+  pub readonly name: Name,
+  pub readonly royalty: Portion,
+  pub readonly chapter_royalty: Portion,
+  pub readonly first: Size,  // Its chapters are the book's `chapters[first..end]`.
+  pub readonly end: Size,
+  pub readonly authors: List<Author>,
+  pub readonly contributions: List<Fraction>,
+  pub readonly shares: Shares,
+}
+  // Every author has a share, and none is below that author's floor.
+  claim @shares.parts.size == @authors.size
+  claim every at, author in @authors { @shares.is_at_least(at, author.contract.floor) }
+
+pub fn Book.new(title: Name) -> Book { Book { title } }
+
+// Fails with a Refusal if the entry doesn't fit the book.
+pub fn Book.add_edition(edit self, entry: EditionEntry) {
+  claim if fails { identical(self, old self) }
+
+  if @editions.any(edition => edition.name == entry.name) {
+    fail Refusal { edition: entry.name, problem: :two_editions }
+  }
+
+  previous = @editions.last()?.authors else []
+  authors = contracts.next_authors(
+    previous, entry.contracts, entry.retiring, entry.returning,
+  ) catch problem {
+    fail Refusal { edition: entry.name, problem }
+  }
+
+  var untaken = copy @untaken
+  added = @make_chapters(entry, authors, edit untaken)
+  chapters = @chapters + added
+  contributions = lineage.contributions(lineage.trace(chapters, @chapters.size), authors.size)
+  edition_shares = contracts.edition_shares(authors, contributions) catch problem {
+    fail Refusal { edition: entry.name, problem }
+  }
+
+  @editions.push(Edition {
+    name: entry.name,
+    royalty: entry.royalty,
+    chapter_royalty: entry.chapter_royalty else entry.royalty,
+    first: @chapters.size,
+    end: chapters.size,
+    authors,
+    contributions,
+    shares: edition_shares,
+  })
+
+  for chapter in added { untaken.push(chapter.pages) }
+  @untaken = untaken
+  @chapters = chapters
+}
+
+fn Book.make_chapters(
+  self,
+  entry: EditionEntry,
+  authors: [Author],
+  edit untaken: List<Count>,
+) -> List<Chapter> {
+  if entry.chapters.is_empty() { fail Refusal { edition: entry.name, problem: :no_chapters } }
+
+  var chapters = List<Chapter>()
+  for chapter in entry.chapters {
+    {
+      if chapters.any(other => other.title == chapter.title) { fail Problem.two_chapters }
+      var sources = List<Source>()
+      for source in chapter.from { sources.push(@take_pages(source, edit untaken)) }
+      chapters.push(make_chapter(chapter, @editions.size, sources, authors))
+    } catch problem {
+      fail Refusal { edition: entry.name, chapter: chapter.title, problem }
+    }
+  }
+
+  chapters
+}
+
+// A page can be taken only once, or its writer would be credited twice.
+fn Book.take_pages(self, source: SourceEntry, edit untaken: List<Count>) -> Source {
+  edition = match source.edition {
+    some(name) => @find_edition(name)
+    none => Size.of(@editions.size - 1) else fail Problem.no_earlier_edition
+  }
+
+  chapter = @find_chapter(edition, source.chapter)
+  pages = source.pages else @chapters[chapter].pages
+  left = untaken[chapter]
+  if pages > left { fail Problem.too_few_pages(source.chapter, pages, left) }
+  untaken[chapter] = left - pages
+  Source { chapter, pages }
+}
+
+fn make_chapter(
+  entry: ChapterEntry,
+  edition: Size,
+  take sources: List<Source>,
+  authors: [Author],
+) -> Chapter {
+  if sources.is_empty() and not entry.rewritten.is_zero() { fail Problem.nothing_to_rewrite }
+
+  var length: Int = entry.added
+  for source in sources {
+    length = length.checked_add(source.pages) else fail Problem.too_long
+  }
+
+  pages = Pages.of(length) else fail Problem.no_pages
+
+  rewritten = entry.rewritten.times(Fraction.whole(pages - entry.added))
+  writings = divide_writing(rewritten.plus(Fraction.whole(entry.added)), entry, authors)
+  kept = Fraction.one().minus(entry.rewritten) else panic("a portion is at most one")
+  Chapter { edition, title: entry.title, pages, sources, kept, writings }
+}
+
+fn divide_writing(pages: Fraction, entry: ChapterEntry, authors: [Author]) -> List<Writing> {
+  if entry.writers.is_empty() and not pages.is_zero() { fail Problem.no_writers }
+  if pages.is_zero() and not entry.writers.is_empty() { fail Problem.nothing_written }
+
+  total_weight = fraction.total(entry.writers.map((_, weight) => Fraction.whole(weight)))
+  entry.writers.map((name, weight) => {
+    author = contracts.find_author(authors, name)
+    if authors[author].is_retired() { fail Problem.retired_writer(name) }
+    Writing { author, pages: pages.times(Fraction.whole(weight)).over(total_weight) }
+  })
+}
+
+fn Book.find_edition(self, name: Name) -> Size {
+  @editions.find_where(edition => edition.name == name) else fail Problem.unknown_edition(name)
+}
+
+fn Book.find_chapter(self, edition_at: Size, title: Name) -> Size {
+  edition = @editions[edition_at]
+  found = @chapters[edition.first..edition.end].find_where(chapter => chapter.title == title)
+  edition.first + (found else fail Problem.unknown_chapter(edition.name, title))
+}

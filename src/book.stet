@@ -13,6 +13,7 @@ pub type Book {
   pub readonly chapters: List<Chapter> = [],  // of all the editions, oldest first
   untaken: List<Count> = [],                  // each chapter's pages that no later one has taken
 }
+  claim every edition in @editions { edition.first <= edition.end <= @chapters.size }
 
 pub type Edition {
   pub readonly name: Name,
@@ -30,9 +31,15 @@ pub type Edition {
 
 pub fn Book.new(title: Name) -> Book { Book { title } }
 
+// Says that this book is `earlier`, perhaps with more editions.
+pub spec fn Book.continues(self, earlier: Book) -> Bool {
+  earlier.editions.is_prefix_of(@editions) and earlier.chapters.is_prefix_of(@chapters)
+}
+
 // Fails with a Refusal if the entry doesn't fit the book.
 pub fn Book.add_edition(edit self, entry: EditionEntry) {
   claim if fails { identical(self, old self) }
+  claim @continues(old self)
 
   if @editions.any(edition => edition.name == entry.name) {
     fail Refusal { edition: entry.name, problem: :two_editions }
@@ -140,11 +147,11 @@ fn divide_writing(pages: Fraction, entry: ChapterEntry, authors: [Author]) -> Li
   })
 }
 
-fn Book.find_edition(self, name: Name) -> Size {
+pub fn Book.find_edition(self, name: Name) -> Size {
   @editions.find_where(edition => edition.name == name) else fail Problem.unknown_edition(name)
 }
 
-fn Book.find_chapter(self, edition_at: Size, title: Name) -> Size {
+pub fn Book.find_chapter(self, edition_at: Size, title: Name) -> Size {
   edition = @editions[edition_at]
   found = @chapters[edition.first..edition.end].find_where(chapter => chapter.title == title)
   edition.first + (found else fail Problem.unknown_chapter(edition.name, title))

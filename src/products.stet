@@ -1,0 +1,80 @@
+// What can be sold, and each author's stake in it.
+import ./book { Book, Edition }
+import ./contracts { Author }
+import ./fraction { Fraction, Portion }
+import ./lineage { Chapter, Credit }
+import ./names { Name }
+import ./shares { Shares }
+
+// A whole edition, or one of its chapters. Both are positions in the book that it was found in.
+pub data Product { edition: Size, chapter: Size? = none }
+
+pub data Stake {
+  author: Author,
+  contribution: Fraction,
+  share: Fraction,
+  ancestry: List<Origin>,  // oldest first
+}
+
+// Surviving pages, and the later chapters through which they reached the product.
+pub data Origin { credit: Credit, route: List<Size> }
+
+pub fn find(book: Book, edition_name: Name, chapter_title: Name?) -> Product {
+  edition = book.find_edition(edition_name)
+  Product { edition, chapter: chapter_title.map(title => book.find_chapter(edition, title)) }
+}
+
+pub fn royalty_rate(book: Book, product: Product) -> Portion {
+  edition = book.editions[product.edition]
+  if product.chapter is none { edition.royalty } else { edition.chapter_royalty }
+}
+
+// The shares are in the order of the edition's authors.
+pub fn shares_of(book: Book, product: Product) -> Shares {
+  claim result.parts.size == book.editions[product.edition].authors.size
+
+  edition = book.editions[product.edition]
+  chapter = product.chapter else return edition.shares
+  if not (edition.first <= chapter < edition.end) { panic("a product's chapter is in its edition") }
+  shares_of_last(book.chapters[..chapter + 1], edition)
+}
+
+fn shares_of_last(chapters: [Chapter], edition: Edition) -> Shares {
+  claim result.parts.size == edition.authors.size
+
+  credits = lineage.trace(chapters, chapters.size - 1)
+  contributions = lineage.contributions(credits, edition.authors.size)
+  contracts.chapter_shares(edition.authors, contributions, edition.contributions)
+}
+
+// A new edition never alters the shares of an older one, or of its chapters.
+pub proof fn older_shares_stay(earlier: Book, later: Book, product: Product) {
+  require later.continues(earlier), product.edition < earlier.editions.size
+  claim if shares_of(earlier, product) returns before { shares_of(later, product) == before }
+
+  prove later.editions[product.edition] == earlier.editions[product.edition]
+  prove every end in 0..=earlier.chapters.size { later.chapters[..end] == earlier.chapters[..end] }
+}
+
+// Returns a stake for each of the edition's authors, even one who has nothing in the product.
+pub fn stakes(book: Book, product: Product) -> List<Stake> {
+  edition = book.editions[product.edition]
+  (first, end) = product.chapter.map(at => (at, at + 1)) else (edition.first, edition.end)
+  credits = lineage.trace(book.chapters[..end], first)
+  routes = lineage.routes(book.chapters[..end], first)
+  contributions = lineage.contributions(credits, edition.authors.size)
+  product_shares = shares_of(book, product)
+
+  var found = List.filled_by(edition.authors.size, at => Stake {
+    author: edition.authors[at],
+    contribution: contributions[at],
+    share: product_shares.get(at),
+    ancestry: [],
+  })
+
+  for credit in reverse credits {
+    found[credit.author].ancestry.push(Origin { credit, route: routes[credit.chapter] })
+  }
+
+  found
+}

@@ -55,7 +55,8 @@ pub fn Book.add_edition(edit self, entry: EditionEntry) {
   var untaken = copy @untaken
   added = @make_chapters(entry, authors, edit untaken)
   chapters = @chapters + added
-  contributions = lineage.contributions(lineage.trace(chapters, @chapters.size), authors.size)
+  contributions =
+    lineage.contributions(lineage.trace_credits(chapters, @chapters.size), authors.size)
   edition_shares = contracts.edition_shares(authors, contributions) catch problem {
     fail Refusal { edition: entry.name, problem }
   }

@@ -16,6 +16,10 @@ pub spec fn Fraction.is_ratio(self, top: Int, bottom: Int) -> Bool {
   @numerator.value() * bottom == top * @denominator.value()
 }
 
+pub spec fn Fraction.is_whole(self, count: Int) -> Bool {
+  @numerator.value() == count and @denominator.value() == 1
+}
+
 pub spec fn Fraction.is_no_more_than(self, other: Fraction) -> Bool {
   @numerator.value() * other.denominator.value() <= other.numerator.value() * @denominator.value()
 }
@@ -33,7 +37,11 @@ fn divide_exactly(number: Nat, divisor: Nat) -> Nat {
 pub fn Fraction.new(top: Nat, bottom: Nat) -> Fraction {
   require not bottom.is_zero()
   claim result.is_ratio(top.value(), bottom.value())
+  claim if bottom.value() == 1 { result.is_whole(top.value()) }
+  claim if top.value() == bottom.value() { result.is_whole(1) }
 
+  // The library doesn't prove that its divisor is the greatest, and the last claim would need that.
+  if top.compare(bottom) == 0 { return Fraction.one() }
   common = top.gcd(bottom)
   Fraction { numerator: divide_exactly(top, common), denominator: divide_exactly(bottom, common) }
 }

@@ -1,6 +1,8 @@
 // Traces the pages of a book or a chapter back to the people who wrote them. A list of chapters
 // here holds those of every edition so far, oldest first, and a chapter is known by its position in
 // it.
+part proofs/lineage
+
 import ./fraction { Fraction }
 import ./names { Name }
 
@@ -26,39 +28,107 @@ pub data Credit { author: Size, chapter: Size, written: Fraction, surviving: Fra
 
 // Credits every page of `chapters[first..]`, which are all of one edition. The newest writing comes
 // first, and writing of which nothing survives is left out.
-pub fn trace(chapters: [Chapter], first: Size) -> List<Credit> {
+pub fn trace_credits(chapters: [Chapter], first: Size) -> List<Credit> {
   require first <= chapters.size
 
-  // How many pages of each chapter have reached the ones that are being traced. A chapter's number
-  // is complete once all the later chapters have been visited.
-  var surviving = List.filled_by(
+  var walk = Walk.start(chapters, first)
+  for chapter in reverse chapters { walk = walk.step(chapter) }
+  walk.credits
+}
+
+// Moving, splitting or merging chapters without rewriting them changes nobody's credits.
+pub proof fn moving_changes_no_credit(chapters: [Chapter], previous: Size, first: Size) {
+  require only_rearranges(chapters, previous, first)
+  claim if trace_credits(chapters, first) returns after {
+    if trace_credits(chapters[..first], previous) returns before { after == before }
+  }
+
+  if trace_credits(chapters, first) returns _
+      and trace_credits(chapters[..first], previous) returns _ {
+    walks_meet(chapters, previous, first)
+  }
+}
+
+// Says that the edition `chapters[first..]` has no writing of its own, and takes exactly the pages
+// of the edition `chapters[previous..first]`.
+pub spec fn only_rearranges(chapters: [Chapter], previous: Int, first: Int) -> Bool {
+  if not (0 <= previous <= first <= chapters.size) { return false }
+
+  is_unwritten = every at in first..chapters.size {
+    chapters[at].is_untouched() and every source in chapters[at].sources { source.chapter < first }
+  }
+
+  is_unwritten and every at in 0..first {
+    taken_by(chapters[first..], at) == if at < previous { 0 } else { chapters[at].pages }
+  }
+}
+
+pub spec fn Chapter.is_untouched(self) -> Bool { @kept.is_whole(1) and @writings.is_empty() }
+
+pub spec fn taken_by(later: [Chapter], chapter: Int) -> Int {
+  later.sum(each => taken_from(chapter, each.sources))
+}
+
+pub spec fn taken_from(chapter: Int, sources: [Source]) -> Int {
+  sources.sum(source => if source.chapter == chapter { source.pages } else { 0 })
+}
+
+// A trace that's under way. It visits the chapters from the newest to the oldest.
+type Walk {
+  // For each chapter that's still to be visited, its pages that are known to survive. The last
+  // number is complete, since only later chapters take from a chapter.
+  surviving: List<Fraction>,
+  credits: List<Credit> = [],
+}
+
+fn Walk.start(chapters: [Chapter], first: Size) -> Walk {
+  claim result.credits.is_empty() and result.surviving.size == chapters.size
+  claim every at, pages in result.surviving {
+    pages.is_whole(if at < first { 0 } else { chapters[at].pages })
+  }
+
+  surviving = List.filled_by(
     chapters.size,
     at => Fraction.whole(if at < first { 0 } else { chapters[at].pages }),
   )
+  Walk { surviving }
+}
 
-  var credits = List<Credit>()
-  for at, chapter in reverse chapters {
-    pages = surviving.pop() else panic("there's a number for each chapter")
-    if pages.is_zero() { continue }
-
-    part = pages.over(Fraction.whole(chapter.pages))
-    pass_back(chapter.sources, part.times(chapter.kept), edit surviving)
-    for writing in chapter.writings {
-      credits.push(Credit {
-        author: writing.author,
-        chapter: at,
-        written: writing.pages,
-        surviving: writing.pages.times(part),
-      })
-    }
+// Visits the last chapter that's left.
+fn Walk.step(take self, chapter: Chapter) -> Walk {
+  claim result.surviving.size == (old @surviving).size - 1
+  claim if chapter.is_untouched()
+      and (old @surviving)[result.surviving.size].is_whole(chapter.pages) {
+    result.credits == old @credits
+      and gains_in_full(old @surviving, result.surviving, chapter.sources)
   }
 
-  credits
+  pages = @surviving.pop() else panic("there's a number for each chapter")
+  if pages.is_zero() { return self }
+
+  part = pages.over(Fraction.whole(chapter.pages))
+  pass_back(chapter.sources, part.times(chapter.kept), edit @surviving)
+  for writing in chapter.writings {
+    @credits.push(Credit {
+      author: writing.author,
+      chapter: @surviving.size,
+      written: writing.pages,
+      surviving: writing.pages.times(part),
+    })
+  }
+
+  self
 }
 
 // Adds this part of each source's pages to what survives of the chapter that they came from.
 fn pass_back(sources: [Source], part: Fraction, edit surviving: List<Fraction>) {
-  for source in sources {
+  claim surviving.size == (old surviving).size
+  claim if part.is_whole(1) { gains_in_full(old surviving, surviving, sources) }
+
+  for done, source in sources {
+    invariant surviving.size == (old surviving).size
+    invariant if part.is_whole(1) { gains_in_full(old surviving, surviving, sources[..done]) }
+
     edit pages = surviving[source.chapter]
     pages = pages.plus(part.times(Fraction.whole(source.pages)))
   }

@@ -25,7 +25,7 @@ fn made_from(taken: [(Size, Pages)], percent_by_cy: Int = 0) -> Chapter {
 }
 
 fn contributions_to(chapters: [Chapter], first: Size) -> List<Fraction> {
-  contributions(trace(chapters, first), 3)
+  contributions(trace_credits(chapters, first), 3)
 }
 
 test "a longer chapter counts for more" {
@@ -35,7 +35,7 @@ test "a longer chapter counts for more" {
 test "a rewrite takes from everyone in a merged chapter alike" {
   chapters = [written_by(ann, 30), written_by(bo, 10), made_from([(0, 30), (1, 10)], 20)]
   expect contributions_to(chapters, 2) == fractions("60% 20% 20%")
-  expect trace(chapters, 2)[1]
+  expect trace_credits(chapters, 2)[1]
     == Credit { author: bo, chapter: 1, written: ratio(10, 1), surviving: ratio(8, 1) }
 }
 
@@ -52,9 +52,9 @@ test "a split, and a merge back, leave the credits as they were" {
     made_from([(1, 4)]),
     made_from([(3, 4), (2, 3)]),
   ]
-  before = trace(chapters[..2], 1)
-  expect trace(chapters[..4], 2) == before
-  expect trace(chapters, 4) == before
+  before = trace_credits(chapters[..2], 1)
+  expect trace_credits(chapters[..4], 2) == before
+  expect trace_credits(chapters, 4) == before
   expect routes(chapters, 4) == [[1, 2, 3, 4], [2, 3, 4], [4], [4], []]
 }
 
@@ -62,5 +62,5 @@ test "nothing comes through a chapter that's wholly rewritten" {
   chapters = [written_by(ann, 8), made_from([(0, 4)], 100), made_from([(0, 4)])]
   expect contributions_to(chapters, 1) == fractions("1/2 0 1/2")
   expect routes(chapters, 1)[0] == [2]
-  expect trace(chapters[..2], 1).map(credit => credit.author) == [cy]
+  expect trace_credits(chapters[..2], 1).map(credit => credit.author) == [cy]
 }

@@ -42,7 +42,7 @@ pub fn shares_of(book: Book, product: Product) -> Shares {
 fn shares_of_last(chapters: [Chapter], edition: Edition) -> Shares {
   claim result.parts.size == edition.authors.size
 
-  credits = lineage.trace(chapters, chapters.size - 1)
+  credits = lineage.trace_credits(chapters, chapters.size - 1)
   contributions = lineage.contributions(credits, edition.authors.size)
   contracts.chapter_shares(edition.authors, contributions, edition.contributions)
 }
@@ -60,7 +60,7 @@ pub proof fn older_shares_stay(earlier: Book, later: Book, product: Product) {
 pub fn stakes(book: Book, product: Product) -> List<Stake> {
   edition = book.editions[product.edition]
   (first, end) = product.chapter.map(at => (at, at + 1)) else (edition.first, edition.end)
-  credits = lineage.trace(book.chapters[..end], first)
+  credits = lineage.trace_credits(book.chapters[..end], first)
   routes = lineage.routes(book.chapters[..end], first)
   contributions = lineage.contributions(credits, edition.authors.size)
   product_shares = shares_of(book, product)

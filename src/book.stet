@@ -1,6 +1,7 @@
 // A book and its editions. This is where a user of the library starts.
+import json
 import ./contracts { Author }
-import ./entries { ChapterEntry, EditionEntry, SourceEntry }
+import ./entries { BookEntry, ChapterEntry, EditionEntry, SourceEntry }
 import ./fraction { Count, Fraction, Portion }
 import ./lineage { Chapter, Pages, Source, Writing }
 import ./names { Name }
@@ -30,6 +31,14 @@ pub type Edition {
   claim every at, author in @authors { @shares.is_at_least(at, author.contract.floor) }
 
 pub fn Book.new(title: Name) -> Book { Book { title } }
+
+// Reads a BookEntry. An unknown field is refused, since a misspelled "floor" would cost someone.
+pub fn Book.from_json(text: [u8]) -> Book {
+  entry = json.decode_strict<BookEntry>(text)
+  var book = Book(entry.title)
+  for edition in entry.editions { book.add_edition(edition) }
+  book
+}
 
 // Says that this book is `earlier`, perhaps with more editions.
 pub spec fn Book.continues(self, earlier: Book) -> Bool {
@@ -156,4 +165,21 @@ pub fn Book.find_chapter(self, edition_at: Size, title: Name) -> Size {
   edition = @editions[edition_at]
   found = @chapters[edition.first..edition.end].find_where(chapter => chapter.title == title)
   edition.first + (found else fail Problem.unknown_chapter(edition.name, title))
+}
+
+// Returns the pages of the previous edition that this one didn't take.
+pub fn Book.cut_pages(self, edition_at: Size) -> List<Source> {
+  previous = @editions.get(edition_at - 1) else return []
+  edition = @editions[edition_at]
+  sources = @chapters[edition.first..edition.end].flat_map(chapter => chapter.sources)
+
+  var cut = List<Source>()
+  for chapter in previous.first..previous.end {
+    taken = sources.sum(source => if source.chapter == chapter { source.pages } else { 0 })
+    if Pages.of(@chapters[chapter].pages - taken) is some(pages) {
+      cut.push(Source { chapter, pages })
+    }
+  }
+
+  cut
 }

@@ -1,8 +1,14 @@
 // What the lead author enters. Entries refer to each other by name, and `book` checks them.
+import json { Json }
 import ./contracts { Contract }
 import ./fraction { Count, Fraction, Portion }
 import ./lineage { Pages }
 import ./names { Name }
+
+pub data BookEntry { title: Name, editions: Editions }
+pub type Editions = List<EditionEntry> where not it.is_empty(), "can't be empty"
+
+pub BookEntry is Json
 
 pub data EditionEntry {
   name: Name,

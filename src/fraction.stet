@@ -120,6 +120,17 @@ pub fn over_common_denominator(fractions: [Fraction]) -> (List<Nat>, Nat) {
   (numerators, common)
 }
 
+// Rounds to the nearest, and a half upward. It's for showing, and never for paying.
+pub fn Fraction.to_fixed(self, places: Size) -> Text {
+  require places >= 1
+
+  scaled = @numerator.mul(nat(10).pow(places)).to_integer()
+  rounded =
+    scaled.div_rounded(@denominator.to_integer(), :half_up) else panic("a denominator isn't zero")
+  digits = "{rounded}".pad_start(places + 1, '0')
+  "{digits[..digits.size - places]}.{digits[digits.size - places..]}"
+}
+
 pub Fraction is Shown {
   fn text(self) -> Text {
     if @denominator == nat(1) { "{@numerator}" } else { "{@numerator}/{@denominator}" }

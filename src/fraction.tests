@@ -39,3 +39,8 @@ test "stays exact beyond 64 bits" {
 
   expect total(taken).plus(left) == Fraction.one()
 }
+
+test "is shown to a number of places" {
+  expect [ratio(0, 1), ratio(1, 200), ratio(2, 3), ratio(1999, 20)].map(each => each.to_fixed(2))
+    == ["0.00", "0.01", "0.67", "99.95"]
+}

@@ -16,6 +16,10 @@ pub data Stake {
   ancestry: List<Origin>,  // oldest first
 }
 
+pub fn Stake.pages(self) -> Fraction {
+  fraction.total(@ancestry.map(origin => origin.credit.surviving))
+}
+
 // Surviving pages, and the later chapters through which they reached the product.
 pub data Origin { credit: Credit, route: List<Size> }
 

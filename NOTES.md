@@ -37,3 +37,7 @@ Each has the answer that the program takes today.
   character.
 - A chapter has to have pages, and a title that no other in its edition has. It has writers if, and
   only if, some of it is rewritten or added, and none of them may be retired.
+- A product's sales in one file are added up first. Its royalty is then rounded to the nearest cent,
+  with half a cent going away from zero. Spare cents go to the largest remainders, and in a tie to
+  the author whose first contract was entered earlier.
+- If returns exceed sales, the payments are negative. Nothing is carried from one run to the next.

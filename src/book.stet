@@ -40,6 +40,9 @@ pub fn Book.from_json(text: [u8]) -> Book {
   book
 }
 
+// Everyone who has had a contract, as of the latest edition.
+pub fn Book.authors(self) -> List<Author> { @editions.last()?.authors else [] }
+
 // Says that this book is `earlier`, perhaps with more editions.
 pub spec fn Book.continues(self, earlier: Book) -> Bool {
   earlier.editions.is_prefix_of(@editions) and earlier.chapters.is_prefix_of(@chapters)
@@ -54,9 +57,11 @@ pub fn Book.add_edition(edit self, entry: EditionEntry) {
     fail Refusal { edition: entry.name, problem: :two_editions }
   }
 
-  previous = @editions.last()?.authors else []
   authors = contracts.next_authors(
-    previous, entry.contracts, entry.retiring, entry.returning,
+    @authors(),
+    entry.contracts,
+    entry.retiring,
+    entry.returning,
   ) catch problem {
     fail Refusal { edition: entry.name, problem }
   }

@@ -22,6 +22,7 @@ pub type Problem =
   | no_writers
   | nothing_written
   | retired_writer(Name)
+  | sales_too_large
 
 pub Problem is Shown {
   fn text(self) -> Text {
@@ -47,6 +48,7 @@ pub Problem is Shown {
       :no_writers => "it has rewritten or added pages, but no writers"
       :nothing_written => "it has writers, but no rewritten or added pages"
       :retired_writer(author) => "{author} has retired, and can't be one of its writers"
+      :sales_too_large => "the sales add up to more than can be counted"
     }
   }
 }

@@ -1,0 +1,46 @@
+const example_book: [u8] = embed "../example/book.json"
+
+fn settled(rows: Str) -> Settlement {
+  settle(Book.from_json(example_book), from_csv("edition,chapter,copies,receipts\n{rows}"))
+}
+
+test "an older edition's sales are paid by its own shares and rate" {
+  expect settled("1,,3,150.00").payments == [6.00, 4.00, 5.00, 0]
+  expect settled("2,,3,150.00").payments == [7.20, 4.80, 6.00, 0]
+}
+
+test "a chapter's sales go to its own authors, at the chapter rate" {
+  expect settled("1,Grammars,1,30.00").payments == [1.00, 2.00, 0, 0]
+  expect settled("4, Tools ,1,153.60").payments == [12.07, 0, 3.84, 22.49]
+}
+
+test "rows are added up before rounding, in whatever order they come" {
+  apart = settled("4,Tools,1,1.99\n" + "1,,1,0.04\n".repeat(100) + "4,,1,9.99")
+  expect apart == settled("4,,1,9.99\n4,Tools,1,1.99\n1,,100,4.00")
+  expect apart.lines.map(line => line.royalty) == [0.40, 1.50, 0.50]
+}
+
+test "a return takes back just what the sale paid" (cents: u32) {
+  amount = Money.units(cents)
+  expect settled("4,,-1,{-amount}").payments == settled("4,,1,{amount}").payments.map(paid => -paid)
+}
+
+test "with no sales, nobody is paid" { expect settled("").payments == [0, 0, 0, 0] }
+
+test "a sale of something that doesn't exist is refused" {
+  expect settled("5,,1,1.00") fails Problem.unknown_edition("5")
+  expect settled("4,Lex,1,1.00") fails Problem.unknown_chapter("4", "Lex")
+}
+
+test "a part of a cent is refused, and so is a file with no chapter column" {
+  expect settled("4,,1,1.005") fails csv.RecordError { column: "receipts", line: 2, .. }
+  expect from_csv("edition,Chapter,copies,receipts\n4,Tools,1,1.00") fails csv.RecordError {
+    column: "chapter",
+    ..,
+  }
+}
+
+test "totals that are too large are refused" {
+  expect settled("4,,1,92233720368547758.07\n4,,1,0.01") fails Problem.sales_too_large
+  expect settled("4,,9223372036854775807,1.00\n4,,1,1.00") fails Problem.sales_too_large
+}

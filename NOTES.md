@@ -41,3 +41,5 @@ Each has the answer that the program takes today.
   with half a cent going away from zero. Spare cents go to the largest remainders, and in a tie to
   the author whose first contract was entered earlier.
 - If returns exceed sales, the payments are negative. Nothing is carried from one run to the next.
+- A statement leaves out a product in which the author has neither a contribution nor a share. Its
+  pages and percentages are rounded for showing, and payments come from the exact shares.

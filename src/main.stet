@@ -3,20 +3,28 @@ import cli
 import io
 import system
 import ./book { Book }
+import ./contracts
 import ./names { Name }
 import ./products { Product }
 import ./report
+import ./sales
 
 // Shares a book's royalties among its original writers and later revisers.
 type Command =
-  | shares(book: cli.File, Selection)  // show everyone's share of each edition
+  | shares(book: cli.File, Selection)                       // show everyone's share of each edition
+  | statements(book: cli.File, sales: cli.File, Recipient)  // turn sales into authors' statements
 
 data Selection {
   edition: Name?,  // show only this edition
   chapter: Name?,  // show only this chapter of it
 } where chapter is none or edition is not none, "--chapter needs --edition"
 
+data Recipient {
+  author: Name?,  // show only this author's statement
+}
+
 Command is cli.Cli
+Recipient is cli.Cli { author as "--author NAME" }
 Selection is cli.Cli { edition as "--edition NAME", chapter as "--chapter TITLE" }
 
 type Failure { exit_code: u8, message: Text }
@@ -41,9 +49,21 @@ fn show_shares(book: Book, selection: Selection) -> Text {
   chosen.map(product => report.shares_table(book, product)).join("\n")
 }
 
+fn show_statements(book: Book, file: cli.File, recipient: Recipient) -> Text {
+  contents = read_file(file)
+  text = contents.utf8() else fail refused("{file}: isn't UTF-8")
+  settlement = sales.settle(book, sales.from_csv(text)) catch e { fail refused("{file}: {e}") }
+
+  name = recipient.author else return report.all_statements(book, settlement)
+  author = contracts.find_author(book.authors(), name) catch e { fail refused("{e}") }
+  report.statements(book, settlement)[author]
+}
+
 fn run(command: Command) {
   output = match command {
     :shares(file, selection) => show_shares(read_book(file), selection)
+    :statements(file, sales_file, recipient) =>
+      show_statements(read_book(file), sales_file, recipient)
   }
 
   io.with_stdout(print => print(output)) catch e {

@@ -3,7 +3,9 @@ import unicode
 import ./book { Book }
 import ./contracts { Author }
 import ./fraction { Fraction }
-import ./products { Product, Stake }
+import ./money { Money }
+import ./products { Origin, Product, Stake }
+import ./sales { Line, Settlement }
 
 // A table of everyone's share of the product. For an edition it also lists what was cut, since a
 // chapter that was forgotten is cut too.
@@ -32,8 +34,105 @@ pub fn shares_table(book: Book, product: Product) -> Text {
   text
 }
 
+// What each product earned and what each author is paid, followed by every author's statement.
+pub fn all_statements(book: Book, settlement: Settlement) -> Text {
+  ([summary(book, settlement)] + statements(book, settlement)).join("\n")
+}
+
+fn summary(book: Book, settlement: Settlement) -> Text {
+  var earned: List<List<Text>> = [["Product", "Copies", "Receipts", "Royalty"]]
+  for line in settlement.lines {
+    earned.push([
+      product_name(book, line.product),
+      line.copies.with_commas(),
+      amount(line.receipts),
+      amount(line.royalty),
+    ])
+  }
+
+  earned.push(["Total", "", "", amount(settlement.royalty)])
+
+  var paid: List<List<Text>> = [["Author", "Payment"]]
+  for at, author in book.authors() { paid.push([author.name(), amount(settlement.payments[at])]) }
+
+  "{book.title}: royalties\n\n{unicode.format_table(earned, [:left, :right, :right, :right])}\n"
+    + unicode.format_table(paid, [:left, :right])
+}
+
+// Returns a statement for each of the book's authors. None shows another author's terms.
+pub fn statements(book: Book, settlement: Settlement) -> List<Text> {
+  var texts = List<Text>()
+  for at, author in book.authors() {
+    texts.push(
+      "{book.title}: statement for {author.name()}\nPayment: {amount(settlement.payments[at])}\n"
+    )
+  }
+
+  for line in settlement.lines {
+    for at, stake in products.stakes(book, line.product) {
+      if stake.share.is_zero() and stake.contribution.is_zero() { continue }
+      texts[at] += "\n" + indent(statement_entry(book, line, stake, line.payments[at]))
+    }
+  }
+
+  texts
+}
+
+fn statement_entry(book: Book, line: Line, stake: Stake, payment: Money) -> Text {
+  royalty_rate = rate(products.royalty_rate(book, line.product))
+  var rows: List<List<Text>> = [
+    ["Royalty, {royalty_rate} of {amount(line.receipts)}", amount(line.royalty)],
+  ]
+  rows.append(share_steps(stake, line.product))
+  rows.push(["Payment", amount(payment)])
+
+  var details = unicode.format_table(rows, [:left, :right])
+  for origin in stake.ancestry { details += origin_lines(book, origin) }
+  "{product_name(book, line.product)} (copies: {line.copies.with_commas()})\n{indent(details)}"
+}
+
+// The rows that lead from a contribution to a share.
+fn share_steps(stake: Stake, product: Product) -> List<List<Text>> {
+  var rows: List<List<Text>> = [
+    ["Contribution (pages: {pages(stake.pages())})", percent(stake.contribution)],
+  ]
+
+  kept = stake.contribution.times(stake.author.keeps())
+  if kept != stake.contribution {
+    rows.push([
+      "Step-down to {rate(stake.author.keeps())} of that",
+      change(stake.contribution, kept),
+    ])
+  }
+
+  if stake.share != kept {
+    floor = stake.author.contract.floor
+    is_at_floor = product.chapter is none and stake.share == floor and not floor.is_zero()
+    label = if is_at_floor { "Adjustment to the floor of {rate(floor)}" } else { "Redistribution" }
+    rows.push([label, change(kept, stake.share)])
+  }
+
+  rows.push(["Share", percent(stake.share)])
+  rows
+}
+
+fn origin_lines(book: Book, origin: Origin) -> Text {
+  credit = origin.credit
+  chapter = book.chapters[credit.chapter]
+  var text =
+    "Surviving pages: {pages(credit.surviving)} of the {pages(credit.written)} that you wrote "
+      + "for edition {book.editions[chapter.edition].name}, {quoted(chapter.title)}\n"
+
+  for stop in origin.route.chunks_by(at => book.chapters[at].edition) {
+    titles = stop.map(at => quoted(book.chapters[at].title)).join(", ")
+    text += "  then edition {book.editions[book.chapters[stop[0]].edition].name}, {titles}\n"
+  }
+
+  text
+}
+
 fn product_name(book: Book, product: Product) -> Text {
-  chapter = product.chapter.map(at => ", chapter \"{book.chapters[at].title}\"") else ""
+  chapter = product.chapter.map(at => ", chapter {quoted(book.chapters[at].title)}") else ""
   "edition {book.editions[product.edition].name}{chapter}"
 }
 
@@ -47,3 +146,12 @@ fn percent(part: Fraction) -> Text { "{part.times(Fraction.whole(100)).to_fixed(
 fn rate(part: Fraction) -> Text {
   "{part.times(Fraction.whole(100)).to_fixed(4).without_trailing_zeros()}%"
 }
+
+fn change(from: Fraction, to: Fraction) -> Text {
+  if to.minus(from) is some(gain) { return "+{percent(gain)}" }
+  "-{percent(from.minus(to) else panic("one of the two is the larger"))}"
+}
+
+fn amount(sum: Money) -> Text { sum.text().with_commas() }
+fn quoted(title: Str) -> Text { "\"{title}\"" }
+fn indent(text: Str) -> Text { text.lines().map(line => "  {line}\n").join("") }

@@ -23,6 +23,9 @@ example=$(dirname "$0")/../example
 expect_exit 0 "$PROGRAM" shares "$example/book.json" --edition 4
 expect_text out '41.4014%  8479/20480'
 
+expect_exit 0 "$PROGRAM" statements "$example/book.json" "$example/sales.csv" --author Bo
+expect_text out 'Payment: 600.93'
+
 expect_exit 1 "$PROGRAM" shares "$example/book.json" --edition 5
 expect_text err 'no edition "5"'
 

@@ -1,6 +1,10 @@
+import random
 import ./contracts { Contract }
 import ./entries { ChapterEntry, EditionEntry, SourceEntry }
 import ./helpers { fractions, ratio }
+import ./histories
+import ./model { Model, Scrap }
+import ./problems { Refusal }
 
 // Bo's Basics is split in the second edition, where Bo has retired and Ann rewrites half of Types.
 fn two_editions() -> Book {
@@ -58,4 +62,71 @@ test "a chapter has the book's royalty rate unless it's given another" {
   expect royalty_rate(book, find(book, "1", "Basics")) == ratio(1, 10)
   expect royalty_rate(book, find(book, "2", none)) == ratio(1, 10)
   expect royalty_rate(book, find(book, "2", "Types")) == ratio(1, 4)
+}
+
+fn products_of(book: Book, edition: Size) -> List<Product> {
+  (first, end) = (book.editions[edition].first, book.editions[edition].end)
+  [Product { edition }]
+    + List.filled_by(end - first, at => Product { edition, chapter: first + at })
+}
+
+fn place(book: Book, at: Size) -> (Text, Text) {
+  (book.editions[book.chapters[at].edition].name, book.chapters[at].title)
+}
+
+fn expect_ancestry(book: Book, stake: Stake, scraps: [Scrap]) {
+  own = scraps.filter(scrap => scrap.author == stake.author.name())
+  expect stake.ancestry.size == Set.of(own.map(scrap => scrap.path[0])).size
+  for origin in stake.ancestry {
+    from_there = own.filter(scrap => scrap.path[0] == place(book, origin.credit.chapter))
+    expect model.exact(origin.credit.surviving) == model.sum(from_there.map(scrap => scrap.pages))
+    expect Set.of(origin.route.map(at => place(book, at)))
+      == Set.of(from_there.flat_map(scrap => copy scrap.path[1..]))
+  }
+}
+
+test "contributions, shares and ancestry agree with a plain model" (seed: u64) {
+  set_time_limit(120s)
+  var rng = random.new(seed), book = Book("Stet"), plain = Model()
+  for edition in 0..5 {
+    entry = histories.revision(edit rng, book)
+    plain.add_edition(entry)
+    edition_shares = plain.edition_shares() else {
+      expect book.add_edition(entry) fails Refusal { problem: :overpromised(_), .. }
+      return
+    }
+
+    book.add_edition(entry)
+    for product in products_of(book, edition) {
+      title: Text? = product.chapter.map(at => book.chapters[at].title)
+      found = stakes(book, product)
+      expect found.map(stake => model.exact(stake.contribution)) == plain.contributions(title)
+      expect found.map(stake => model.exact(stake.share))
+        == (title.map(chapter => plain.chapter_shares(chapter)) else edition_shares)
+      for stake in found { expect_ancestry(book, stake, plain.scraps(title)) }
+    }
+  }
+}
+
+test "rearranging changes no contribution, and no edition changes an older one" (seed: u64) {
+  set_time_limit(120s)
+  var rng = random.new(seed), book = Book("Stet")
+  var seen = List<(Product, List<Stake>)>()
+  for edition in 0..6 {
+    is_rearranged = edition > 0 and rng.below(2) == 0
+    entry = if is_rearranged {
+      histories.rearrangement(edit rng, book)
+    } else {
+      histories.revision(edit rng, book)
+    }
+
+    book.add_edition(entry) catch Refusal { problem: :overpromised(_), .. } { break }
+    if is_rearranged {
+      expect book.editions[edition].contributions == book.editions[edition - 1].contributions
+    }
+
+    for product in products_of(book, edition) { seen.push((product, stakes(book, product))) }
+  }
+
+  for (product, before) in seen { expect stakes(book, product) == before }
 }

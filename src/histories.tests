@@ -1,0 +1,89 @@
+// Makes up editions that can follow a book's, to test the rules on many histories.
+import random { Rng }
+import ./book { Book }
+import ./contracts { Contract }
+import ./entries { ChapterEntry, EditionEntry, SourceEntry }
+import ./fraction { Portion }
+import ./helpers { fractions, ratio }
+import ./names { Name }
+
+const people: List<Name> = ["Ann", "Bo", "Cy", "Di"]
+const step_downs: List<Text> = ["", "0", "1/2", "1 2/3 10%"]
+
+fn pick<T: Copy + Owned>(edit rng: Rng, choices: [T]) -> T { choices[rng.below(choices.size)] }
+
+// An edition that only moves, splits and merges the previous one's chapters.
+pub fn rearrangement(edit rng: Rng, book: Book) -> EditionEntry {
+  var chapters = List.filled_by(1 + rng.below(4), at => ChapterEntry { title: "Chapter {at}" })
+  if book.editions.last() is some(previous) {
+    for chapter in book.chapters[previous.first..previous.end] {
+      split = rng.below(chapter.pages)
+      for pages in [split, chapter.pages - split] {
+        if pages == 0 { continue }
+        chapters[rng.below(chapters.size)].from.push(SourceEntry { chapter: chapter.title, pages })
+      }
+    }
+  }
+
+  chapters.retain(chapter => not chapter.from.is_empty())
+  EditionEntry { name: "{book.editions.size + 1}", royalty: ratio(1, 8), chapters }
+}
+
+// An edition with any kind of change. It's valid, except that its contracts may promise too much.
+pub fn revision(edit rng: Rng, book: Book) -> EditionEntry {
+  var entry = rearrangement(edit rng, book)
+  active = change_authors(edit rng, book, edit entry)
+
+  for edit chapter in entry.chapters { chapter.from.retain(_ => rng.below(5) > 0) }
+  if book.editions.size >= 2 and rng.below(2) == 0 {
+    from = book.cut_pages(book.editions.size - 1).map(cut => SourceEntry {
+      chapter: book.chapters[cut.chapter].title,
+      edition: book.editions[book.editions.size - 2].name,
+      pages: cut.pages,
+    })
+
+    entry.chapters.push(ChapterEntry { title: "Restored", from })
+  }
+
+  if entry.chapters.is_empty() or rng.below(2) == 0 {
+    entry.chapters.push(ChapterEntry { title: "New" })
+  }
+
+  for edit chapter in entry.chapters {
+    if chapter.from.is_empty() or rng.below(4) == 0 { chapter.added = 1 + rng.below(30) }
+    if not chapter.from.is_empty() {
+      chapter.rewritten = pick(edit rng, fractions("0 0 1/3 35% 1"))
+    }
+
+    if chapter.added == 0 and chapter.rewritten.is_zero() { continue }
+    for _ in 0..2 { chapter.writers[pick(edit rng, active)] = 1 + rng.below(3) }
+  }
+
+  entry
+}
+
+// Returns the authors who are then active.
+fn change_authors(edit rng: Rng, book: Book, edit entry: EditionEntry) -> List<Name> {
+  var active = List<Name>()
+  for at, name in people {
+    known = book.authors().first_where(author => author.name() == name)
+    if known is none and at > 0 and rng.below(3) == 0 { continue }
+    if known is none or rng.below(5) == 0 {
+      entry.contracts.push(Contract {
+        author: name,
+        floor: pick(edit rng, fractions("0 0 0 5% 1/6 1/3")),
+        step_down: fractions(pick(edit rng, step_downs)).filter_map(step => Portion.of(step)),
+      })
+    }
+
+    was_retired = known?.is_retired() else false
+    is_last_chance =
+      active.is_empty() and (at == people.size - 1 or book.authors().size < people.size)
+    is_retired = not is_last_chance and was_retired != (rng.below(4) == 0)
+    if is_retired and not was_retired { entry.retiring.push(name) }
+    if was_retired and not is_retired { entry.returning.push(name) }
+    if not is_retired { active.push(name) }
+  }
+
+  active
+}

@@ -36,6 +36,7 @@ pub fn royalty_rate(book: Book, product: Product) -> Portion {
 // The shares are in the order of the edition's authors.
 pub fn shares_of(book: Book, product: Product) -> Shares {
   claim result.parts.size == book.editions[product.edition].authors.size
+  claim if product.chapter is none { result == book.editions[product.edition].shares }
 
   edition = book.editions[product.edition]
   chapter = product.chapter else return edition.shares

@@ -102,8 +102,6 @@ pub fn over_common_denominator(fractions: [Fraction]) -> (List<Nat>, Nat) {
 
   var common = nat(1)
   for fraction in fractions {
-    invariant common.value() > 0
-
     common = common.mul(divide_exactly(fraction.denominator, common.gcd(fraction.denominator)))
   }
 

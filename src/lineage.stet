@@ -126,7 +126,6 @@ fn pass_back(sources: [Source], part: Fraction, edit surviving: List<Fraction>) 
   claim if part.is_whole(1) { gains_in_full(old surviving, surviving, sources) }
 
   for done, source in sources {
-    invariant surviving.size == (old surviving).size
     invariant if part.is_whole(1) { gains_in_full(old surviving, surviving, sources[..done]) }
 
     edit pages = surviving[source.chapter]

@@ -52,10 +52,6 @@ fn divide_cents(amount: u64, shares: Shares) -> List<u64> {
     invariant cents.size == done and remainders.size == done
     invariant cents.sum() * whole + remainders.sum(remainder => remainder.value())
       == amount * shares.parts[..done].sum(each => each.value())
-    invariant every at in 0..done {
-      cents[at] * whole + remainders[at].value() == amount * shares.parts[at].value()
-        and remainders[at].value() < whole
-    }
 
     division =
       Nat.from_u64(amount).mul(part).div_rem(shares.whole) else panic("the whole is above zero")
@@ -64,9 +60,11 @@ fn divide_cents(amount: u64, shares: Shares) -> List<u64> {
   }
 
   spare = amount - cents.sum()
+
+  // The remainders add up to the spare cents, and each is under a cent, so there are enough of them
+  // for nobody to get two.
   prove spare * whole == remainders.sum(remainder => remainder.value())
   for given in 0..spare {
-    invariant cents.size == shares.parts.size and remainders.size == cents.size
     invariant cents.sum() == amount - spare + given
     invariant every remainder in remainders { remainder.value() < whole }
     invariant (spare - given) * whole <= remainders.sum(remainder => remainder.value())

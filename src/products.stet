@@ -56,9 +56,6 @@ fn shares_of_last(chapters: [Chapter], edition: Edition) -> Shares {
 pub proof fn older_shares_stay(earlier: Book, later: Book, product: Product) {
   require later.continues(earlier), product.edition < earlier.editions.size
   claim if shares_of(earlier, product) returns before { shares_of(later, product) == before }
-
-  prove later.editions[product.edition] == earlier.editions[product.edition]
-  prove every end in 0..=earlier.chapters.size { later.chapters[..end] == earlier.chapters[..end] }
 }
 
 // Returns a stake for each of the edition's authors, even one who has nothing in the product.

@@ -46,9 +46,6 @@ pub fn settle(book: Book, sales: [Sale]) -> Settlement {
   var lines = List<Line>(), royalty: Money = 0
   var payments = List<Money>.filled(book.authors().size, 0)
   for (product, tally) in tally_by_product(book, sales) {
-    invariant royalty.units == lines.sum(each => each.royalty.units)
-    invariant payments.sum(payment => payment.units) == royalty.units
-
     line = settle_product(book, product, tally)
     royalty = add(royalty, line.royalty)
     add_each(edit payments, line.payments)

@@ -30,7 +30,9 @@ def make_book():
     editions = [{
         "name": "1",
         "royalty": "12.5%",
-        "contracts": [{"author": name, "floor": "1%", "step_down": ["2/3", "1/7"]} for name in active],
+        "contracts": [
+            {"author": name, "floor": "1%", "step_down": ["2/3", "1/7"]} for name in active
+        ],
         "chapters": [
             {"title": f"c{at}", "added": pages, "writers": {rng.choice(active): 1}}
             for at, pages in enumerate(lengths)

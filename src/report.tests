@@ -1,0 +1,180 @@
+// Bo, Cy and Di have retired by the second edition. Bo keeps nothing, Cy has a floor but no pages
+// left, and Di keeps half. Ed has a contract, but has never written anything.
+const departures = """
+  \{"title": "Stet", "editions": [
+    \{"name": "1", "royalty": "10%",
+     "contracts": [
+       \{"author": "Ann"},
+       \{"author": "Bo", "step_down": ["0"]},
+       \{"author": "Cy", "floor": "5%"},
+       \{"author": "Di", "step_down": ["1/2"]}],
+     "chapters": [
+       \{"title": "Basics", "added": 50, "writers": \{"Ann": 1}},
+       \{"title": "Types", "added": 50, "writers": \{"Bo": 3, "Di": 2}},
+       \{"title": "Applets", "added": 25, "writers": \{"Cy": 1}}]},
+    \{"name": "2", "royalty": "12.5%", "chapter_royalty": "40%",
+     "contracts": [\{"author": "Ed"}],
+     "retiring": ["Bo", "Cy", "Di"],
+     "chapters": [
+       \{"title": "Basics", "from": [\{"chapter": "Basics"}]},
+       \{"title": "Records", "from": [\{"chapter": "Types", "pages": 10}]},
+       \{"title": "Variants", "from": [\{"chapter": "Types", "pages": 40}]}]}]}
+  """
+
+fn settled(book: Book, rows: Str) -> Settlement {
+  sales.settle(book, sales.from_csv("edition,chapter,copies,receipts\n{rows}"))
+}
+
+fn statement_for(name: Str, rows: Str) -> Text {
+  book = Book.from_json(departures)
+  statements(book, settled(book, rows))[contracts.find_author(book.authors(), name)]
+}
+
+test "each product shows its own rate and payment, and the top shows their total" {
+  expect statement_for("Di", "2,Records,10,50\n2,,2000,80000\n1,,30,1000") == """
+    Stet: statement for Di
+    Payment: 1,020.00
+
+      edition 1 (copies: 30)
+        Royalty, 10% of 1,000.00    100.00
+        Contribution (pages: 20)  16.0000%
+        Share                     16.0000%
+        Payment                      16.00
+        Surviving pages: 20 of the 20 that you wrote for edition 1, "Types"
+
+      edition 2 (copies: 2,000)
+        Royalty, 12.5% of 80,000.00  10,000.00
+        Contribution (pages: 20)      20.0000%
+        Step-down to 50% of that     -10.0000%
+        Share                         10.0000%
+        Payment                       1,000.00
+        Surviving pages: 20 of the 20 that you wrote for edition 1, "Types"
+          then edition 2, "Records", "Variants"
+
+      edition 2, chapter "Records" (copies: 10)
+        Royalty, 40% of 50.00         20.00
+        Contribution (pages: 4)    40.0000%
+        Step-down to 50% of that  -20.0000%
+        Share                      20.0000%
+        Payment                        4.00
+        Surviving pages: 4 of the 20 that you wrote for edition 1, "Types"
+          then edition 2, "Records"
+
+    """
+}
+
+test "returns are shown with a minus sign, on a statement and in the summary" {
+  returns = "1,,-1200,-50000\n2,Basics,-1,-0.05"
+  expect statement_for("Ann", returns) == """
+    Stet: statement for Ann
+    Payment: -2,000.02
+
+      edition 1 (copies: -1,200)
+        Royalty, 10% of -50,000.00  -5,000.00
+        Contribution (pages: 50)     40.0000%
+        Share                        40.0000%
+        Payment                     -2,000.00
+        Surviving pages: 50 of the 50 that you wrote for edition 1, "Basics"
+
+      edition 2, chapter "Basics" (copies: -1)
+        Royalty, 40% of -0.05         -0.02
+        Contribution (pages: 50)  100.0000%
+        Share                     100.0000%
+        Payment                       -0.02
+        Surviving pages: 50 of the 50 that you wrote for edition 1, "Basics"
+          then edition 2, "Basics"
+
+    """
+
+  book = Book.from_json(departures)
+  expect summary(book, settled(book, returns)) == """
+    Stet: royalties
+
+    Product                      Copies    Receipts    Royalty
+    edition 1                    -1,200  -50,000.00  -5,000.00
+    edition 2, chapter "Basics"      -1       -0.05      -0.02
+    Total                                            -5,000.02
+
+    Author    Payment
+    Ann     -2,000.02
+    Bo      -1,200.00
+    Cy      -1,000.00
+    Di        -800.00
+    Ed           0.00
+
+    """
+}
+
+test "a product is shown to an author who has only a floor in it" {
+  expect statement_for("Cy", "2,,20,800\n2,Records,10,50") == """
+    Stet: statement for Cy
+    Payment: 5.00
+
+      edition 2 (copies: 20)
+        Royalty, 12.5% of 800.00         100.00
+        Contribution (pages: 0)         0.0000%
+        Adjustment to the floor of 5%  +5.0000%
+        Share                           5.0000%
+        Payment                            5.00
+
+    """
+}
+
+test "a product is shown to an author who has only what was redistributed" {
+  expect statement_for("Ann", "2,Records,10,50") == """
+    Stet: statement for Ann
+    Payment: 16.00
+
+      edition 2, chapter "Records" (copies: 10)
+        Royalty, 40% of 50.00        20.00
+        Contribution (pages: 0)    0.0000%
+        Redistribution           +80.0000%
+        Share                     80.0000%
+        Payment                      16.00
+
+    """
+}
+
+test "a product is shown to an author who has pages in it, but no share" {
+  expect statement_for("Bo", "2,,20,800\n2,Basics,1,5") == """
+    Stet: statement for Bo
+    Payment: 0.00
+
+      edition 2 (copies: 20)
+        Royalty, 12.5% of 800.00     100.00
+        Contribution (pages: 30)   30.0000%
+        Step-down to 0% of that   -30.0000%
+        Share                       0.0000%
+        Payment                        0.00
+        Surviving pages: 30 of the 30 that you wrote for edition 1, "Types"
+          then edition 2, "Records", "Variants"
+
+    """
+}
+
+test "an author with neither pages nor a share is shown no product" {
+  expect statement_for("Ed", "1,,30,1000\n2,,20,800\n2,Records,10,50")
+    == "Stet: statement for Ed\nPayment: 0.00\n"
+}
+
+test "a chapter's share that happens to equal the floor isn't put down to the floor" {
+  book = Book.from_json(departures.replace(`"author": "Ann"`, `"author": "Ann", "floor": "80%"`))
+  shown = statements(book, settled(book, "2,Records,10,50"))[0]
+  expect shown == statement_for("Ann", "2,Records,10,50")
+}
+
+test "an edition's table lists what was cut, and a chapter's doesn't" {
+  book = Book.from_json(departures)
+  expect shares_table(book, products.find(book, "2", none)) == """
+    Stet, edition 2 (pages: 100)
+    Author  Status               Pages  Contribution     Share  Exactly
+    Ann     active                  50      50.0000%  85.0000%  17/20
+    Bo      retired, keeps 0%       30      30.0000%   0.0000%  0
+    Cy      retired, keeps 100%      0       0.0000%   5.0000%  1/20
+    Di      retired, keeps 50%      20      20.0000%  10.0000%  1/10
+    Ed      active                   0       0.0000%   0.0000%  0
+    Cut: 25 pages of Applets
+
+    """
+  expect not shares_table(book, products.find(book, "2", "Basics")).contains("Cut")
+}

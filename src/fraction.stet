@@ -1,6 +1,9 @@
 // Exact fractions. Each edition multiplies the denominators of the one before, so they soon outgrow
 // an Int.
+part proofs/fraction
+
 import big { Nat }
+import ./rational { Rational }
 
 // A number that's zero or more. It's kept in lowest terms, so `==` compares values.
 pub type Fraction { pub readonly numerator: Nat, pub readonly denominator: Nat }
@@ -11,7 +14,15 @@ pub type Portion = Fraction where it.is_at_most(Fraction.one()), "can't be more 
 
 pub type Count = Int where it >= 0
 
-// Says that the fraction equals `top / bottom`. Proofs have only whole numbers.
+pub spec fn Fraction.value(self) -> Rational {
+  rational.ratio(@numerator.value(), @denominator.value())
+}
+
+pub spec fn sum_of(fractions: [Fraction]) -> Rational {
+  rational.sum(fractions, each => each.value())
+}
+
+// Says that the fraction equals `top / bottom`.
 pub spec fn Fraction.is_ratio(self, top: Int, bottom: Int) -> Bool {
   @numerator.value() * bottom == top * @denominator.value()
 }
@@ -37,6 +48,15 @@ fn divide_exactly(number: Nat, divisor: Nat) -> Nat {
 pub fn Fraction.new(top: Nat, bottom: Nat) -> Fraction {
   require not bottom.is_zero()
   claim result.is_ratio(top.value(), bottom.value())
+  claim result.value() == rational.ratio(top.value(), bottom.value()) by {
+    rational.ratios_equal(
+      result.numerator.value(),
+      result.denominator.value(),
+      top.value(),
+      bottom.value(),
+    )
+  }
+
   claim if bottom.value() == 1 { result.is_whole(top.value()) }
   claim if top.value() == bottom.value() { result.is_whole(1) }
 
@@ -47,26 +67,43 @@ pub fn Fraction.new(top: Nat, bottom: Nat) -> Fraction {
 }
 
 pub fn Fraction.whole(count: Count) -> Fraction {
+  claim result.value() == rational.whole(count)
+
+  proof rational.has_one_form(rational.whole(count), count, 1)
   Fraction { numerator: nat(count), denominator: nat(1) }
 }
 
 pub fn Fraction.zero() -> Fraction { Fraction.whole(0) }
 pub fn Fraction.one() -> Fraction { Fraction.whole(1) }
-pub fn Fraction.is_zero(self) -> Bool { @numerator.is_zero() }
+
+pub fn Fraction.is_zero(self) -> Bool {
+  claim result == (@value() == rational.whole(0))
+
+  proof rational.has_one_form(rational.whole(0), 0, @denominator.value())
+  @numerator.is_zero()
+}
 
 pub fn Fraction.is_at_most(self, other: Fraction) -> Bool {
   claim result == @is_no_more_than(other)
+  claim result == @value().is_at_most(other.value())
 
+  proof compare_values(self, other)
   @numerator.mul(other.denominator).compare(other.numerator.mul(@denominator)) <= 0
 }
 
 pub fn Fraction.plus(self, other: Fraction) -> Fraction {
+  claim result.value() == @value().plus(other.value())
+
+  proof combine_values(self, other)
   top = @numerator.mul(other.denominator).add(other.numerator.mul(@denominator))
   Fraction(top, @denominator.mul(other.denominator))
 }
 
 // Returns none if `other` is the larger.
 pub fn Fraction.minus(self, other: Fraction) -> Fraction? {
+  claim if result is some(rest) { rest.value().plus(other.value()) == @value() }
+
+  proof separate_values(self, other)
   top = try @numerator.mul(other.denominator).checked_sub(other.numerator.mul(@denominator))
   Fraction(top, @denominator.mul(other.denominator))
 }
@@ -76,19 +113,30 @@ pub fn Fraction.times(self, other: Fraction) -> Fraction {
     @numerator.value() * other.numerator.value(),
     @denominator.value() * other.denominator.value(),
   )
+  claim result.value() == @value().times(other.value())
 
+  proof combine_values(self, other)
   Fraction(@numerator.mul(other.numerator), @denominator.mul(other.denominator))
 }
 
 pub fn Fraction.over(self, divisor: Fraction) -> Fraction {
   require not divisor.is_zero()
+  claim result.value().times(divisor.value()) == @value()
 
+  proof separate_values(self, divisor)
   Fraction(@numerator.mul(divisor.denominator), @denominator.mul(divisor.numerator))
 }
 
 pub fn total(fractions: [Fraction]) -> Fraction {
+  claim result.value() == sum_of(fractions)
+
   var sum = Fraction.zero()
-  for fraction in fractions { sum = sum.plus(fraction) }
+  for done, fraction in fractions {
+    invariant sum.value() == sum_of(fractions[..done])
+
+    sum = sum.plus(fraction)
+  }
+
   sum
 }
 

@@ -3,6 +3,7 @@
 import ./fraction { Fraction, Portion }
 import ./names { Name }
 import ./problems { Problem }
+import ./rational { Rational }
 import ./shares { Shares }
 
 pub data Contract {
@@ -73,21 +74,55 @@ pub fn next_authors(
 
 // The part of their contribution that the author keeps in this edition.
 pub fn Author.keeps(self) -> Portion {
+  claim result.value() == @step()
+
   @contract.step_down.first_items(@editions_retired).last() else Fraction.one()
+}
+
+// The step of the contract that applies in this edition.
+pub spec fn Author.step(self) -> Rational {
+  steps = @contract.step_down
+  if @editions_retired == 0 or steps.is_empty() { return rational.whole(1) }
+  steps[min(@editions_retired, steps.size) - 1].value()
+}
+
+pub spec fn Author.stepped_down(self, contribution: Fraction) -> Rational {
+  contribution.value().times(@step())
+}
+
+// What the author is owed of a whole edition, once they've retired.
+pub spec fn Author.retirement_share(self, contribution: Fraction) -> Rational {
+  rational.larger(@stepped_down(contribution), @contract.floor.value())
 }
 
 // The share of an edition that the author gets whatever the others get.
 fn Author.guarantee(self, contribution: Fraction) -> Fraction {
   claim @contract.floor.is_no_more_than(result)
+  claim result.value()
+    == if @editions_retired > 0 { @retirement_share(contribution) } else { @contract.floor.value() }
 
   if not @is_retired() { return @contract.floor }
   stepped_down = contribution.times(@keeps())
   if stepped_down.is_at_most(@contract.floor) { @contract.floor } else { stepped_down }
 }
 
+// An active author counts by their contribution, unless no active author has any.
+pub spec fn weight_of(authors: [Author], contributions: [Fraction], at: Int) -> Rational {
+  require 0 <= at < authors.size, contributions.size == authors.size
+
+  if authors[at].editions_retired > 0 { return rational.whole(0) }
+  has_material = any other, author in authors {
+    author.editions_retired == 0 and contributions[other].numerator.value() > 0
+  }
+
+  if has_material { contributions[at].value() } else { rational.whole(1) }
+}
+
 // The proportions in which the active authors gain from step-downs and pay for floors.
 fn active_weights(authors: [Author], contributions: [Fraction]) -> List<Fraction> {
+  require contributions.size == authors.size
   claim result.size == authors.size
+  claim every at, weight in result { weight.value() == weight_of(authors, contributions, at) }
   claim every at, author in authors {
     if author.is_retired() { result[at].is_zero() }
   }
@@ -111,16 +146,26 @@ pub fn edition_shares(authors: [Author], contributions: [Fraction]) -> Shares {
     every at, author in authors { result.is_at_least(at, author.contract.floor) }
   }
 
-  // A retired author neither gains from a step-down nor pays for a floor.
+  // A retired author gets their stepped-down contribution or their floor, whichever is more. So
+  // they neither gain from a step-down nor pay for a floor.
   claim if succeeds {
     every at, author in authors {
-      if author.is_retired() { result.is_exactly(at, author.guarantee(contributions[at])) }
+      if author.editions_retired > 0 {
+        result.value(at) == author.retirement_share(contributions[at])
+      }
     }
   }
 
   guarantees = List.filled_by(authors.size, at => authors[at].guarantee(contributions[at]))
-  shares.with_minimums(guarantees, active_weights(authors, contributions))
+  divided = shares.with_minimums(guarantees, active_weights(authors, contributions))
     else fail Problem.overpromised(fraction.total(guarantees))
+  prove every at, author in authors {
+    if author.is_retired() { divided.value(at) == guarantees[at].value() }
+  } by {
+    guarantees[at].has_value(divided.parts[at].value(), divided.whole.value())
+  }
+
+  divided
 }
 
 // Floors don't cover a single chapter. What its retired authors give up goes to the active authors
@@ -130,9 +175,32 @@ pub fn chapter_shares(
   contributions: [Fraction],
   edition_contributions: [Fraction],
 ) -> Shares {
+  require contributions.size == authors.size, edition_contributions.size == authors.size
   claim result.parts.size == authors.size
+
+  // A retired author gets just their stepped-down contribution, and an active one never gets less
+  // than they contributed.
+  claim every at, author in authors {
+    author.is_fair_chapter_share(contributions[at], result.value(at))
+  }
+
+  // What's given up is divided in proportion to the weights.
+  claim any rate: Rational {
+    every at, author in authors {
+      result.value(at) == author.stepped_down(contributions[at])
+        .plus(weight_of(authors, edition_contributions, at).times(rate))
+    }
+  }
 
   kept = List.filled_by(authors.size, at => contributions[at].times(authors[at].keeps()))
   shares.spread(kept, active_weights(authors, edition_contributions))
     else panic("nobody keeps more than their contribution")
+}
+
+pub spec fn Author.is_fair_chapter_share(self, contribution: Fraction, share: Rational) -> Bool {
+  if @editions_retired > 0 {
+    share == @stepped_down(contribution)
+  } else {
+    contribution.value().is_at_most(share)
+  }
 }

@@ -43,6 +43,10 @@ pub spec fn Rational.is_at_most(self, other: Rational) -> Bool {
   @top * other.bottom <= other.top * @bottom
 }
 
+pub spec fn larger(a: Rational, b: Rational) -> Rational {
+  if a.is_at_most(b) { b } else { a }
+}
+
 pub spec fn sum<T: Exact>(items: [T], value: fn(T) -> Rational) -> Rational {
   last = items.last() else return whole(0)
   sum(items[..items.size - 1], value).plus(value(last))

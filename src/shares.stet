@@ -1,6 +1,9 @@
 // Ways to divide a whole among people, who are known here only by their positions.
+part proofs/shares
+
 import big { Nat }
 import ./fraction { Fraction }
+import ./rational { Rational }
 
 // The share at a position is its part divided by `whole`.
 pub type Shares { pub readonly parts: List<Nat>, pub readonly whole: Nat }
@@ -10,8 +13,15 @@ pub type Shares { pub readonly parts: List<Nat>, pub readonly whole: Nat }
 pub fn Shares.get(self, at: Size) -> Fraction {
   require at < @parts.size
   claim result.is_ratio(@parts[at].value(), @whole.value())
+  claim result.value() == @value(at)
 
   Fraction(@parts[at], @whole)
+}
+
+pub spec fn Shares.value(self, at: Int) -> Rational {
+  require 0 <= at < @parts.size
+
+  rational.ratio(@parts[at].value(), @whole.value())
 }
 
 pub spec fn Shares.is_at_least(self, at: Int, least: Fraction) -> Bool {
@@ -21,6 +31,13 @@ pub spec fn Shares.is_at_least(self, at: Int, least: Fraction) -> Bool {
 
 pub spec fn Shares.is_exactly(self, at: Int, share: Fraction) -> Bool {
   0 <= at < @parts.size and share.is_ratio(@parts[at].value(), @whole.value())
+}
+
+// Says that each share is its fixed share, and its weight at this rate on top.
+pub spec fn Shares.is_spread(self, fixed: [Fraction], weights: [Fraction], rate: Rational) -> Bool {
+  @parts.size == fixed.size and @parts.size == weights.size and every at in 0..fixed.size {
+    @value(at) == fixed[at].value().plus(weights[at].value().times(rate))
+  }
 }
 
 fn sum(numbers: [Nat]) -> Nat {
@@ -42,8 +59,21 @@ pub fn spread(fixed: [Fraction], weights: [Fraction]) -> Shares? {
     }
   }
 
+  // Nobody gets less than their fixed share, and only someone with a weight gets more.
+  claim if result is some(shares) {
+    every at, least in fixed {
+      least.value().is_at_most(shares.value(at))
+        and if weights[at].is_zero() { shares.value(at) == least.value() }
+    }
+  }
+
+  // Everyone's weight counts at the same rate.
+  claim if result is some(shares) {
+    any rate: Rational { shares.is_spread(fixed, weights, rate) }
+  }
+
   (fixed_parts, fixed_whole) = fraction.over_common_denominator(fixed)
-  (weight_parts, _) = fraction.over_common_denominator(weights)
+  (weight_parts, _weight_whole) = fraction.over_common_denominator(weights)
   rest = try fixed_whole.checked_sub(sum(fixed_parts))
   total_weight = sum(weight_parts)
   if total_weight.is_zero() { panic("someone has to take the rest") }
@@ -59,10 +89,39 @@ pub fn spread(fixed: [Fraction], weights: [Fraction]) -> Shares? {
       if weights[at].is_zero() { fixed[at].is_ratio(parts[at].value(), whole.value()) }
     }
 
+    invariant every at in 0..done {
+      parts[at].value()
+        == total_weight.value() * fixed_parts[at].value() + rest.value() * weight_parts[at].value()
+    }
+
     parts.push(total_weight.mul(fixed_parts[done]).add(rest.mul(weight_parts[done])))
   }
 
-  Shares { parts, whole }
+  shares = Shares { parts, whole }
+  spec rate = rational.ratio(rest.value() * _weight_whole.value(), shares.whole.value())
+  prove every at in 0..fixed.size {
+    shares.value(at) == fixed[at].value().plus(weights[at].value().times(rate))
+  } by {
+    fixed[at].has_value(total_weight.value() * fixed_parts[at].value(), shares.whole.value())
+    weights[at].has_value(weight_parts[at].value(), _weight_whole.value())
+    gains_by_weight(
+      total_weight.value() * fixed_parts[at].value(),
+      rest.value(),
+      shares.whole.value(),
+      weight_parts[at].value(),
+      _weight_whole.value(),
+    )
+  }
+
+  prove every at, least in fixed {
+    least.value().is_at_most(shares.value(at))
+      and if weights[at].is_zero() { shares.value(at) == least.value() }
+  } by {
+    rational.plus_never_lowers(least.value(), weights[at].value().times(rate))
+  }
+
+  prove shares.is_spread(fixed, weights, rate)
+  shares
 }
 
 // Divides the whole in proportion to the weights, except that whoever would fall below their

@@ -43,3 +43,10 @@ proof fn compare_values(left: Fraction, right: Fraction) {
     right.denominator.value(),
   )
 }
+
+pub proof fn Fraction.has_value(self, top: Int, bottom: Int) {
+  require top >= 0, bottom > 0, @is_ratio(top, bottom)
+  claim @value() == rational.ratio(top, bottom)
+
+  rational.ratios_equal(@numerator.value(), @denominator.value(), top, bottom)
+}

@@ -87,13 +87,25 @@ pub proof fn commute(a: Rational, b: Rational) {
   claim a.plus(b) == b.plus(a) and a.times(b) == b.times(a)
 }
 
-pub proof fn zero_and_one(a: Rational) {
-  claim a.plus(whole(0)) == a and whole(0).plus(a) == a
-  claim a.times(whole(1)) == a and whole(1).times(a) == a
-  claim a.times(whole(0)) == whole(0) and whole(0).times(a) == whole(0)
+pub proof fn plus_zero(a: Rational, b: Rational) {
+  about a.plus(b)
+  claim if a == whole(0) { a.plus(b) == b }
+  claim if b == whole(0) { a.plus(b) == a }
 
+  unfold a.plus(b)
   has_one_form(a, a.top, a.bottom)
-  has_one_form(whole(0), 0, a.bottom)
+  has_one_form(b, b.top, b.bottom)
+}
+
+pub proof fn times_zero_or_one(a: Rational, b: Rational) {
+  about a.times(b)
+  claim if a == whole(0) or b == whole(1) { a.times(b) == a }
+  claim if b == whole(0) or a == whole(1) { a.times(b) == b }
+
+  unfold a.times(b)
+  has_one_form(a, a.top, a.bottom)
+  has_one_form(b, b.top, b.bottom)
+  has_one_form(whole(0), 0, a.bottom * b.bottom)
 }
 
 pub proof fn plus_associates(a: Rational, b: Rational, c: Rational) {
@@ -134,4 +146,12 @@ pub proof fn distribute(a: Rational, b: Rational, factor: Rational) {
     a.top * top * (b.bottom * bottom) + b.top * top * (a.bottom * bottom),
     a.bottom * bottom * (b.bottom * bottom),
   )
+}
+
+pub proof fn plus_never_lowers(a: Rational, b: Rational) {
+  claim a.is_at_most(a.plus(b))
+
+  has_one_form(a, a.top, a.bottom)
+  unfold a.plus(b)
+  ratios_compare(a.top, a.bottom, a.top * b.bottom + b.top * a.bottom, a.bottom * b.bottom)
 }

@@ -23,7 +23,25 @@ pub fn Stake.pages(self) -> Fraction {
 // Surviving pages, and the later chapters through which they reached the product.
 pub data Origin { credit: Credit, route: List<Size> }
 
+pub spec fn Product.is_named(self, book: Book, edition_name: Name, chapter_title: Name?) -> Bool {
+  if book.editions.find_where(edition => edition.name == edition_name) != @edition { return false }
+  title = chapter_title else return @chapter is none
+  edition = book.editions[@edition]
+  chapters = book.chapters[edition.first..edition.end]
+  @chapter is some(at)
+    and chapters.find_where(chapter => chapter.title == title) is some(found)
+    and at == edition.first + found
+}
+
 pub fn find(book: Book, edition_name: Name, chapter_title: Name?) -> Product {
+  claim if succeeds {
+    every product: Product {
+      product.is_named(book, edition_name, chapter_title) == (product == result)
+    }
+  }
+
+  claim if succeeds { result.is_named(book, edition_name, chapter_title) }
+
   edition = book.find_edition(edition_name)
   Product { edition, chapter: chapter_title.map(title => book.find_chapter(edition, title)) }
 }

@@ -1,4 +1,5 @@
 // Turns sales into payments.
+import big
 import csv
 import ./book { Book }
 import ./money { Money }
@@ -38,14 +39,100 @@ pub type Settlement {
   // The payments equal the royalty to the cent.
   claim @royalty.units == @lines.sum(line => line.royalty.units)
   claim @payments.sum(payment => payment.units) == @royalty.units
+  // An author's total is the sum of that author's own payments.
+  claim every line in @lines { line.payments.size <= @payments.size }
+  claim every author, total in @payments { total.units == paid_to(author, @lines) }
+
+pub spec fn paid_to(author: Int, lines: [Line]) -> Int {
+  lines.sum(line => cents_at(line.payments, author))
+}
+
+// An author who joined in a later edition has no payment in an older one's list.
+pub spec fn cents_at(payments: [Money], author: Int) -> Int {
+  if 0 <= author < payments.size { payments[author].units } else { 0 }
+}
+
+// Says that the royalty is the receipts at the product's own rate, to the nearest cent.
+pub spec fn Line.has_own_rate(self, book: Book) -> Bool {
+  edition = book.editions.get(@product.edition) else return false
+  rate = if @product.chapter is none { edition.royalty } else { edition.chapter_royalty }
+  big.is_rounded_quotient(
+    @royalty.units,
+    @receipts.units * rate.numerator.value(),
+    rate.denominator.value(),
+    :half_up,
+  )
+}
+
+// Says that each payment is less than a cent from that author's share of the product's royalty.
+pub spec fn Line.has_own_shares(self, book: Book) -> Bool {
+  if not (products.shares_of(book, @product) returns _) { return false }
+  shares = products.shares_of(book, @product)
+  @payments.size == shares.parts.size and every at, payment in @payments {
+    money.is_within_a_cent(payment.units, @royalty.units, shares.parts[at], shares.whole)
+  }
+}
+
+pub spec fn Sale.is_of(self, book: Book, product: Product) -> Bool {
+  product.is_named(book, @edition, @chapter)
+}
+
+pub spec fn copies_of(book: Book, product: Product, sales: [Sale]) -> Int {
+  sales.sum(sale => if sale.is_of(book, product) { sale.copies } else { 0 })
+}
+
+pub spec fn receipts_of(book: Book, product: Product, sales: [Sale]) -> Int {
+  sales.sum(sale => if sale.is_of(book, product) { sale.receipts.units } else { 0 })
+}
 
 type Tally { copies: Int = 0, receipts: Money = 0 }
 
+spec fn Tally.adds_up(self, book: Book, product: Product, sales: [Sale]) -> Bool {
+  @copies == copies_of(book, product, sales)
+    and @receipts.units == receipts_of(book, product, sales)
+}
+
+spec fn Line.is_for(self, product: Product, tally: Tally) -> Bool {
+  @product == product and @copies == tally.copies and @receipts == tally.receipts
+}
+
 // Fails with a Problem if a sale isn't of this book, or a total is too large to hold.
 pub fn settle(book: Book, sales: [Sale]) -> Settlement {
+  // Each product that was sold has exactly one line.
+  claim if succeeds {
+    every sale in sales {
+      any line in result.lines { sale.is_of(book, line.product) }
+    }
+  }
+
+  claim if succeeds {
+    every at, line in result.lines {
+      every other in 0..at { result.lines[other].product != line.product }
+    }
+  }
+
+  // A line is paid by its own product's sales, rate and shares.
+  claim if succeeds {
+    every line in result.lines {
+      line.copies == copies_of(book, line.product, sales)
+        and line.receipts.units == receipts_of(book, line.product, sales)
+        and line.has_own_rate(book)
+        and line.has_own_shares(book)
+    }
+  }
+
   var lines = List<Line>(), royalty: Money = 0
   var payments = List<Money>.filled(book.authors().size, 0)
-  for (product, tally) in tally_by_product(book, sales) {
+  tallies = tally_by_product(book, sales)
+  for done, (product, tally) in tallies {
+    invariant lines.size == done
+    invariant every at, line in lines { line.is_for(tallies[at].0, tallies[at].1) }
+    invariant every line in lines { line.has_own_rate(book) and line.has_own_shares(book) }
+    invariant every line in lines { line.payments.size <= payments.size }
+    invariant every author, total in payments { total.units == paid_to(author, lines) }
+    invariant royalty.units == lines.sum(line => line.royalty.units)
+    invariant payments.sum(payment => payment.units) == royalty.units
+
     line = settle_product(book, product, tally)
     royalty = add(royalty, line.royalty)
     add_each(edit payments, line.payments)
@@ -57,8 +144,35 @@ pub fn settle(book: Book, sales: [Sale]) -> Settlement {
 
 // Sales are added up before anything is rounded, so it doesn't matter how they're split into rows.
 fn tally_by_product(book: Book, sales: [Sale]) -> List<(Product, Tally)> {
+  claim if succeeds {
+    every sale in sales {
+      any pair in result { sale.is_of(book, pair.0) }
+    }
+  }
+
+  claim if succeeds {
+    every at, pair in result {
+      every other in 0..at { result[other].0 != pair.0 }
+    }
+  }
+
+  claim if succeeds {
+    every pair in result { pair.1.adds_up(book, pair.0, sales) }
+  }
+
   var tallies = Map<Product, Tally>()
-  for sale in sales {
+  for done, sale in sales {
+    invariant every product, tally in tallies { tally.adds_up(book, product, sales[..done]) }
+    invariant every product: Product {
+      tallies.has(product)
+        or (copies_of(book, product, sales[..done]) == 0
+          and receipts_of(book, product, sales[..done]) == 0)
+    }
+
+    invariant every at in 0..done {
+      any product, _ in tallies { sales[at].is_of(book, product) }
+    }
+
     edit tally = tallies.get_or_insert(products.find(book, sale.edition, sale.chapter), Tally {})
     tally.copies = tally.copies.checked_add(sale.copies) else fail Problem.sales_too_large
     tally.receipts = add(tally.receipts, sale.receipts)
@@ -70,6 +184,8 @@ fn tally_by_product(book: Book, sales: [Sale]) -> List<(Product, Tally)> {
 }
 
 fn settle_product(book: Book, product: Product, tally: Tally) -> Line {
+  claim result.is_for(product, tally) and result.has_own_rate(book) and result.has_own_shares(book)
+
   royalty = money.royalty(tally.receipts, products.royalty_rate(book, product))
   payments = money.pay(royalty, products.shares_of(book, product))
   Line { product, copies: tally.copies, receipts: tally.receipts, royalty, payments }
@@ -81,6 +197,13 @@ fn add_each(edit totals: List<Money>, amounts: [Money]) {
   claim if succeeds {
     totals.sum(total => total.units)
       == (old totals).sum(total => total.units) + amounts.sum(amount => amount.units)
+  }
+
+  claim totals.size == (old totals).size
+  claim if succeeds {
+    amounts.size <= totals.size and every at, total in totals {
+      total.units == (old totals)[at].units + cents_at(amounts, at)
+    }
   }
 
   for at, amount in amounts { totals[at] = add(totals[at], amount) }

@@ -134,6 +134,7 @@ pub fn total(fractions: [Fraction]) -> Fraction {
   for done, fraction in fractions {
     invariant sum.value() == sum_of(fractions[..done])
 
+    proof rational.sum_next(fractions, done, each => each.value())
     sum = sum.plus(fraction)
   }
 

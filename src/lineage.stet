@@ -1,10 +1,11 @@
 // Traces the pages of a book or a chapter back to the people who wrote them. A list of chapters
 // here holds those of every edition so far, oldest first, and a chapter is known by its position in
 // it.
-part proofs/lineage
+part proofs/lineage, proofs/pages
 
 import ./fraction { Fraction }
 import ./names { Name }
+import ./rational { Rational }
 
 pub type Pages = Int where it >= 1
 
@@ -23,16 +24,55 @@ pub data Chapter {
   writings: List<Writing>,
 }
 
+// Says that each of the chapter's pages was either kept from a source or written for it.
+pub spec fn Chapter.is_accounted_for(self) -> Bool {
+  pages_taken(@sources).times(@kept.value()).plus(pages_written(@writings))
+    == rational.whole(@pages)
+}
+
+pub spec fn pages_taken(sources: [Source]) -> Rational {
+  rational.sum(sources, source => rational.whole(source.pages))
+}
+
+pub spec fn pages_written(writings: [Writing]) -> Rational {
+  rational.sum(writings, writing => writing.pages.value())
+}
+
+pub spec fn length_of(chapters: [Chapter]) -> Rational {
+  rational.whole(chapters.sum(chapter => chapter.pages))
+}
+
 // What survives of the pages that an author wrote for a chapter.
 pub data Credit { author: Size, chapter: Size, written: Fraction, surviving: Fraction }
+
+pub spec fn pages_credited(credits: [Credit]) -> Rational {
+  rational.sum(credits, credit => credit.surviving.value())
+}
+
+pub spec fn pages_credited_to(author: Int, credits: [Credit]) -> Rational {
+  last = credits.last() else return rational.whole(0)
+  earlier = pages_credited_to(author, credits[..credits.size - 1])
+  if last.author == author { earlier.plus(last.surviving.value()) } else { earlier }
+}
 
 // Credits every page of `chapters[first..]`, which are all of one edition. The newest writing comes
 // first, and writing of which nothing survives is left out.
 pub fn trace_credits(chapters: [Chapter], first: Size) -> List<Credit> {
   require first <= chapters.size
 
+  // No page is lost or credited twice.
+  spec is_sound = every chapter in chapters { chapter.is_accounted_for() }
+  claim if is_sound { pages_credited(result) == length_of(chapters[first..]) }
+
   var walk = Walk.start(chapters, first)
-  for chapter in reverse chapters { walk = walk.step(chapter) }
+  proof starts_with_length(walk.surviving, chapters, first)
+  for _left, chapter in reverse chapters {
+    invariant walk.surviving.size == _left
+    invariant if is_sound { walk.all_pages() == length_of(chapters[first..]) }
+
+    walk = walk.step(chapter)
+  }
+
   walk.credits
 }
 
@@ -103,47 +143,136 @@ fn Walk.step(take self, chapter: Chapter) -> Walk {
       and gains_in_full(old @surviving, result.surviving, chapter.sources)
   }
 
+  claim if chapter.is_accounted_for() { result.all_pages() == (old self).all_pages() }
+
   pages = @surviving.pop() else panic("there's a number for each chapter")
+  prove fraction.sum_of(old @surviving) == fraction.sum_of(@surviving).plus(pages.value())
   if pages.is_zero() { return self }
 
   part = pages.over(Fraction.whole(chapter.pages))
+  proof step_balances(chapter, part.value(), fraction.sum_of(@surviving), pages_credited(@credits))
   pass_back(chapter.sources, part.times(chapter.kept), edit @surviving)
-  for writing in chapter.writings {
-    @credits.push(Credit {
-      author: writing.author,
-      chapter: @surviving.size,
-      written: writing.pages,
-      surviving: writing.pages.times(part),
-    })
-  }
-
+  credit_writers(chapter.writings, @surviving.size, part, edit @credits)
   self
+}
+
+// Credits this part of what was written for a chapter.
+fn credit_writers(writings: [Writing], chapter: Size, part: Fraction, edit credits: List<Credit>) {
+  claim if writings.is_empty() { credits == old credits }
+  claim pages_credited(credits)
+    == pages_credited(old credits).plus(pages_written(writings).times(part.value()))
+
+  for done, writing in writings {
+    invariant pages_credited(credits)
+      == pages_credited(old credits).plus(pages_written(writings[..done]).times(part.value()))
+
+    surviving = writing.pages.times(part)
+    credit = Credit { author: writing.author, chapter, written: writing.pages, surviving }
+    proof {
+      rational.sum_pushed(credits, credit, each => each.surviving.value())
+      rational.scaled_sum_next(
+        writings,
+        done,
+        pages_credited(old credits),
+        part.value(),
+        each => each.pages.value(),
+      )
+    }
+
+    credits.push(credit)
+  }
 }
 
 // Adds this part of each source's pages to what survives of the chapter that they came from.
 fn pass_back(sources: [Source], part: Fraction, edit surviving: List<Fraction>) {
   claim surviving.size == (old surviving).size
   claim if part.is_whole(1) { gains_in_full(old surviving, surviving, sources) }
+  claim fraction.sum_of(surviving)
+    == fraction.sum_of(old surviving).plus(pages_taken(sources).times(part.value()))
 
   for done, source in sources {
     invariant if part.is_whole(1) { gains_in_full(old surviving, surviving, sources[..done]) }
+    invariant fraction.sum_of(surviving)
+      == fraction.sum_of(old surviving).plus(pages_taken(sources[..done]).times(part.value()))
 
+    spec before = surviving
     edit pages = surviving[source.chapter]
     pages = pages.plus(part.times(Fraction.whole(source.pages)))
+    proof {
+      taken = rational.whole(source.pages)
+      rational.commute(part.value(), taken)
+      rational.sum_gains(
+        before,
+        surviving,
+        source.chapter,
+        taken.times(part.value()),
+        each => each.value(),
+      )
+      rational.scaled_sum_next(
+        sources,
+        done,
+        fraction.sum_of(old surviving),
+        part.value(),
+        each => rational.whole(each.pages),
+      )
+    }
   }
 }
 
 // Returns each author's part of all the credited pages.
 pub fn contributions(credits: [Credit], author_count: Size) -> List<Fraction> {
   claim result.size == author_count
+  claim are_parts_of(result, credits)
+  claim if author_count > 0 { fraction.sum_of(result) == rational.whole(1) }
 
-  var pages = List.filled(author_count, Fraction.zero())
-  for credit in credits {
-    pages[credit.author] = pages[credit.author].plus(credit.surviving)
+  pages = pages_by_author(credits, author_count)
+  all_pages = fraction.total(pages)
+  parts = pages.map(own => own.over(all_pages))
+  proof if author_count > 0 {
+    prove parts[0].value().times(all_pages.value()) == pages[0].value()
+    rational.sum_scales(parts, pages, all_pages.value(), each => each.value(), each => each.value())
+    rational.times_cancels(fraction.sum_of(parts), rational.whole(1), all_pages.value())
   }
 
-  all_pages = fraction.total(pages)
-  pages.map(own => own.over(all_pages))
+  parts
+}
+
+// Says that each author's contribution is their own pages as a part of all that are credited.
+pub spec fn are_parts_of(parts: [Fraction], credits: [Credit]) -> Bool {
+  every author, part in parts {
+    part.value().times(pages_credited(credits)) == pages_credited_to(author, credits)
+  }
+}
+
+fn pages_by_author(credits: [Credit], author_count: Size) -> List<Fraction> {
+  claim result.size == author_count and fraction.sum_of(result) == pages_credited(credits)
+  claim every author, own in result { own.value() == pages_credited_to(author, credits) }
+
+  var pages = List.filled(author_count, Fraction.zero())
+  proof sum_of_zeros(pages)
+  for done, credit in credits {
+    invariant pages.size == author_count
+      and fraction.sum_of(pages) == pages_credited(credits[..done])
+    invariant every author, own in pages {
+      own.value() == pages_credited_to(author, credits[..done])
+    }
+
+    spec before = pages
+    pages[credit.author] = pages[credit.author].plus(credit.surviving)
+    proof {
+      prove credits[..done + 1][..done] == credits[..done]
+      rational.sum_gains(
+        before,
+        pages,
+        credit.author,
+        credit.surviving.value(),
+        each => each.value(),
+      )
+      rational.sum_next(credits, done, each => each.surviving.value())
+    }
+  }
+
+  pages
 }
 
 // For each chapter, returns the later ones through which its material reaches `chapters[first..]`,

@@ -21,6 +21,22 @@ spec fn has_passed(walk: Walk, chapters: [Chapter], first: Int, left: Int) -> Bo
     }
 }
 
+proof fn passes_untouched(chapters: [Chapter], previous: Size, first: Size, done: Size) {
+  require only_rearranges(chapters, previous, first), done <= chapters.size - first
+  require trace_credits(chapters, first) returns _
+  decreases done
+  claim has_passed(
+    trace_credits.given(chapters, first).after(done).walk,
+    chapters,
+    first,
+    chapters.size - done,
+  )
+
+  prove trace_credits.given(chapters, first).reaches(done)
+
+  if done > 0 { passes_untouched(chapters, previous, first, done - 1) }
+}
+
 proof fn walks_meet(chapters: [Chapter], previous: Size, first: Size) {
   require only_rearranges(chapters, previous, first)
   require trace_credits(chapters, first) returns _
@@ -28,14 +44,7 @@ proof fn walks_meet(chapters: [Chapter], previous: Size, first: Size) {
   claim trace_credits(chapters, first) == trace_credits(chapters[..first], previous)
 
   spec moved = chapters.size - first
-  prove every done in 0..moved + 1 {
-    has_passed(
-      trace_credits.given(chapters, first).after(done).walk,
-      chapters,
-      first,
-      chapters.size - done,
-    )
-  }
+  passes_untouched(chapters, previous, first, moved)
 
   spec passed = trace_credits.given(chapters, first).after(moved).walk
   spec start = trace_credits.given(chapters[..first], previous).after(0).walk

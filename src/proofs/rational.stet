@@ -155,3 +155,95 @@ pub proof fn plus_never_lowers(a: Rational, b: Rational) {
   unfold a.plus(b)
   ratios_compare(a.top, a.bottom, a.top * b.bottom + b.top * a.bottom, a.bottom * b.bottom)
 }
+
+pub proof fn plus_swaps(a: Rational, b: Rational, c: Rational) {
+  claim a.plus(b).plus(c) == a.plus(c).plus(b)
+
+  plus_associates(a, b, c)
+  plus_associates(a, c, b)
+  commute(b, c)
+}
+
+pub proof fn times_cancels(a: Rational, b: Rational, factor: Rational) {
+  require factor != whole(0), a.times(factor) == b.times(factor)
+  claim a == b
+
+  has_one_form(factor, factor.top, factor.bottom)
+  has_one_form(whole(0), 0, factor.bottom)
+  prove factor.top > 0
+  inverse = ratio(factor.bottom, factor.top)
+  ratios_multiply(factor.top, factor.bottom, factor.bottom, factor.top)
+  has_one_form(whole(1), factor.top * factor.bottom, factor.bottom * factor.top)
+  times_associates(a, factor, inverse)
+  times_associates(b, factor, inverse)
+}
+
+pub proof fn sum_next<T: Exact>(items: [T], done: Int, value: fn(T) -> Rational) {
+  require 0 <= done < items.size
+  claim sum(items[..done + 1], value) == sum(items[..done], value).plus(value(items[done]))
+
+  prove identical(items[..done + 1][..done], items[..done])
+}
+
+pub proof fn sum_pushed<T: Exact>(items: [T], item: T, value: fn(T) -> Rational) {
+  claim sum(items + [item], value) == sum(items, value).plus(value(item))
+
+  prove identical((items + [item])[..items.size], items)
+}
+
+// One more pass of a loop that adds a multiple of each item to a total.
+pub proof fn scaled_sum_next<T: Exact>(
+  items: [T],
+  done: Int,
+  start: Rational,
+  factor: Rational,
+  value: fn(T) -> Rational,
+) {
+  require 0 <= done < items.size
+  claim start.plus(sum(items[..done + 1], value).times(factor))
+    == start.plus(sum(items[..done], value).times(factor)).plus(value(items[done]).times(factor))
+
+  sum_next(items, done, value)
+  distribute(sum(items[..done], value), value(items[done]), factor)
+  plus_associates(start, sum(items[..done], value).times(factor), value(items[done]).times(factor))
+}
+
+pub proof fn sum_scales<A: Exact, B: Exact>(
+  items: [A],
+  scaled: [B],
+  factor: Rational,
+  value: fn(A) -> Rational,
+  scaled_value: fn(B) -> Rational,
+) {
+  require items.size == scaled.size
+  require every at, item in items { value(item).times(factor) == scaled_value(scaled[at]) }
+  claim sum(items, value).times(factor) == sum(scaled, scaled_value)
+
+  if items.size > 0 {
+    last = items.size - 1
+    sum_scales(items[..last], scaled[..last], factor, value, scaled_value)
+    distribute(sum(items[..last], value), value(items[last]), factor)
+  }
+}
+
+pub proof fn sum_gains<T: Exact>(
+  before: [T],
+  after: [T],
+  changed: Int,
+  gain: Rational,
+  value: fn(T) -> Rational,
+) {
+  require before.size == after.size, 0 <= changed < before.size
+  require value(after[changed]) == value(before[changed]).plus(gain)
+  require every at, item in before { at == changed or value(after[at]) == value(item) }
+  claim sum(after, value) == sum(before, value).plus(gain)
+
+  last = before.size - 1
+  if changed == last {
+    sum_scales(before[..last], after[..last], whole(1), value, value)
+    plus_associates(sum(before[..last], value), value(before[last]), gain)
+  } else {
+    sum_gains(before[..last], after[..last], changed, gain, value)
+    plus_swaps(sum(before[..last], value), gain, value(before[last]))
+  }
+}

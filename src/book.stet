@@ -6,6 +6,7 @@ import ./fraction { Count, Fraction, Portion }
 import ./lineage { Chapter, Pages, Source, Writing }
 import ./names { Name }
 import ./problems { Problem, Refusal }
+import ./rational
 import ./shares { Shares }
 
 pub type Book {
@@ -14,7 +15,13 @@ pub type Book {
   pub readonly chapters: List<Chapter> = [],  // of all the editions, oldest first
   untaken: List<Count> = [],                  // each chapter's pages that no later one has taken
 }
-  claim every edition in @editions { edition.first <= edition.end <= @chapters.size }
+  claim every edition in @editions { edition.first < edition.end <= @chapters.size }
+  // Every page was either kept from an earlier chapter or written by someone.
+  claim every chapter in @chapters { chapter.is_accounted_for() }
+  // The contributions that an edition holds are always those that its chapters give.
+  claim every edition in @editions {
+    lineage.are_contributions(edition.contributions, @chapters[..edition.end], edition.first)
+  }
 
 pub type Edition {
   pub readonly name: Name,
@@ -29,6 +36,15 @@ pub type Edition {
   // Every author has a share, and none is below that author's floor.
   claim @shares.parts.size == @authors.size
   claim every at, author in @authors { @shares.is_at_least(at, author.contract.floor) }
+  // Every author has a contribution, and they total one.
+  claim @contributions.size == @authors.size
+    and fraction.sum_of(@contributions) == rational.whole(1)
+  // A retired author gets their stepped-down contribution or their floor, whichever is more.
+  claim every at, author in @authors {
+    if author.editions_retired > 0 {
+      @shares.value(at) == author.retirement_share(@contributions[at])
+    }
+  }
 
 pub fn Book.new(title: Name) -> Book { Book { title } }
 
@@ -97,10 +113,17 @@ fn Book.make_chapters(
   authors: [Author],
   edit untaken: List<Count>,
 ) -> List<Chapter> {
+  claim if succeeds { result.size == entry.chapters.size and result.size > 0 }
+  claim if succeeds {
+    every chapter in result { chapter.is_accounted_for() }
+  }
+
   if entry.chapters.is_empty() { fail Refusal { edition: entry.name, problem: :no_chapters } }
 
   var chapters = List<Chapter>()
   for chapter in entry.chapters {
+    invariant every made in chapters { made.is_accounted_for() }
+
     {
       if chapters.any(other => other.title == chapter.title) { fail Problem.two_chapters }
       var sources = List<Source>()
@@ -135,10 +158,14 @@ fn make_chapter(
   take sources: List<Source>,
   authors: [Author],
 ) -> Chapter {
+  claim if succeeds { result.is_accounted_for() }
+
   if sources.is_empty() and not entry.rewritten.is_zero() { fail Problem.nothing_to_rewrite }
 
   var length: Int = entry.added
-  for source in sources {
+  for done, source in sources {
+    invariant length == entry.added + sources[..done].sum(each => each.pages)
+
     length = length.checked_add(source.pages) else fail Problem.too_long
   }
 
@@ -147,19 +174,31 @@ fn make_chapter(
   rewritten = entry.rewritten.times(Fraction.whole(pages - entry.added))
   writings = divide_writing(rewritten.plus(Fraction.whole(entry.added)), entry, authors)
   kept = Fraction.one().minus(entry.rewritten) else panic("a portion is at most one")
+  proof lineage.rewriting_keeps_length(sources, kept.value(), entry.rewritten.value(), entry.added)
   Chapter { edition, title: entry.title, pages, sources, kept, writings }
 }
 
 fn divide_writing(pages: Fraction, entry: ChapterEntry, authors: [Author]) -> List<Writing> {
+  claim if succeeds { lineage.pages_written(result) == pages.value() }
+
   if entry.writers.is_empty() and not pages.is_zero() { fail Problem.no_writers }
   if pages.is_zero() and not entry.writers.is_empty() { fail Problem.nothing_written }
 
-  total_weight = fraction.total(entry.writers.map((_, weight) => Fraction.whole(weight)))
-  entry.writers.map((name, weight) => {
+  weights = entry.writers.map((_, weight) => Fraction.whole(weight))
+  total_weight = fraction.total(weights)
+  writings = entry.writers.map((name, weight) => {
     author = contracts.find_author(authors, name)
     if authors[author].is_retired() { fail Problem.retired_writer(name) }
     Writing { author, pages: pages.times(Fraction.whole(weight)).over(total_weight) }
   })
+
+  proof if not writings.is_empty() {
+    prove writings[0].pages.value().times(total_weight.value())
+      == pages.value().times(weights[0].value())
+    lineage.weights_divide_all(pages.value(), weights, writings)
+  }
+
+  writings
 }
 
 pub fn Book.find_edition(self, name: Name) -> Size {

@@ -66,8 +66,8 @@ pub fn trace_credits(chapters: [Chapter], first: Size) -> List<Credit> {
 
   var walk = Walk.start(chapters, first)
   proof starts_with_length(walk.surviving, chapters, first)
-  for _left, chapter in reverse chapters {
-    invariant walk.surviving.size == _left
+  for left, chapter in reverse chapters {
+    invariant walk.surviving.size == left
     invariant if is_sound { walk.all_pages() == length_of(chapters[first..]) }
 
     walk = walk.step(chapter)
@@ -242,6 +242,13 @@ pub spec fn are_parts_of(parts: [Fraction], credits: [Credit]) -> Bool {
   every author, part in parts {
     part.value().times(pages_credited(credits)) == pages_credited_to(author, credits)
   }
+}
+
+// Says that these are the authors' contributions to `chapters[first..]`.
+pub spec fn are_contributions(parts: [Fraction], chapters: [Chapter], first: Size) -> Bool {
+  first <= chapters.size
+    and trace_credits(chapters, first) returns _
+    and are_parts_of(parts, trace_credits(chapters, first))
 }
 
 fn pages_by_author(credits: [Credit], author_count: Size) -> List<Fraction> {

@@ -4,6 +4,7 @@ import ./contracts { Author }
 import ./fraction { Fraction, Portion }
 import ./lineage { Chapter, Credit }
 import ./names { Name }
+import ./rational { Rational }
 import ./shares { Shares }
 
 // A whole edition, or one of its chapters. Both are positions in the book that it was found in.
@@ -17,7 +18,21 @@ pub data Stake {
 }
 
 pub fn Stake.pages(self) -> Fraction {
-  fraction.total(@ancestry.map(origin => origin.credit.surviving))
+  claim result.value() == pages_in(@ancestry)
+
+  surviving = @ancestry.map(origin => origin.credit.surviving)
+  proof rational.sum_scales(
+    @ancestry,
+    surviving,
+    rational.whole(1),
+    origin => origin.credit.surviving.value(),
+    each => each.value(),
+  )
+  fraction.total(surviving)
+}
+
+pub spec fn pages_in(ancestry: [Origin]) -> Rational {
+  rational.sum(ancestry, origin => origin.credit.surviving.value())
 }
 
 // Surviving pages, and the later chapters through which they reached the product.
@@ -78,6 +93,35 @@ pub proof fn older_shares_stay(earlier: Book, later: Book, product: Product) {
 
 // Returns a stake for each of the edition's authors, even one who has nothing in the product.
 pub fn stakes(book: Book, product: Product) -> List<Stake> {
+  spec sold = book.editions[product.edition]
+  spec length = match product.chapter {
+    some(at) => rational.whole(book.chapters[at].pages)
+    none => lineage.length_of(book.chapters[sold.first..sold.end])
+  }
+
+  // Each stake has its own author, and the share by which they're paid.
+  claim result.size == sold.authors.size
+  claim every at, stake in result {
+    stake.author == sold.authors[at] and stake.share.value() == shares_of(book, product).value(at)
+  }
+
+  // Every page is credited once: the contributions total one, and an ancestry's pages are just that
+  // part of the product's length.
+  claim rational.sum(result, stake => stake.contribution.value()) == rational.whole(1)
+  claim every stake in result {
+    pages_in(stake.ancestry) == stake.contribution.value().times(length)
+  }
+
+  // The share follows from the contribution that's shown beside it.
+  claim every stake in result {
+    if product.chapter is not none {
+      stake.author.is_fair_chapter_share(stake.contribution, stake.share.value())
+    } else {
+      stake.author.editions_retired == 0
+        or stake.share.value() == stake.author.retirement_share(stake.contribution)
+    }
+  }
+
   edition = book.editions[product.edition]
   (first, end) = product.chapter.map(at => (at, at + 1)) else (edition.first, edition.end)
   credits = lineage.trace_credits(book.chapters[..end], first)
@@ -85,16 +129,65 @@ pub fn stakes(book: Book, product: Product) -> List<Stake> {
   contributions = lineage.contributions(credits, edition.authors.size)
   product_shares = shares_of(book, product)
 
-  var found = List.filled_by(edition.authors.size, at => Stake {
+  ancestries = ancestries_of(credits, routes, edition.authors.size)
+  found = List.filled_by(edition.authors.size, at => Stake {
     author: edition.authors[at],
     contribution: contributions[at],
     share: product_shares.get(at),
-    ancestry: [],
+    ancestry: ancestries[at],
   })
 
-  for credit in reverse credits {
-    found[credit.author].ancestry.push(Origin { credit, route: routes[credit.chapter] })
+  proof rational.sum_scales(
+    contributions,
+    found,
+    rational.whole(1),
+    each => each.value(),
+    stake => stake.contribution.value(),
+  )
+  prove lineage.pages_credited(credits) == length
+  prove every at, part in contributions {
+    if product.chapter is none { part.value() == edition.contributions[at].value() }
+  } by {
+    rational.times_cancels(part.value(), edition.contributions[at].value(), length)
   }
 
   found
+}
+
+// Sorts the credits by author, with the oldest first.
+fn ancestries_of(
+  credits: [Credit],
+  routes: [List<Size>],
+  author_count: Size,
+) -> List<List<Origin>> {
+  claim result.size == author_count
+  claim every author, ancestry in result {
+    pages_in(ancestry) == lineage.pages_credited_to(author, credits)
+  }
+
+  var ancestries = List.filled(author_count, List<Origin>())
+  for left, credit in reverse credits {
+    invariant ancestries.size == author_count
+    invariant every author, ancestry in ancestries {
+      lineage.pages_credited_to(author, credits[..left]).plus(pages_in(ancestry))
+        == lineage.pages_credited_to(author, credits)
+    }
+
+    origin = Origin { credit, route: routes[credit.chapter] }
+    proof if credit.author < author_count {
+      own = ancestries[credit.author]
+      prove credits[..left + 1][..left] == credits[..left]
+      rational.sum_pushed(own, origin, each => each.credit.surviving.value())
+      rational.commute(pages_in(own), credit.surviving.value())
+      rational.plus_associates(
+        lineage.pages_credited_to(credit.author, credits[..left]),
+        credit.surviving.value(),
+        pages_in(own),
+      )
+    }
+
+    ancestries[credit.author].push(origin)
+  }
+
+  ancestries
 }

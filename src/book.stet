@@ -1,4 +1,6 @@
 // A book and its editions. This is where a user of the library starts.
+part proofs/book
+
 import json
 import ./contracts { Author }
 import ./entries { BookEntry, ChapterEntry, EditionEntry, SourceEntry }
@@ -16,12 +18,24 @@ pub type Book {
   untaken: List<Count> = [],                  // each chapter's pages that no later one has taken
 }
   claim every edition in @editions { edition.first < edition.end <= @chapters.size }
+  claim @chapters.size == (@editions.last()?.end else 0)
+  // A name means one edition, and a title one chapter of it.
+  claim every at, edition in @editions {
+    every other in 0..at { @editions[other].name != edition.name }
+  }
+  claim every edition in @editions { have_own_titles(@chapters[edition.first..edition.end]) }
   // Every page was either kept from an earlier chapter or written by someone.
   claim every chapter in @chapters { chapter.is_accounted_for() }
   // The contributions that an edition holds are always those that its chapters give.
   claim every edition in @editions {
     lineage.are_contributions(edition.contributions, @chapters[..edition.end], edition.first)
   }
+
+spec fn have_own_titles(chapters: [Chapter]) -> Bool {
+  every at, chapter in chapters {
+    every other in 0..at { chapters[other].title != chapter.title }
+  }
+}
 
 pub type Edition {
   pub readonly name: Name,
@@ -68,6 +82,19 @@ pub spec fn Book.continues(self, earlier: Book) -> Bool {
 pub fn Book.add_edition(edit self, entry: EditionEntry) {
   claim if fails { identical(self, old self) }
   claim @continues(old self)
+  claim if succeeds { @editions.size == (old @editions).size + 1 }
+
+  // Everyone keeps their position, which is how contributions, shares and payments know them.
+  claim if succeeds and (old @editions).last() is some(previous) {
+    contracts.keep_places(previous.authors, @editions[@editions.size - 1].authors)
+  }
+
+  // Moving, splitting or merging chapters without rewriting them changes nobody's contribution.
+  claim if succeeds and (old @editions).last() is some(previous) {
+    if entry.only_rearranges(previous.name, (old @chapters)[previous.first..]) {
+      lineage.are_unchanged(previous.contributions, @editions[@editions.size - 1].contributions)
+    }
+  }
 
   if @editions.any(edition => edition.name == entry.name) {
     fail Refusal { edition: entry.name, problem: :two_editions }
@@ -89,6 +116,15 @@ pub fn Book.add_edition(edit self, entry: EditionEntry) {
     lineage.contributions(lineage.trace_credits(chapters, @chapters.size), authors.size)
   edition_shares = contracts.edition_shares(authors, contributions) catch problem {
     fail Refusal { edition: entry.name, problem }
+  }
+
+  prove chapters[..@chapters.size] == @chapters and chapters[@chapters.size..] == added
+  proof if @editions.last() is some(previous)
+      and entry.only_rearranges(previous.name, @chapters[previous.first..]) {
+    makes_rearrangement(self, previous, entry, chapters)
+    lineage.moving_changes_no_contribution(
+      chapters, previous.first, @chapters.size, previous.contributions, contributions,
+    )
   }
 
   @editions.push(Edition {
@@ -114,6 +150,11 @@ fn Book.make_chapters(
   edit untaken: List<Count>,
 ) -> List<Chapter> {
   claim if succeeds { result.size == entry.chapters.size and result.size > 0 }
+  claim if succeeds { have_own_titles(result) }
+  claim if succeeds {
+    every at, chapter in result { @is_made_from(chapter, entry.chapters[at]) }
+  }
+
   claim if succeeds {
     every chapter in result { chapter.is_accounted_for() }
   }
@@ -121,13 +162,14 @@ fn Book.make_chapters(
   if entry.chapters.is_empty() { fail Refusal { edition: entry.name, problem: :no_chapters } }
 
   var chapters = List<Chapter>()
-  for chapter in entry.chapters {
+  for done, chapter in entry.chapters {
+    invariant chapters.size == done and have_own_titles(chapters)
+    invariant every at, made in chapters { @is_made_from(made, entry.chapters[at]) }
     invariant every made in chapters { made.is_accounted_for() }
 
     {
       if chapters.any(other => other.title == chapter.title) { fail Problem.two_chapters }
-      var sources = List<Source>()
-      for source in chapter.from { sources.push(@take_pages(source, edit untaken)) }
+      sources = @take_sources(chapter.from, edit untaken)
       chapters.push(make_chapter(chapter, @editions.size, sources, authors))
     } catch problem {
       fail Refusal { edition: entry.name, chapter: chapter.title, problem }
@@ -137,8 +179,23 @@ fn Book.make_chapters(
   chapters
 }
 
+fn Book.take_sources(self, wanted: [SourceEntry], edit untaken: List<Count>) -> List<Source> {
+  claim if succeeds { @are_meant_by(result, wanted) }
+
+  var sources = List<Source>()
+  for done, source in wanted {
+    invariant @are_meant_by(sources, wanted[..done])
+
+    sources.push(@take_pages(source, edit untaken))
+  }
+
+  sources
+}
+
 // A page can be taken only once, or its writer would be credited twice.
 fn Book.take_pages(self, source: SourceEntry, edit untaken: List<Count>) -> Source {
+  claim if succeeds { @is_meant_by(result, source) }
+
   edition = match source.edition {
     some(name) => @find_edition(name)
     none => Size.of(@editions.size - 1) else fail Problem.no_earlier_edition
@@ -158,7 +215,8 @@ fn make_chapter(
   take sources: List<Source>,
   authors: [Author],
 ) -> Chapter {
-  claim if succeeds { result.is_accounted_for() }
+  claim if succeeds { result.is_accounted_for() and result.sources == old sources }
+  claim if succeeds and entry.is_unwritten() { result.is_untouched() }
 
   if sources.is_empty() and not entry.rewritten.is_zero() { fail Problem.nothing_to_rewrite }
 

@@ -31,6 +31,11 @@ pub fn find_author(authors: [Author], name: Name) -> Size {
   authors.find_where(author => author.name() == name) else fail Problem.no_contract(name)
 }
 
+pub spec fn keep_places(earlier: [Author], later: [Author]) -> Bool {
+  earlier.size <= later.size
+    and every at, author in earlier { later[at].contract.author == author.contract.author }
+}
+
 // Returns the authors of the next edition. Nobody is ever removed or moved, so a position means the
 // same person in every edition.
 pub fn next_authors(
@@ -39,6 +44,8 @@ pub fn next_authors(
   retiring: [Name],
   returning: [Name],
 ) -> List<Author> {
+  claim if succeeds { keep_places(previous, result) }
+
   var authors = copy previous
   for edit author in authors {
     if author.is_retired() { author.editions_retired += 1 }

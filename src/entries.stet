@@ -2,7 +2,7 @@
 import json { Json }
 import ./contracts { Contract }
 import ./fraction { Count, Fraction, Portion }
-import ./lineage { Pages }
+import ./lineage { Chapter, Pages }
 import ./names { Name }
 
 pub data BookEntry { title: Name, editions: Editions }
@@ -20,6 +20,17 @@ pub data EditionEntry {
   chapters: List<ChapterEntry>,
 }
 
+// Says that the entry only moves, splits or merges `chapters`, which are all those of the edition
+// `previous`. It writes nothing, and takes every page of each. It may change the contracts.
+pub spec fn EditionEntry.only_rearranges(self, previous: Name, chapters: [Chapter]) -> Bool {
+  is_unwritten = every entry in @chapters { entry.only_takes_from(previous) }
+  is_unwritten and every chapter in chapters { pages_wanted(chapter, @chapters) == chapter.pages }
+}
+
+pub spec fn pages_wanted(chapter: Chapter, entries: [ChapterEntry]) -> Int {
+  entries.sum(entry => entry.from.sum(source => source.pages_of(chapter)))
+}
+
 // A chapter's length isn't entered. It's the pages that it takes plus those that are added, so a
 // move or a split can't make anyone's material count for more.
 pub data ChapterEntry {
@@ -30,6 +41,14 @@ pub data ChapterEntry {
   writers: Map<Name, Weight> = Map(),
 }
 
+pub spec fn ChapterEntry.is_unwritten(self) -> Bool {
+  @rewritten.numerator.value() == 0 and @added == 0
+}
+
+pub spec fn ChapterEntry.only_takes_from(self, previous: Name) -> Bool {
+  @is_unwritten() and every source in @from { source.is_from(previous) }
+}
+
 // A chapter's writers divide their pages in proportion to these.
 pub type Weight = Int where it >= 1
 
@@ -37,4 +56,12 @@ pub data SourceEntry {
   chapter: Name,
   edition: Name? = none,  // the previous one, unless cut material is being brought back
   pages: Pages? = none,   // the whole chapter, unless it's split or shortened
+}
+
+pub spec fn SourceEntry.is_from(self, previous: Name) -> Bool {
+  @edition is none or @edition == previous
+}
+
+pub spec fn SourceEntry.pages_of(self, chapter: Chapter) -> Int {
+  if @chapter == chapter.title { @pages else chapter.pages } else { 0 }
 }

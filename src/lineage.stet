@@ -89,6 +89,31 @@ pub proof fn moving_changes_no_credit(chapters: [Chapter], previous: Size, first
   }
 }
 
+// Nor does it change anyone's contribution.
+pub proof fn moving_changes_no_contribution(
+  chapters: [Chapter],
+  previous: Size,
+  first: Size,
+  before: [Fraction],
+  after: [Fraction],
+) {
+  require only_rearranges(chapters, previous, first), previous < first
+  require every chapter in chapters { chapter.is_accounted_for() }
+  require are_contributions(before, chapters[..first], previous)
+  require are_contributions(after, chapters, first), before.size <= after.size
+  claim are_unchanged(before, after)
+
+  moving_changes_no_credit(chapters, previous, first)
+  same_parts(before, after, trace_credits(chapters[..first], previous))
+}
+
+// Says that everyone has the contribution that they had, and that a newcomer has none.
+pub spec fn are_unchanged(before: [Fraction], after: [Fraction]) -> Bool {
+  before.size <= after.size and every author, part in after {
+    part.value() == if author < before.size { before[author].value() } else { rational.whole(0) }
+  }
+}
+
 // Says that the edition `chapters[first..]` has no writing of its own, and takes exactly the pages
 // of the edition `chapters[previous..first]`.
 pub spec fn only_rearranges(chapters: [Chapter], previous: Int, first: Int) -> Bool {
@@ -239,7 +264,8 @@ pub fn contributions(credits: [Credit], author_count: Size) -> List<Fraction> {
 
 // Says that each author's contribution is their own pages as a part of all that are credited.
 pub spec fn are_parts_of(parts: [Fraction], credits: [Credit]) -> Bool {
-  every author, part in parts {
+  has_everyone = every credit in credits { credit.author < parts.size }
+  has_everyone and every author, part in parts {
     part.value().times(pages_credited(credits)) == pages_credited_to(author, credits)
   }
 }
@@ -253,6 +279,7 @@ pub spec fn are_contributions(parts: [Fraction], chapters: [Chapter], first: Siz
 
 fn pages_by_author(credits: [Credit], author_count: Size) -> List<Fraction> {
   claim result.size == author_count and fraction.sum_of(result) == pages_credited(credits)
+  claim every credit in credits { credit.author < author_count }
   claim every author, own in result { own.value() == pages_credited_to(author, credits) }
 
   var pages = List.filled(author_count, Fraction.zero())

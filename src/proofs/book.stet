@@ -1,0 +1,98 @@
+// Why an entry that only rearranges the latest edition gives chapters that only rearrange it. An
+// entry goes by titles and a chapter by positions, and in one edition each title has one position.
+part of book
+
+// This says nothing of an entry that brings back an older edition's pages.
+spec fn Book.is_meant_by(self, source: Source, entry: SourceEntry) -> Bool {
+  latest = @editions.last() else return false
+  chapter = @chapters.get(source.chapter) else return false
+  if not entry.is_from(latest.name) { return true }
+  source.chapter >= latest.first
+    and chapter.title == entry.chapter
+    and source.pages == entry.pages_of(chapter)
+}
+
+spec fn Book.are_meant_by(self, sources: [Source], wanted: [SourceEntry]) -> Bool {
+  sources.size == wanted.size and every at, source in sources { @is_meant_by(source, wanted[at]) }
+}
+
+spec fn Book.is_made_from(self, chapter: Chapter, entry: ChapterEntry) -> Bool {
+  @are_meant_by(chapter.sources, entry.from) and if entry.is_unwritten() { chapter.is_untouched() }
+}
+
+proof fn sources_agree(
+  book: Book,
+  latest: Edition,
+  sources: [Source],
+  wanted: [SourceEntry],
+  at: Size,
+) {
+  require book.editions.last() == latest, at < book.chapters.size
+  require book.are_meant_by(sources, wanted), every entry in wanted { entry.is_from(latest.name) }
+
+  spec chapter = book.chapters[at]
+  claim lineage.taken_from(at, sources)
+    == if at < latest.first { 0 } else { wanted.sum(source => source.pages_of(chapter)) }
+
+  if sources.size > 0 {
+    last = sources.size - 1
+    sources_agree(book, latest, sources[..last], wanted[..last], at)
+    prove book.is_meant_by(sources[last], wanted[last])
+    if at >= latest.first {
+      own = book.chapters[latest.first..latest.end]
+      prove have_own_titles(own)
+      prove (own[at - latest.first].title == own[sources[last].chapter - latest.first].title)
+        == (at == sources[last].chapter)
+    }
+  }
+}
+
+proof fn chapters_agree(
+  book: Book,
+  latest: Edition,
+  added: [Chapter],
+  wanted: [ChapterEntry],
+  at: Size,
+) {
+  require book.editions.last() == latest, at < book.chapters.size, added.size == wanted.size
+  require every each, chapter in added { book.is_made_from(chapter, wanted[each]) }
+  require every entry in wanted { entry.only_takes_from(latest.name) }
+  claim lineage.taken_by(added, at)
+    == if at < latest.first { 0 } else { entries.pages_wanted(book.chapters[at], wanted) }
+
+  if added.size > 0 {
+    last = added.size - 1
+    chapters_agree(book, latest, added[..last], wanted[..last], at)
+    sources_agree(book, latest, added[last].sources, wanted[last].from, at)
+  }
+}
+
+proof fn makes_rearrangement(
+  book: Book,
+  latest: Edition,
+  entry: EditionEntry,
+  chapters: [Chapter],
+) {
+  spec first = book.chapters.size
+
+  require book.editions.last() == latest, book.chapters.is_prefix_of(chapters)
+  require entry.only_rearranges(latest.name, book.chapters[latest.first..])
+  require chapters.size == first + entry.chapters.size
+  require every at, chapter in chapters[first..] { book.is_made_from(chapter, entry.chapters[at]) }
+
+  claim lineage.only_rearranges(chapters, latest.first, first)
+
+  prove every at in first..chapters.size {
+    book.is_made_from(chapters[at], entry.chapters[at - first])
+  }
+
+  prove every at in 0..first {
+    lineage.taken_by(chapters[first..], at)
+      == if at < latest.first { 0 } else { chapters[at].pages }
+  } by {
+    chapters_agree(book, latest, chapters[first..], entry.chapters, at)
+    if at >= latest.first {
+      prove chapters[at] == book.chapters[latest.first..][at - latest.first]
+    }
+  }
+}

@@ -26,6 +26,11 @@ pub type Book {
   claim every edition in @editions { have_own_titles(@chapters[edition.first..edition.end]) }
   // Every page was either kept from an earlier chapter or written by someone.
   claim every chapter in @chapters { chapter.is_accounted_for() }
+  // No page is taken twice, even by different editions.
+  claim takes_only_before(@chapters, @chapters.size) and @untaken.size == @chapters.size
+  claim every at, chapter in @chapters {
+    lineage.taken_by(@chapters, at) + @untaken[at] == chapter.pages
+  }
   // The contributions that an edition holds are always those that its chapters give.
   claim every edition in @editions {
     lineage.are_contributions(edition.contributions, @chapters[..edition.end], edition.first)
@@ -138,6 +143,14 @@ pub fn Book.add_edition(edit self, entry: EditionEntry) {
     shares: edition_shares,
   })
 
+  prove every at in @chapters.size..chapters.size { lineage.taken_by(chapters, at) == 0 } by {
+    takes_nothing_later(chapters, @chapters.size, at)
+  }
+
+  prove every at in 0..@chapters.size {
+    lineage.taken_by(chapters, at) == lineage.taken_by(@chapters, at) + lineage.taken_by(added, at)
+  }
+
   for chapter in added { untaken.push(chapter.pages) }
   @untaken = untaken
   @chapters = chapters
@@ -150,7 +163,11 @@ fn Book.make_chapters(
   edit untaken: List<Count>,
 ) -> List<Chapter> {
   claim if succeeds { result.size == entry.chapters.size and result.size > 0 }
-  claim if succeeds { have_own_titles(result) }
+  claim if succeeds {
+    have_own_titles(result) and takes_only_before(result, @chapters.size)
+  }
+
+  claim if succeeds { is_left_by_chapters(untaken, old untaken, result) }
   claim if succeeds {
     every at, chapter in result { @is_made_from(chapter, entry.chapters[at]) }
   }
@@ -163,6 +180,7 @@ fn Book.make_chapters(
 
   var chapters = List<Chapter>()
   for done, chapter in entry.chapters {
+    invariant is_left_by_chapters(untaken, old untaken, chapters)
     invariant chapters.size == done and have_own_titles(chapters)
     invariant every at, made in chapters { @is_made_from(made, entry.chapters[at]) }
     invariant every made in chapters { made.is_accounted_for() }
@@ -181,10 +199,12 @@ fn Book.make_chapters(
 
 fn Book.take_sources(self, wanted: [SourceEntry], edit untaken: List<Count>) -> List<Source> {
   claim if succeeds { @are_meant_by(result, wanted) }
+  claim if succeeds { is_left_by_sources(untaken, old untaken, result) }
 
   var sources = List<Source>()
   for done, source in wanted {
     invariant @are_meant_by(sources, wanted[..done])
+    invariant is_left_by_sources(untaken, old untaken, sources)
 
     sources.push(@take_pages(source, edit untaken))
   }

@@ -96,3 +96,27 @@ proof fn makes_rearrangement(
     }
   }
 }
+
+// The rest is about the pages that are still there to be taken.
+spec fn is_left_by_sources(after: [Count], before: [Count], sources: [Source]) -> Bool {
+  after.size == before.size
+    and every at, left in after { left + lineage.taken_from(at, sources) == before[at] }
+}
+
+spec fn is_left_by_chapters(after: [Count], before: [Count], chapters: [Chapter]) -> Bool {
+  after.size == before.size
+    and every at, left in after { left + lineage.taken_by(chapters, at) == before[at] }
+}
+
+spec fn takes_only_before(chapters: [Chapter], end: Int) -> Bool {
+  every chapter in chapters {
+    every source in chapter.sources { source.chapter < end }
+  }
+}
+
+proof fn takes_nothing_later(chapters: [Chapter], end: Int, at: Int) {
+  require takes_only_before(chapters, end), at >= end
+  claim lineage.taken_by(chapters, at) == 0
+
+  prove every chapter in chapters { lineage.taken_from(at, chapter.sources) == 0 }
+}

@@ -52,6 +52,7 @@ pub type Edition {
   pub readonly contributions: List<Fraction>,
   pub readonly shares: Shares,
 }
+  claim contracts.have_own_names(@authors)
   // Every author has a share, and none is below that author's floor.
   claim @shares.parts.size == @authors.size
   claim every at, author in @authors { @shares.is_at_least(at, author.contract.floor) }
@@ -89,9 +90,13 @@ pub fn Book.add_edition(edit self, entry: EditionEntry) {
   claim @continues(old self)
   claim if succeeds { @editions.size == (old @editions).size + 1 }
 
-  // Everyone keeps their position, which is how contributions, shares and payments know them.
-  claim if succeeds and (old @editions).last() is some(previous) {
-    contracts.keep_places(previous.authors, @editions[@editions.size - 1].authors)
+  // Everyone keeps their position, which is how contributions, shares and payments know them. Their
+  // contract and their retirement change only as the entry says.
+  claim if succeeds {
+    (before, after) = ((old self).authors(), @authors())
+    contracts.keep_places(before, after)
+      and contracts.have_contracts(after, before, entry.contracts)
+      and contracts.have_retirements(after, before, entry.retiring, entry.returning)
   }
 
   // Moving, splitting or merging chapters without rewriting them changes nobody's contribution.

@@ -36,6 +36,44 @@ pub spec fn keep_places(earlier: [Author], later: [Author]) -> Bool {
     and every at, author in earlier { later[at].contract.author == author.contract.author }
 }
 
+pub spec fn have_own_names(authors: [Author]) -> Bool {
+  every at, author in authors {
+    every other in 0..at { authors[other].contract.author != author.contract.author }
+  }
+}
+
+// Says that every new contract is in force, and that everyone else's carries on.
+pub spec fn have_contracts(authors: [Author], previous: [Author], signed: [Contract]) -> Bool {
+  are_in_force = every contract in signed {
+    any author in authors { author.contract == contract }
+  }
+
+  are_in_force and every at, author in authors {
+    signed.has(author.contract) or (at < previous.size and author.contract == previous[at].contract)
+  }
+}
+
+// Says that time in retirement starts when an author retires, and runs until they return.
+pub spec fn have_retirements(
+  authors: [Author],
+  previous: [Author],
+  retiring: [Name],
+  returning: [Name],
+) -> Bool {
+  every at, author in authors {
+    author.editions_retired
+      == if returning.has(author.contract.author) {
+        0
+      } else if retiring.has(author.contract.author) {
+        1
+      } else if at < previous.size and previous[at].editions_retired > 0 {
+        previous[at].editions_retired + 1
+      } else {
+        0
+      }
+  }
+}
+
 // Returns the authors of the next edition. Nobody is ever removed or moved, so a position means the
 // same person in every edition.
 pub fn next_authors(
@@ -44,7 +82,13 @@ pub fn next_authors(
   retiring: [Name],
   returning: [Name],
 ) -> List<Author> {
-  claim if succeeds { keep_places(previous, result) }
+  claim if succeeds {
+    keep_places(previous, result) and have_contracts(result, previous, contracts)
+  }
+
+  claim if succeeds and have_own_names(previous) {
+    have_own_names(result) and have_retirements(result, previous, retiring, returning)
+  }
 
   var authors = copy previous
   for edit author in authors {
@@ -52,7 +96,12 @@ pub fn next_authors(
   }
 
   var signed = Set<Text>()
-  for contract in contracts {
+  for done, contract in contracts {
+    invariant keep_places(previous, authors) and have_retirements(authors, previous, [], [])
+    invariant have_contracts(authors, previous, contracts[..done])
+    invariant every at in 0..done { signed.has(contracts[at].author) }
+    invariant if have_own_names(previous) { have_own_names(authors) }
+
     if signed.has(contract.author) { fail Problem.two_contracts(contract.author) }
     signed.add(contract.author)
     match authors.find_where(author => author.name() == contract.author) {
@@ -61,13 +110,26 @@ pub fn next_authors(
     }
   }
 
-  for name in retiring {
+  spec signers = authors
+  for done, name in retiring {
+    invariant authors.size == signers.size
+      and every at, author in signers { authors[at].contract == author.contract }
+    invariant if have_own_names(previous) {
+      have_retirements(authors, previous, retiring[..done], [])
+    }
+
     edit author = authors[find_author(authors, name)]
     if author.is_retired() { fail Problem.already_retired(name) }
     author.editions_retired = 1
   }
 
-  for name in returning {
+  for done, name in returning {
+    invariant authors.size == signers.size
+      and every at, author in signers { authors[at].contract == author.contract }
+    invariant if have_own_names(previous) {
+      have_retirements(authors, previous, retiring, returning[..done])
+    }
+
     edit author = authors[find_author(authors, name)]
 
     // Someone who retires in this very edition hadn't retired before it.

@@ -102,3 +102,16 @@ test "an edition needs a name of its own, and the first has nothing to take from
   expect book.add_edition(entry) fails Refusal { problem: :two_editions, .. }
   expect blank.add_edition(entry) fails Refusal { problem: :no_earlier_edition, .. }
 }
+
+test "a rearrangement may name the edition that it takes from, and may change the contracts" {
+  var book = first_edition()
+  rest = SourceEntry { chapter: "Basics", edition: "1", pages: 23 }
+  merged = ChapterEntry { title: "Basics", from: [SourceEntry { chapter: "Applets" }, rest] }
+  book.add_edition(EditionEntry {
+    ..edition("2", [merged, moved("Applets", "Basics", 7)]),
+    contracts: [Contract { author: "Cy", floor: ratio(1, 10) }],
+    retiring: ["Bo"],
+  })
+
+  expect book.editions[1].contributions == fractions("3/4 1/4 0")
+}

@@ -120,7 +120,11 @@ test "rearranging changes no contribution, and no edition changes an older one" 
       histories.revision(edit rng, book)
     }
 
-    book.add_edition(entry) catch Refusal { problem: :overpromised(_), .. } { break }
+    book.add_edition(entry) catch Refusal { problem: :overpromised(_), .. } {
+      expect not is_rearranged
+      break
+    }
+
     if is_rearranged {
       expect book.editions[edition].contributions == book.editions[edition - 1].contributions
     }
@@ -129,4 +133,37 @@ test "rearranging changes no contribution, and no edition changes an older one" 
   }
 
   for (product, before) in seen { expect stakes(book, product) == before }
+}
+
+// Cuts a page off each source of the chapters that nobody wrote in, and reverses the edition.
+fn split_and_moved(entry: EditionEntry) -> EditionEntry {
+  var chapters = copy entry.chapters, offcuts = List<ChapterEntry>()
+  for edit chapter in chapters {
+    if not chapter.writers.is_empty() { continue }
+    for edit source in chapter.from {
+      pages = source.pages else panic("a generated source gives its pages")
+      if pages == 1 { continue }
+      offcuts.push(ChapterEntry {
+        title: "Offcut {offcuts.size}",
+        from: [SourceEntry { ..source, pages: 1 }],
+      })
+
+      source.pages = pages - 1
+    }
+  }
+
+  EditionEntry { ..entry, chapters: (chapters + offcuts).reversed() }
+}
+
+test "moving or splitting changes nothing in an edition that also rewrites and cuts" (seed: u64) {
+  set_time_limit(120s)
+  var rng = random.new(seed), book = Book("Stet")
+  for edition in 0..5 {
+    entry = histories.revision(edit rng, book)
+    var other = copy book
+    book.add_edition(entry) catch Refusal { problem: :overpromised(_), .. } { break }
+    other.add_edition(split_and_moved(entry))
+    expect other.editions[edition].contributions == book.editions[edition].contributions
+    expect other.editions[edition].shares == book.editions[edition].shares
+  }
 }

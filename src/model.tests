@@ -101,6 +101,12 @@ fn Model.make_scraps(self, chapter: ChapterEntry) -> List<Scrap> {
   scraps
 }
 
+// The pages that the author wrote for a chapter of any edition.
+pub fn Model.written(self, author: Str, place: (Text, Text)) -> Ratio {
+  fresh = @chapters[place].filter(scrap => scrap.author == author and scrap.path.size == 1)
+  sum(fresh.map(scrap => scrap.pages))
+}
+
 // This and the rest are about the latest edition, or one of its chapters.
 pub fn Model.scraps(self, title: Text?) -> List<Scrap> {
   @chapters.entry_list()

@@ -3,7 +3,7 @@ import ./contracts { Contract }
 import ./entries { ChapterEntry, EditionEntry, SourceEntry }
 import ./helpers { fractions, ratio }
 import ./histories
-import ./model { Model, Scrap }
+import ./model { Model }
 import ./problems { Refusal }
 
 // Bo's Basics is split in the second edition, where Bo has retired and Ann rewrites half of Types.
@@ -74,10 +74,14 @@ fn place(book: Book, at: Size) -> (Text, Text) {
   (book.editions[book.chapters[at].edition].name, book.chapters[at].title)
 }
 
-fn expect_ancestry(book: Book, stake: Stake, scraps: [Scrap]) {
-  own = scraps.filter(scrap => scrap.author == stake.author.name())
+fn expect_ancestry(book: Book, stake: Stake, plain: Model, title: Text?) {
+  own = plain.scraps(title).filter(scrap => scrap.author == stake.author.name())
   expect stake.ancestry.size == Set.of(own.map(scrap => scrap.path[0])).size
+  expect stake.ancestry.map(origin => origin.credit.chapter).is_sorted()
   for origin in stake.ancestry {
+    expect origin.route.is_sorted() and Set.of(origin.route).size == origin.route.size
+    expect model.exact(origin.credit.written)
+      == plain.written(stake.author.name(), place(book, origin.credit.chapter))
     from_there = own.filter(scrap => scrap.path[0] == place(book, origin.credit.chapter))
     expect model.exact(origin.credit.surviving) == model.sum(from_there.map(scrap => scrap.pages))
     expect Set.of(origin.route.map(at => place(book, at)))
@@ -103,7 +107,7 @@ test "contributions, shares and ancestry agree with a plain model" (seed: u64) {
       expect found.map(stake => model.exact(stake.contribution)) == plain.contributions(title)
       expect found.map(stake => model.exact(stake.share))
         == (title.map(chapter => plain.chapter_shares(chapter)) else edition_shares)
-      for stake in found { expect_ancestry(book, stake, plain.scraps(title)) }
+      for stake in found { expect_ancestry(book, stake, plain, title) }
     }
   }
 }

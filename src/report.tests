@@ -1,3 +1,8 @@
+import random { Rng }
+import ./histories
+import ./problems { Refusal }
+import ./sales { Sale }
+
 // Bo, Cy and Di have retired by the second edition. Bo keeps nothing, Cy has a floor but no pages
 // left, and Di keeps half. Ed has a contract, but has never written anything.
 const departures = """
@@ -177,4 +182,67 @@ test "an edition's table lists what was cut, and a chapter's doesn't" {
 
     """
   expect not shares_table(book, products.find(book, "2", "Basics")).contains("Cut")
+}
+
+type Percentage = Decimal(4)
+
+// Reads the figure at the end of each row that starts with the label.
+fn figures<D: Decimal>(text: Str, label: Str) -> List<D> {
+  text.lines().filter(row => row.trim().starts_with(label)).map(row => {
+    figure = row.words().last() else panic("the row has a label")
+    D.read(figure.trim_prefix("+").trim_suffix("%").replace(",", "")) else panic("it's a number")
+  })
+}
+
+fn generated_sales(edit rng: Rng, book: Book) -> List<Sale> {
+  book.chapters.map(chapter => Sale {
+    edition: book.editions[chapter.edition].name,
+    chapter: if rng.below(2) == 0 { none } else { chapter.title },
+    copies: 1,
+    receipts: Money.units(rng.below(3_000_000) - 1_000_000),
+  })
+}
+
+fn expect_entry(entry: Str, line: Line, stake: Stake, payment: Money) {
+  expect figures<Money>(entry, "Royalty") == [line.royalty]
+  expect figures<Money>(entry, "Payment") == [payment]
+  expect entry.count("Surviving pages") == stake.ancestry.size
+
+  // The steps lead to the share. Each of them, and the share, is rounded by up to half a unit.
+  steps = ["Contribution", "Step-down", "Adjustment", "Redistribution"].flat_map(
+    label => figures<Percentage>(entry, label)
+  )
+  share = figures<Percentage>(entry, "Share")[0]
+  expect 2 * (steps.sum(step => step.units) - share.units).abs() <= steps.size + 1
+
+  // That share of the royalty is the payment, but for a cent and the share's own rounding.
+  error = payment.units * 1_000_000 - line.royalty.units * share.units
+  expect 2 * error.abs() < 2_000_000 + line.royalty.units.abs()
+}
+
+test "an author can check the sums on any statement" (seed: u64) {
+  set_time_limit(120s)
+  var rng = random.new(seed), book = Book("Stet")
+  for _ in 0..4 {
+    entry = histories.revision(edit rng, book)
+    book.add_edition(entry) catch Refusal { problem: :overpromised(_), .. } { continue }
+  }
+
+  settlement = sales.settle(book, generated_sales(edit rng, book))
+  stakes = settlement.lines.map(line => products.stakes(book, line.product))
+  for author, statement in statements(book, settlement) {
+    expect figures<Money>(statement, "Payment:") == [figures<Money>(statement, "Payment ").sum()]
+
+    for at, line in settlement.lines {
+      heading = "  {product_name(book, line.product)} ("
+      entries = statement.split_text("\n\n").filter(entry => entry.starts_with(heading))
+      if stakes[at].get(author) is some(stake)
+          and (stake.ancestry.size > 0 or not stake.share.is_zero()) {
+        expect entries.size == 1
+        expect_entry(entries[0], line, stake, line.payments[author])
+      } else {
+        expect entries.is_empty()
+      }
+    }
+  }
 }

@@ -119,6 +119,8 @@ test "a mistake in the sales is reported, and no statement is printed" with scen
     write_file("sales.csv", "edition,chapter,copies,receipts\n4,,1,1.005\n")
     expect run_command("statements book.json sales.csv")
       == refusal("sales.csv: receipts: must be a number with at most 2 decimal places, on line 2")
+    write_file("sales.csv", concat(["edition,chapter,copies,receipts\n4,Caf", [0xe9], ",1,5\n"]))
+    expect run_command("statements book.json sales.csv") == refusal("sales.csv: isn't UTF-8")
   })
 }
 
@@ -136,6 +138,25 @@ test "a mistake in the book is reported with its place" with scenarios {
       == refusal(`book.json: "editions[0].royalty": can't be more than 100%`)
     expect shares_after_edit(`"pages": 36`, `"pages": 37`) == refusal(
       `book.json: edition "2", chapter "Bottom-Up": it takes 37 pages from "Grammars", which has 36 left`
+    )
+  })
+}
+
+test "a mistake in the contracts is reported with its edition" with scenarios {
+  with_tool(() => {
+    expect shares_after_edit(`{"author": "Di"}`, `{"author": "Di"}, {"author": "Di"}`)
+      == refusal(`book.json: edition "3": Di has two contracts`)
+    expect shares_after_edit(`"retiring": ["Cy"]`, `"retiring": ["Bo"]`)
+      == refusal(`book.json: edition "4": Bo has already retired`)
+    expect shares_after_edit(`"retiring": ["Cy"]`, `"returning": ["Cy"]`)
+      == refusal(`book.json: edition "4": Cy is returning, but hadn't retired`)
+    expect shares_after_edit(`"retiring": ["Cy"]`, `"retiring": ["Ann", "Cy", "Di"]`)
+      == refusal(`book.json: edition "4": there has to be an active author`)
+
+    // Bo keeps 75% of 104/3 pages in 160, which is 13/80.
+    expect shares_after_edit(`"floor": "5%"`, `"floor": "90%"`) == refusal(
+      `book.json: edition "3": the floors and the retired authors' shares come to 17/16, `
+        + "which is more than the whole"
     )
   })
 }

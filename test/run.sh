@@ -32,5 +32,9 @@ expect_text err 'no edition "5"'
 expect_exit 2 "$PROGRAM" shares missing
 expect_text err 'no such file or folder'
 
+# Its standard output is open only for reading, so nothing can be written.
+expect_exit 3 sh -c '"$0" shares "$1" 1< /dev/null' "$PROGRAM" "$example/book.json"
+expect_text err 'the output is incomplete'
+
 expect_exit 0 "$PROGRAM" --help
 expect_text out usage

@@ -188,7 +188,6 @@ fn Book.make_chapters(
     invariant is_left_by_chapters(untaken, old untaken, chapters)
     invariant chapters.size == done and have_own_titles(chapters)
     invariant every at, made in chapters { @is_made_from(made, entry.chapters[at]) }
-    invariant every made in chapters { made.is_accounted_for() }
 
     {
       if chapters.any(other => other.title == chapter.title) { fail Problem.two_chapters }
@@ -207,12 +206,7 @@ fn Book.take_sources(self, wanted: [SourceEntry], edit untaken: List<Count>) -> 
   claim if succeeds { is_left_by_sources(untaken, old untaken, result) }
 
   var sources = List<Source>()
-  for done, source in wanted {
-    invariant @are_meant_by(sources, wanted[..done])
-    invariant is_left_by_sources(untaken, old untaken, sources)
-
-    sources.push(@take_pages(source, edit untaken))
-  }
+  for source in wanted { sources.push(@take_pages(source, edit untaken)) }
 
   sources
 }
@@ -246,9 +240,7 @@ fn make_chapter(
   if sources.is_empty() and not entry.rewritten.is_zero() { fail Problem.nothing_to_rewrite }
 
   var length: Int = entry.added
-  for done, source in sources {
-    invariant length == entry.added + sources[..done].sum(each => each.pages)
-
+  for source in sources {
     length = length.checked_add(source.pages) else fail Problem.too_long
   }
 
@@ -275,11 +267,7 @@ fn divide_writing(pages: Fraction, entry: ChapterEntry, authors: [Author]) -> Li
     Writing { author, pages: pages.times(Fraction.whole(weight)).over(total_weight) }
   })
 
-  proof if not writings.is_empty() {
-    prove writings[0].pages.value().times(total_weight.value())
-      == pages.value().times(weights[0].value())
-    lineage.weights_divide_all(pages.value(), weights, writings)
-  }
+  proof if not writings.is_empty() { lineage.weights_divide_all(pages.value(), weights, writings) }
 
   writings
 }

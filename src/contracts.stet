@@ -96,10 +96,7 @@ pub fn next_authors(
   }
 
   var signed = Set<Text>()
-  for done, contract in contracts {
-    invariant keep_places(previous, authors) and have_retirements(authors, previous, [], [])
-    invariant have_contracts(authors, previous, contracts[..done])
-    invariant every at in 0..done { signed.has(contracts[at].author) }
+  for contract in contracts {
     invariant if have_own_names(previous) { have_own_names(authors) }
 
     if signed.has(contract.author) { fail Problem.two_contracts(contract.author) }
@@ -110,10 +107,7 @@ pub fn next_authors(
     }
   }
 
-  spec signers = authors
   for done, name in retiring {
-    invariant authors.size == signers.size
-      and every at, author in signers { authors[at].contract == author.contract }
     invariant if have_own_names(previous) {
       have_retirements(authors, previous, retiring[..done], [])
     }
@@ -124,8 +118,6 @@ pub fn next_authors(
   }
 
   for done, name in returning {
-    invariant authors.size == signers.size
-      and every at, author in signers { authors[at].contract == author.contract }
     invariant if have_own_names(previous) {
       have_retirements(authors, previous, retiring, returning[..done])
     }

@@ -79,7 +79,6 @@ pub fn Fraction.one() -> Fraction { Fraction.whole(1) }
 pub fn Fraction.is_zero(self) -> Bool {
   claim result == (@value() == rational.whole(0))
 
-  proof rational.has_one_form(rational.whole(0), 0, @denominator.value())
   @numerator.is_zero()
 }
 
@@ -134,7 +133,6 @@ pub fn total(fractions: [Fraction]) -> Fraction {
   for done, fraction in fractions {
     invariant sum.value() == sum_of(fractions[..done])
 
-    proof rational.sum_next(fractions, done, each => each.value())
     sum = sum.plus(fraction)
   }
 
@@ -157,9 +155,6 @@ pub fn over_common_denominator(fractions: [Fraction]) -> (List<Nat>, Nat) {
   var numerators = List<Nat>()
   for done, fraction in fractions {
     invariant numerators.size == done
-    invariant every at in 0..done {
-      fractions[at].is_ratio(numerators[at].value(), common.value())
-    }
 
     numerators.push(divide_exactly(fraction.numerator.mul(common), fraction.denominator))
   }

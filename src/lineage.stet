@@ -194,7 +194,6 @@ fn credit_writers(writings: [Writing], chapter: Size, part: Fraction, edit credi
     surviving = writing.pages.times(part)
     credit = Credit { author: writing.author, chapter, written: writing.pages, surviving }
     proof {
-      rational.sum_pushed(credits, credit, each => each.surviving.value())
       rational.scaled_sum_next(
         writings,
         done,
@@ -254,7 +253,6 @@ pub fn contributions(credits: [Credit], author_count: Size) -> List<Fraction> {
   all_pages = fraction.total(pages)
   parts = pages.map(own => own.over(all_pages))
   proof if author_count > 0 {
-    prove parts[0].value().times(all_pages.value()) == pages[0].value()
     rational.sum_scales(parts, pages, all_pages.value(), each => each.value(), each => each.value())
     rational.times_cancels(fraction.sum_of(parts), rational.whole(1), all_pages.value())
   }
@@ -287,14 +285,10 @@ fn pages_by_author(credits: [Credit], author_count: Size) -> List<Fraction> {
   for done, credit in credits {
     invariant pages.size == author_count
       and fraction.sum_of(pages) == pages_credited(credits[..done])
-    invariant every author, own in pages {
-      own.value() == pages_credited_to(author, credits[..done])
-    }
 
     spec before = pages
     pages[credit.author] = pages[credit.author].plus(credit.surviving)
     proof {
-      prove credits[..done + 1][..done] == credits[..done]
       rational.sum_gains(
         before,
         pages,
@@ -302,7 +296,6 @@ fn pages_by_author(credits: [Credit], author_count: Size) -> List<Fraction> {
         credit.surviving.value(),
         each => each.value(),
       )
-      rational.sum_next(credits, done, each => each.surviving.value())
     }
   }
 

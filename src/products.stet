@@ -167,7 +167,6 @@ fn ancestries_of(
 
   var ancestries = List.filled(author_count, List<Origin>())
   for left, credit in reverse credits {
-    invariant ancestries.size == author_count
     invariant every author, ancestry in ancestries {
       lineage.pages_credited_to(author, credits[..left]).plus(pages_in(ancestry))
         == lineage.pages_credited_to(author, credits)
@@ -177,7 +176,6 @@ fn ancestries_of(
     proof if credit.author < author_count {
       own = ancestries[credit.author]
       prove credits[..left + 1][..left] == credits[..left]
-      rational.sum_pushed(own, origin, each => each.credit.surviving.value())
       rational.commute(pages_in(own), credit.surviving.value())
       rational.plus_associates(
         lineage.pages_credited_to(credit.author, credits[..left]),

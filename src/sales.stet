@@ -126,12 +126,9 @@ pub fn settle(book: Book, sales: [Sale]) -> Settlement {
   tallies = tally_by_product(book, sales)
   for done, (product, tally) in tallies {
     invariant lines.size == done
+
+    // Each line stands for the tally at its own position, which ties it to the sales.
     invariant every at, line in lines { line.is_for(tallies[at].0, tallies[at].1) }
-    invariant every line in lines { line.has_own_rate(book) and line.has_own_shares(book) }
-    invariant every line in lines { line.payments.size <= payments.size }
-    invariant every author, total in payments { total.units == paid_to(author, lines) }
-    invariant royalty.units == lines.sum(line => line.royalty.units)
-    invariant payments.sum(payment => payment.units) == royalty.units
 
     line = settle_product(book, product, tally)
     royalty = add(royalty, line.royalty)

@@ -120,7 +120,6 @@ pub fn spread(fixed: [Fraction], weights: [Fraction]) -> Shares? {
     rational.plus_never_lowers(least.value(), weights[at].value().times(rate))
   }
 
-  prove shares.is_spread(fixed, weights, rate)
   shares
 }
 
@@ -143,6 +142,8 @@ pub fn with_minimums(minimums: [Fraction], weights: [Fraction]) -> Shares? {
   var is_held = weights.map(weight => weight.is_zero())
   loop {
     invariant is_held.size == weights.size
+
+    // Whoever has no weight stays held, and so gets exactly their minimum.
     invariant every at in 0..weights.size {
       if weights[at].is_zero() { is_held[at] }
     }

@@ -37,12 +37,10 @@ proof fn sources_agree(
   if sources.size > 0 {
     last = sources.size - 1
     sources_agree(book, latest, sources[..last], wanted[..last], at)
-    prove book.is_meant_by(sources[last], wanted[last])
-    if at >= latest.first {
-      own = book.chapters[latest.first..latest.end]
-      prove have_own_titles(own)
-      prove (own[at - latest.first].title == own[sources[last].chapter - latest.first].title)
-        == (at == sources[last].chapter)
+
+    // The last source names this chapter's title just when it has this chapter's position.
+    prove if at >= latest.first {
+      (wanted[last].chapter == chapter.title) == (sources[last].chapter == at)
     }
   }
 }
@@ -82,18 +80,11 @@ proof fn makes_rearrangement(
 
   claim lineage.only_rearranges(chapters, latest.first, first)
 
-  prove every at in first..chapters.size {
-    book.is_made_from(chapters[at], entry.chapters[at - first])
-  }
-
   prove every at in 0..first {
     lineage.taken_by(chapters[first..], at)
       == if at < latest.first { 0 } else { chapters[at].pages }
   } by {
     chapters_agree(book, latest, chapters[first..], entry.chapters, at)
-    if at >= latest.first {
-      prove chapters[at] == book.chapters[latest.first..][at - latest.first]
-    }
   }
 }
 
@@ -117,6 +108,4 @@ spec fn takes_only_before(chapters: [Chapter], end: Int) -> Bool {
 proof fn takes_nothing_later(chapters: [Chapter], end: Int, at: Int) {
   require takes_only_before(chapters, end), at >= end
   claim lineage.taken_by(chapters, at) == 0
-
-  prove every chapter in chapters { lineage.taken_from(at, chapter.sources) == 0 }
 }

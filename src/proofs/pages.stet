@@ -10,7 +10,6 @@ proof fn sum_of_zeros(zeros: [Fraction]) {
   require every zero in zeros { zero.is_whole(0) }
   claim fraction.sum_of(zeros) == rational.whole(0)
 
-  rational.has_one_form(rational.whole(0), 0, 1)
   if zeros.size > 0 { sum_of_zeros(zeros[..zeros.size - 1]) }
 }
 
@@ -41,11 +40,8 @@ proof fn step_balances(chapter: Chapter, part: Rational, waiting: Rational, cred
   }
 
   (taken, kept) = (pages_taken(chapter.sources), chapter.kept.value())
-  rational.commute(part, kept)
-  rational.commute(part, rational.whole(chapter.pages))
   rational.times_associates(taken, kept, part)
   rational.distribute(taken.times(kept), pages_written(chapter.writings), part)
-  rational.plus_associates(waiting.plus(passed_back), credited, written)
   rational.plus_swaps(waiting.plus(passed_back), credited, written)
   rational.plus_associates(waiting, passed_back, written)
 }
@@ -74,7 +70,6 @@ pub proof fn rewriting_keeps_length(
 
   taken = rational.whole(count)
   counts_taken(sources)
-  rational.commute(taken, kept)
   rational.distribute(kept, rewritten, taken)
   rational.plus_associates(kept.times(taken), rewritten.times(taken), rational.whole(added))
   rational.wholes_add(count, added)
@@ -91,12 +86,8 @@ pub proof fn weights_divide_all(pages: Rational, weights: [Fraction], writings: 
   claim pages_written(writings) == pages
 
   scaled = weights.map(weight => weight.value().times(pages))
-  prove every at, weight in weights { scaled[at] == pages.times(weight.value()) } by {
-    rational.commute(pages, weight.value())
-  }
 
   rational.sum_scales(writings, scaled, total, each => each.pages.value(), each => each)
   rational.sum_scales(weights, scaled, pages, each => each.value(), each => each)
-  rational.commute(pages, total)
   rational.times_cancels(pages_written(writings), pages, total)
 }

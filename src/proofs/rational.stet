@@ -38,7 +38,6 @@ pub proof fn has_one_form(number: Rational, top: Int, bottom: Int) {
   claim number == ratio(top, bottom)
 
   same_terms(number.top, number.bottom, top, bottom)
-  unfold ratio(top, bottom)
 }
 
 pub proof fn ratios_equal(a: Int, b: Int, c: Int, d: Int) {
@@ -46,16 +45,11 @@ pub proof fn ratios_equal(a: Int, b: Int, c: Int, d: Int) {
   claim ratio(a, b) == ratio(c, d)
 
   same_terms(a, b, c, d)
-  unfold ratio(a, b)
-  unfold ratio(c, d)
 }
 
 pub proof fn ratios_compare(a: Int, b: Int, c: Int, d: Int) {
   require a >= 0, b > 0, c >= 0, d > 0
   claim ratio(a, b).is_at_most(ratio(c, d)) == (a * d <= c * b)
-
-  (x, y) = (ratio(a, b), ratio(c, d))
-  prove (y.top * x.bottom - x.top * y.bottom) * (b * d) == (c * b - a * d) * (x.bottom * y.bottom)
 }
 
 pub proof fn ratios_add(a: Int, b: Int, c: Int, d: Int) {
@@ -63,7 +57,6 @@ pub proof fn ratios_add(a: Int, b: Int, c: Int, d: Int) {
   claim ratio(a, b).plus(ratio(c, d)) == ratio(a * d + c * b, b * d)
 
   (x, y) = (ratio(a, b), ratio(c, d))
-  unfold x.plus(y)
   ratios_equal(x.top * y.bottom + y.top * x.bottom, x.bottom * y.bottom, a * d + c * b, b * d)
 }
 
@@ -72,15 +65,12 @@ pub proof fn ratios_multiply(a: Int, b: Int, c: Int, d: Int) {
   claim ratio(a, b).times(ratio(c, d)) == ratio(a * c, b * d)
 
   (x, y) = (ratio(a, b), ratio(c, d))
-  unfold x.times(y)
   ratios_equal(x.top * y.top, x.bottom * y.bottom, a * c, b * d)
 }
 
 pub proof fn wholes_add(a: Int, b: Int) {
   require a >= 0, b >= 0
   claim whole(a).plus(whole(b)) == whole(a + b)
-
-  has_one_form(whole(a + b), a + b, 1)
 }
 
 pub proof fn commute(a: Rational, b: Rational) {
@@ -91,10 +81,6 @@ pub proof fn plus_zero(a: Rational, b: Rational) {
   about a.plus(b)
   claim if a == whole(0) { a.plus(b) == b }
   claim if b == whole(0) { a.plus(b) == a }
-
-  unfold a.plus(b)
-  has_one_form(a, a.top, a.bottom)
-  has_one_form(b, b.top, b.bottom)
 }
 
 pub proof fn times_zero_or_one(a: Rational, b: Rational) {
@@ -105,7 +91,6 @@ pub proof fn times_zero_or_one(a: Rational, b: Rational) {
   unfold a.times(b)
   has_one_form(a, a.top, a.bottom)
   has_one_form(b, b.top, b.bottom)
-  has_one_form(whole(0), 0, a.bottom * b.bottom)
 }
 
 pub proof fn plus_associates(a: Rational, b: Rational, c: Rational) {
@@ -113,8 +98,6 @@ pub proof fn plus_associates(a: Rational, b: Rational, c: Rational) {
 
   has_one_form(a, a.top, a.bottom)
   has_one_form(c, c.top, c.bottom)
-  unfold a.plus(b)
-  unfold b.plus(c)
   ratios_add(a.top * b.bottom + b.top * a.bottom, a.bottom * b.bottom, c.top, c.bottom)
   ratios_add(a.top, a.bottom, b.top * c.bottom + c.top * b.bottom, b.bottom * c.bottom)
 }
@@ -124,8 +107,6 @@ pub proof fn times_associates(a: Rational, b: Rational, c: Rational) {
 
   has_one_form(a, a.top, a.bottom)
   has_one_form(c, c.top, c.bottom)
-  unfold a.times(b)
-  unfold b.times(c)
   ratios_multiply(a.top * b.top, a.bottom * b.bottom, c.top, c.bottom)
   ratios_multiply(a.top, a.bottom, b.top * c.top, b.bottom * c.bottom)
 }
@@ -135,9 +116,6 @@ pub proof fn distribute(a: Rational, b: Rational, factor: Rational) {
 
   (top, bottom) = (factor.top, factor.bottom)
   has_one_form(factor, top, bottom)
-  unfold a.plus(b)
-  unfold a.times(factor)
-  unfold b.times(factor)
   ratios_multiply(a.top * b.bottom + b.top * a.bottom, a.bottom * b.bottom, top, bottom)
   ratios_add(a.top * top, a.bottom * bottom, b.top * top, b.bottom * bottom)
   ratios_equal(
@@ -153,7 +131,6 @@ pub proof fn plus_never_lowers(a: Rational, b: Rational) {
 
   has_one_form(a, a.top, a.bottom)
   unfold a.plus(b)
-  ratios_compare(a.top, a.bottom, a.top * b.bottom + b.top * a.bottom, a.bottom * b.bottom)
 }
 
 pub proof fn plus_swaps(a: Rational, b: Rational, c: Rational) {
@@ -161,7 +138,6 @@ pub proof fn plus_swaps(a: Rational, b: Rational, c: Rational) {
 
   plus_associates(a, b, c)
   plus_associates(a, c, b)
-  commute(b, c)
 }
 
 pub proof fn times_cancels(a: Rational, b: Rational, factor: Rational) {
@@ -169,26 +145,11 @@ pub proof fn times_cancels(a: Rational, b: Rational, factor: Rational) {
   claim a == b
 
   has_one_form(factor, factor.top, factor.bottom)
-  has_one_form(whole(0), 0, factor.bottom)
-  prove factor.top > 0
   inverse = ratio(factor.bottom, factor.top)
   ratios_multiply(factor.top, factor.bottom, factor.bottom, factor.top)
   has_one_form(whole(1), factor.top * factor.bottom, factor.bottom * factor.top)
   times_associates(a, factor, inverse)
   times_associates(b, factor, inverse)
-}
-
-pub proof fn sum_next<T: Exact>(items: [T], done: Int, value: fn(T) -> Rational) {
-  require 0 <= done < items.size
-  claim sum(items[..done + 1], value) == sum(items[..done], value).plus(value(items[done]))
-
-  prove identical(items[..done + 1][..done], items[..done])
-}
-
-pub proof fn sum_pushed<T: Exact>(items: [T], item: T, value: fn(T) -> Rational) {
-  claim sum(items + [item], value) == sum(items, value).plus(value(item))
-
-  prove identical((items + [item])[..items.size], items)
 }
 
 // One more pass of a loop that adds a multiple of each item to a total.
@@ -203,7 +164,6 @@ pub proof fn scaled_sum_next<T: Exact>(
   claim start.plus(sum(items[..done + 1], value).times(factor))
     == start.plus(sum(items[..done], value).times(factor)).plus(value(items[done]).times(factor))
 
-  sum_next(items, done, value)
   distribute(sum(items[..done], value), value(items[done]), factor)
   plus_associates(start, sum(items[..done], value).times(factor), value(items[done]).times(factor))
 }
@@ -240,7 +200,6 @@ pub proof fn sum_gains<T: Exact>(
 
   last = before.size - 1
   if changed == last {
-    sum_scales(before[..last], after[..last], whole(1), value, value)
     plus_associates(sum(before[..last], value), value(before[last]), gain)
   } else {
     sum_gains(before[..last], after[..last], changed, gain, value)

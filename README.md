@@ -77,28 +77,46 @@ fn example(book_json: [u8]) {
 
 In src/, `entries` and `book` take the editions in, `lineage` traces pages, `contracts` and `shares`
 turn them into shares, `products` and `sales` give the answers, and `report` lays them out.
+`rational` and proofs/ are only for the claims, and aren't compiled.
 
 ## What's proved, and what's tested
 
 Proved, for every call that returns:
 
-- The shares of each edition and each chapter total exactly one.
-- The payments equal the royalty to the cent, for each product and in all.
-- A royalty is the receipts times the rate to the nearest cent, and each payment is less than a cent
-  from its exact share. Adding up the sales, and choosing their rate and shares, is only tested.
-- An edition that only moves, splits or merges the previous one's chapters credits exactly the same
-  pages to the same people. Turning entries into chapters, and credits into contributions, is only
-  tested.
-- Adding an edition never alters the shares of an older one or of its chapters, and an edition
-  that's refused changes nothing.
-- Nobody's share of an edition is below the floor in their contract. Carrying contracts from one
-  edition to the next is only tested.
-- A retired author's share of an edition depends only on their own contract, time in retirement and
-  contribution. The size of the step-down is only tested.
+- **Shares.** The shares of each edition and each chapter total exactly one. Adding an edition never
+  alters those of an older one or of its chapters, and an edition that's refused changes nothing.
+- **Payments.** They equal the royalty to the cent, for each product and in all, and an author's
+  total is the sum of their own payments. Each product that was sold has one line, which adds up its
+  own sales. Its royalty is those receipts at the rate that its edition holds for it, to the nearest
+  cent, and each payment is less than a cent from that author's share of it.
+- **Moving and splitting.** If an entry only moves, splits or merges the previous edition's chapters,
+  and is accepted, everyone has the contribution that they had, even if the contracts change. That
+  it's accepted is only tested, and so is a move in an edition that also writes, cuts or restores.
+- **Every page is credited once.** No chapter gives more pages than it has. A product's credits add
+  up to its length, its contributions total one, and the pages in an author's ancestry are their
+  contribution's part of that length. *Whose* pages they are after writing or cutting is only tested.
+- **Contracts.** A contract carries on until it's replaced, and time in retirement counts from the
+  edition in which the author retired. Nobody's share of an edition is below their floor. A retired
+  author's is their floor or their contribution at that edition's step, whichever is more. How the
+  active authors divide the rest of an edition is only tested.
+- **Single chapters.** A retired author gets just their stepped-down contribution. An active one gets
+  their own contribution, and a part of what was given up that goes by their contribution to the
+  edition, or an equal part if no active author has any. That the edition's contributions are the
+  ones passed to that last rule is only tested.
 
-Only tested: the amounts of contributions, redistribution and ancestry, and which contracts are
-refused as promising too much, all against an independent model on generated histories; reading the
-files, and the printed text, by examples. A script runs 20 editions of 100 chapters, 40 authors and a
-million sales through the command, which takes about two seconds and 110 MB for the statements.
+No proof says that a valid book or sale is accepted, or that a call never panics.
 
-Checked at run time: that reducing a fraction divides it exactly.
+Only tested:
+
+- Against an independent model, on generated histories: each author's pages, share and ancestry,
+  with the chapters that it passed through, that valid editions are accepted, and which contracts are
+  refused as promising too much.
+- All of the printed text. Statements are compared whole with examples, and those of generated books
+  are read back, to check that they list the right products and that their figures add up.
+- By examples: reading the files, taking an edition's rates from its entry, the other refusals, the
+  list of cuts and the exit codes. Who gets a spare cent is also compared with the standard library.
+- A script runs 20 editions of 100 chapters, 40 authors and a million sales through the command,
+  which takes about two seconds and 110 MB for the statements.
+
+Checked at run time: that reducing a fraction divides it exactly, that a portion is at most 100%,
+that a step-down doesn't rise, and that a name is well formed.

@@ -33,8 +33,8 @@ Each has the answer that the program takes today.
 - A new contract replaces the whole of the old one, and doesn't start a step-down again. An author
   who returns and retires again does start again.
 - A step-down can't rise from one step to the next.
-- Names are compared exactly. They can't be blank, begin or end with a space, or hold a control
-  character.
+- Names are compared exactly. They can't be blank, begin or end with any kind of space, or hold a
+  control character.
 - A chapter has to have pages, and a title that no other in its edition has. It has writers if, and
   only if, some of it is rewritten or added, and none of them may be retired.
 - A product's sales in one file are added up first. Its royalty is then rounded to the nearest cent,
@@ -43,3 +43,5 @@ Each has the answer that the program takes today.
 - If returns exceed sales, the payments are negative. Nothing is carried from one run to the next.
 - A statement leaves out a product in which the author has neither a contribution nor a share. Its
   pages and percentages are rounded for showing, and payments come from the exact shares.
+- If an author's share of an edition is just their floor, the statement calls the whole step to it an
+  adjustment to the floor, even when paying for other people's floors brought them down to it.

@@ -168,6 +168,21 @@ test "a chapter's share that happens to equal the floor isn't put down to the fl
   expect shown == statement_for("Ann", "2,Records,10,50")
 }
 
+// Returns the row between Ann's contribution of 50% and her share, which is 90% less Cy's floor.
+fn step_for_ann(own_floor: Str, floor_of_cy: Str) -> Text {
+  edited = departures
+    .replace(`"5%"`, quoted(floor_of_cy))
+    .replace(`"author": "Ann"`, `"author": "Ann", "floor": ` + quoted(own_floor))
+  book = Book.from_json(edited)
+  statements(book, settled(book, "2,,20,800"))[0].lines()[6].words().list().join(" ")
+}
+
+test "an active author's share is put down to a floor only if they're held at one" {
+  expect step_for_ann("10%", "5%") == "Redistribution +35.0000%"
+  expect step_for_ann("0", "90%") == "Redistribution -50.0000%"
+  expect step_for_ann("30%", "60%") == "Adjustment to the floor of 30% -20.0000%"
+}
+
 test "an edition's table lists what was cut, and a chapter's doesn't" {
   book = Book.from_json(departures)
   expect shares_table(book, products.find(book, "2", none)) == """

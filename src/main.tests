@@ -161,6 +161,15 @@ test "a mistake in the contracts is reported with its edition" with scenarios {
   })
 }
 
+test "a contract under a name that looks like another author's is refused" with scenarios {
+  with_tool(() => {
+    pasted = `{"author": "Di"}, {"author": "Cy\u200b", "floor": "8%"}`
+    expect shares_after_edit(`{"author": "Di"}`, pasted) == refusal(
+      `book.json: edition "3": a contract's name looks like that of Cy, but is typed differently`
+    )
+  })
+}
+
 test "each other exit code" with scenarios {
   with_tool(() => {
     expect run_command("shares book.json --edition 5") == refusal(`there's no edition "5"`)

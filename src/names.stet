@@ -16,3 +16,6 @@ expect Name.of(each("", " ", "Ann ", "Ann\nBo", "\u{1b}[2J")) is none
 
 // A no-break space comes along with pasted text, and would make a second author who looks the same.
 expect Name.of(each("\u{a0}", "Ann\u{a0}", "\u{3000}Ann")) is none
+
+// Characters that take no room can't make up a name by themselves.
+expect Name.of(each("\u{200b}", "\u{feff} \u{ad}")) is none

@@ -1,3 +1,4 @@
+import random { Rng }
 import ./contracts { Contract }
 import ./entries { Weight }
 import ./helpers { fractions, ratio }
@@ -114,4 +115,61 @@ test "a rearrangement may name the edition that it takes from, and may change th
   })
 
   expect book.editions[1].contributions == fractions("3/4 1/4 0")
+}
+
+// Each row has ways to type one piece of a name, which a reader wouldn't tell apart.
+const pieces: List<List<Text>> = [
+  ["", "\u{feff}", "\u{200b} "],
+  ["Zo\u{eb}", "Zoe\u{308}", "Zoe\u{34f}\u{308}"],
+  [" ", "  ", "\u{a0}", "\u{2009}", " \u{2060} "],
+  ["O'Neil", "O\u{2019}Neil", "O\u{2bc}Neil"],
+  ["-", "\u{2010}", "\u{2011}", "\u{2013}"],
+  ["Griffin", "Grif\u{ad}fin", "Gri\u{fb03}n"],
+  ["", "\u{200b}", "\u{200d}", "\u{fe0f}"],
+]
+
+fn typed_somehow(edit rng: Rng) -> Name {
+  Name(pieces.map(ways => ways[rng.below(ways.size)]).join(""))
+}
+
+type Named = authors | authors_of_one_edition | editions | chapters
+
+// Tries to make a book in which two things of one kind have these names.
+fn accepts_both(kind: Named, first: Name, second: Name) -> Bool {
+  var book = first_edition()
+  var earlier = edition("2", [moved("A", "Basics")]), later = edition("3", [moved("A", "A")])
+  match kind {
+    :authors => {
+      earlier.contracts = [Contract { author: first }]
+      later.contracts = [Contract { author: second }]
+    }
+    :authors_of_one_edition =>
+      later.contracts = [Contract { author: first }, Contract { author: second }]
+    :editions => {
+      earlier.name = first
+      later.name = second
+    }
+    :chapters => later.chapters = [moved(first, "A", 10), moved(second, "A", 20)]
+  }
+
+  book.add_edition(earlier)
+  book.add_edition(later) catch _ { return false }
+  true
+}
+
+test "no two authors, editions or chapters of an edition look the same" (seed: u64) {
+  var rng = random.new(seed)
+  (first, second) = (typed_somehow(edit rng), typed_somehow(edit rng))
+  if first != second { expect not accepts_both(each(Named.all), first, second) }
+}
+
+test "names that a reader can tell apart are accepted" {
+  kind = each(Named.all)
+  expect accepts_both(kind, "Zoe", "Zo\u{eb}") and accepts_both(kind, "Jo Ann", "Joann")
+
+  // Persian needs a character that takes no room.
+  expect accepts_both(kind, "علی\u{200c}رضا", "رضا")
+
+  // Capitals matter in a title about code, but don't make another person.
+  expect accepts_both(kind, "String", "string") == (kind is :editions | :chapters)
 }

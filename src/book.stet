@@ -106,7 +106,7 @@ pub fn Book.add_edition(edit self, entry: EditionEntry) {
     }
   }
 
-  if @editions.any(edition => edition.name == entry.name) {
+  if @editions.any(edition => names.appearance(edition.name) == names.appearance(entry.name)) {
     fail Refusal { edition: entry.name, problem: :two_editions }
   }
 
@@ -183,14 +183,15 @@ fn Book.make_chapters(
 
   if entry.chapters.is_empty() { fail Refusal { edition: entry.name, problem: :no_chapters } }
 
-  var chapters = List<Chapter>()
+  var chapters = List<Chapter>(), titles = Set<Text>()
   for done, chapter in entry.chapters {
     invariant is_left_by_chapters(untaken, old untaken, chapters)
     invariant chapters.size == done and have_own_titles(chapters)
+    invariant every made in chapters { titles.has(names.appearance(made.title)) }
     invariant every at, made in chapters { @is_made_from(made, entry.chapters[at]) }
 
     {
-      if chapters.any(other => other.title == chapter.title) { fail Problem.two_chapters }
+      if not titles.add(names.appearance(chapter.title)) { fail Problem.two_chapters }
       sources = @take_sources(chapter.from, edit untaken)
       chapters.push(make_chapter(chapter, @editions.size, sources, authors))
     } catch problem {

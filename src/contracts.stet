@@ -107,6 +107,8 @@ pub fn next_authors(
     }
   }
 
+  refuse_look_alikes(authors)
+
   for done, name in retiring {
     invariant if have_own_names(previous) {
       have_retirements(authors, previous, retiring[..done], [])
@@ -131,6 +133,17 @@ pub fn next_authors(
 
   if authors.all(author => author.is_retired()) { fail Problem.nobody_active }
   authors
+}
+
+// A changed contract with its name typed another way would otherwise make a second author, who
+// would draw a floor of their own.
+fn refuse_look_alikes(authors: [Author]) {
+  var seen = Map<Text, Name>()
+  for author in authors {
+    key = names.person_key(author.contract.author)
+    if seen.get(key) is some(earlier) { fail Problem.looks_like(earlier) }
+    seen[key] = author.contract.author
+  }
 }
 
 // The part of their contribution that the author keeps in this edition.

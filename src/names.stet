@@ -6,10 +6,28 @@ pub type Name = Text
   where is_name(it), "can't be blank, begin or end with a space, or hold a control character"
 
 fn is_name(text: Str) -> Bool {
-  not text.is_empty()
+  text.chars.any(char => not char.is_space() and not unicode.is_default_ignorable(char))
     and unicode.trim(text) == text
     and not text.chars.any(char => char.is_unsafe_to_print())
 }
+
+// Names that a reader wouldn't tell apart have the same appearance. It doesn't know about letters
+// of different alphabets that look alike.
+pub fn appearance(name: Name) -> Text {
+  var seen = ""
+  for char in unicode.nfkd(name).chars {
+    match char {
+      '\u{2bc}' | '\u{2018}' | '\u{2019}' => seen.add("'")
+      '\u{2010}'..='\u{2015}' => seen.add("-")
+      else => if not unicode.is_default_ignorable(char) { seen.push_char(char) }
+    }
+  }
+
+  unicode.words(seen).join(" ")
+}
+
+// Capitals can tell two titles apart, but not two people.
+pub fn person_key(name: Name) -> Text { unicode.name_key(appearance(name)) }
 
 expect Name.of(each("Zoë Ngô", "4", "Types, Part 2")) is not none
 expect Name.of(each("", " ", "Ann ", "Ann\nBo", "\u{1b}[2J")) is none

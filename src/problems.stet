@@ -5,6 +5,7 @@ import ./names { Name }
 pub type Problem =
   | no_contract(Name)
   | two_contracts(Name)
+  | looks_like(Name)
   | already_retired(Name)
   | not_retired(Name)
   | nobody_active
@@ -29,6 +30,8 @@ pub Problem is Shown {
     match self {
       :no_contract(author) => "{author} has no contract"
       :two_contracts(author) => "{author} has two contracts"
+      :looks_like(author) =>
+        "a contract's name looks like that of {author}, but is typed differently"
       :already_retired(author) => "{author} has already retired"
       :not_retired(author) => "{author} is returning, but hadn't retired"
       :nobody_active => "there has to be an active author"

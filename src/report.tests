@@ -1,4 +1,7 @@
 import random { Rng }
+import ./contracts { Contract }
+import ./entries { ChapterEntry, EditionEntry, SourceEntry }
+import ./helpers { ratio }
 import ./histories
 import ./problems { Refusal }
 import ./sales { Sale }
@@ -160,6 +163,19 @@ test "a product is shown to an author who has pages in it, but no share" {
 test "an author with neither pages nor a share is shown no product" {
   expect statement_for("Ed", "1,,30,1000\n2,,20,800\n2,Records,10,50")
     == "Stet: statement for Ed\nPayment: 0.00\n"
+}
+
+test "a settlement can be printed after another author has joined" {
+  var book = Book.from_json(departures)
+  settlement = settled(book, "2,,20,800")
+  book.add_edition(EditionEntry {
+    name: "3",
+    royalty: ratio(1, 10),
+    contracts: [Contract { author: "Flo" }],
+    chapters: [ChapterEntry { title: "Basics", from: [SourceEntry { chapter: "Basics" }] }],
+  })
+
+  expect all_statements(book, settlement).ends_with("Stet: statement for Flo\nPayment: 0.00\n")
 }
 
 test "a chapter's share that happens to equal the floor isn't put down to the floor" {

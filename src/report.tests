@@ -277,3 +277,21 @@ test "an author can check the sums on any statement" (seed: u64) {
     }
   }
 }
+
+test "later editions never change the statements of sales that were settled" (seed: u64) {
+  set_time_limit(120s)
+  var rng = random.new(seed), book = Book("Stet")
+  var issued = List<(List<Sale>, Settlement, List<Text>)>()
+  for _ in 0..3 {
+    entry = histories.revision(edit rng, book)
+    book.add_edition(entry) catch Refusal { problem: :overpromised(_), .. } { continue }
+    sold = generated_sales(edit rng, book)
+    settlement = sales.settle(book, sold)
+    issued.push((sold, settlement, statements(book, settlement)))
+  }
+
+  for (sold, settlement, printed) in issued {
+    expect statements(book, settlement).first_items(printed.size) == printed
+    expect all_statements(book, settlement) == all_statements(book, sales.settle(book, sold))
+  }
+}

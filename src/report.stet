@@ -53,7 +53,9 @@ fn summary(book: Book, settlement: Settlement) -> Text {
   earned.push(["Total", "", "", amount(settlement.royalty)])
 
   var paid: List<List<Text>> = [["Author", "Payment"]]
-  for at, author in book.authors() { paid.push([author.name(), amount(settlement.payments[at])]) }
+  for at, author in book.authors() {
+    paid.push([author.name(), amount(settlement.payment_to(at))])
+  }
 
   "{book.title}: royalties\n\n{unicode.format_table(earned, [:left, :right, :right, :right])}\n"
     + unicode.format_table(paid, [:left, :right])
@@ -64,7 +66,7 @@ pub fn statements(book: Book, settlement: Settlement) -> List<Text> {
   var texts = List<Text>()
   for at, author in book.authors() {
     texts.push(
-      "{book.title}: statement for {author.name()}\nPayment: {amount(settlement.payments[at])}\n"
+      "{book.title}: statement for {author.name()}\nPayment: {amount(settlement.payment_to(at))}\n"
     )
   }
 

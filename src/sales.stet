@@ -34,7 +34,7 @@ pub type Line {
 pub type Settlement {
   pub readonly lines: List<Line>,  // in the book's order, with an edition before its chapters
   pub readonly royalty: Money,
-  pub readonly payments: List<Money>,  // one for each author of the book
+  pub readonly payments: List<Money>,  // one for each author that the book had then
 }
   // The payments equal the royalty to the cent.
   claim @royalty.units == @lines.sum(line => line.royalty.units)
@@ -42,6 +42,9 @@ pub type Settlement {
   // An author's total is the sum of that author's own payments.
   claim every line in @lines { line.payments.size <= @payments.size }
   claim every author, total in @payments { total.units == paid_to(author, @lines) }
+
+// An author who has joined the book since the settlement has no part in it.
+pub fn Settlement.payment_to(self, author: Size) -> Money { @payments.get(author) else 0 }
 
 pub spec fn paid_to(author: Int, lines: [Line]) -> Int {
   lines.sum(line => cents_at(line.payments, author))

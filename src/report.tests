@@ -196,7 +196,8 @@ fn step_for_ann(own_floor: Str, floor_of_cy: Str) -> Text {
 test "an active author's share is put down to a floor only if they're held at one" {
   expect step_for_ann("10%", "5%") == "Redistribution +35.0000%"
   expect step_for_ann("0", "90%") == "Redistribution -50.0000%"
-  expect step_for_ann("30%", "60%") == "Adjustment to the floor of 30% -20.0000%"
+  expect step_for_ann("30%", "60%") == "Redistribution, limited by your floor of 30% -20.0000%"
+  expect step_for_ann("60%", "30%") == "Adjustment to the floor of 60% +10.0000%"
 }
 
 test "an edition's table lists what was cut, and a chapter's doesn't" {

@@ -200,6 +200,15 @@ test "an active author's share is put down to a floor only if they're held at on
   expect step_for_ann("60%", "30%") == "Adjustment to the floor of 60% +10.0000%"
 }
 
+test "a loss is always put down to redistribution, whatever the floors are" {
+  (own_floor, floor_of_cy) = (each(0..=9), each(0..=9))
+  if own_floor + floor_of_cy > 9 { return }  // Di is owed the last tenth.
+
+  step = step_for_ann("{own_floor}/10", "{floor_of_cy}/10")
+  expect step.contains(" -") == (floor_of_cy > 4)
+  if step.contains(" -") { expect step.starts_with("Redistribution") }
+}
+
 test "an edition's table lists what was cut, and a chapter's doesn't" {
   book = Book.from_json(departures)
   expect shares_table(book, products.find(book, "2", none)) == """
@@ -246,6 +255,10 @@ fn expect_entry(entry: Str, line: Line, stake: Stake, payment: Money) {
   )
   share = figures<Percentage>(entry, "Share")[0]
   expect 2 * (steps.sum(step => step.units) - share.units).abs() <= steps.size + 1
+
+  // A floor never costs its holder anything, and a step-down never adds.
+  expect figures<Percentage>(entry, "Adjustment").all(step => step >= 0)
+  expect figures<Percentage>(entry, "Step-down").all(step => step <= 0)
 
   // That share of the royalty is the payment, but for a cent and the share's own rounding.
   error = payment.units * 1_000_000 - line.royalty.units * share.units

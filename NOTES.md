@@ -47,4 +47,4 @@ Each has the answer that the program takes today.
 - A statement leaves out a product in which the author has neither a contribution nor a share. Its
   pages and percentages are rounded for showing, and payments come from the exact shares.
 - If an author's share of an edition is just their floor, the statement calls the whole step to it an
-  adjustment to the floor, even when paying for other people's floors brought them down to it.
+  adjustment to the floor if it's a gain, and a redistribution limited by their floor if it's a loss.

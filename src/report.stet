@@ -108,14 +108,21 @@ fn share_steps(stake: Stake, product: Product) -> List<List<Text>> {
   }
 
   if stake.share != kept {
-    floor = stake.author.contract.floor
-    is_at_floor = product.chapter is none and stake.share == floor and not floor.is_zero()
-    label = if is_at_floor { "Adjustment to the floor of {rate(floor)}" } else { "Redistribution" }
-    rows.push([label, change(kept, stake.share)])
+    rows.push([reason_for_share(stake, product, kept), change(kept, stake.share)])
   }
 
   rows.push(["Share", percent(stake.share)])
   rows
+}
+
+// Says why a share isn't the part of the contribution that was kept. A floor can raise a share, or
+// stop it from falling, but it's other people's floors that lower one.
+fn reason_for_share(stake: Stake, product: Product, kept: Fraction) -> Text {
+  floor = stake.author.contract.floor
+  is_at_floor = product.chapter is none and stake.share == floor and not floor.is_zero()
+  if not is_at_floor { return "Redistribution" }
+  if kept.is_at_most(floor) { return "Adjustment to the floor of {rate(floor)}" }
+  "Redistribution, limited by your floor of {rate(floor)}"
 }
 
 fn origin_lines(book: Book, origin: Origin) -> Text {

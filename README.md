@@ -7,11 +7,11 @@ exact fractions. NOTES.md has the choices that were made where the spec is silen
 
 ## Running it
 
-    stet build
-    tmp/main shares example/book.json
-    tmp/main shares example/book.json --edition 4 --chapter Tools
-    tmp/main statements example/book.json example/sales.csv
-    tmp/main statements example/book.json example/sales.csv --author Bo
+    stet build src/royalties/main.stet -o tmp/royalties
+    tmp/royalties shares example/book.json
+    tmp/royalties shares example/book.json --edition 4 --chapter Tools
+    tmp/royalties statements example/book.json example/sales.csv
+    tmp/royalties statements example/book.json example/sales.csv --author Bo
 
 The first command after the build ends with:
 

@@ -1,13 +1,8 @@
 // The command that drives the library. It's the only module that reads or prints.
 import cli
 import io
+import royalties { Book, Name, Product }
 import system
-import ./book { Book }
-import ./contracts
-import ./names { Name }
-import ./products { Product }
-import ./report
-import ./sales
 
 // Shares a book's royalties among its original writers and later revisers.
 type Command =
@@ -42,21 +37,21 @@ fn read_book(file: cli.File) -> Book {
 
 fn show_shares(book: Book, selection: Selection) -> Text {
   chosen: List<Product> = match selection.edition {
-    some(name) => [products.find(book, name, selection.chapter) catch e { fail refused("{e}") }]
+    some(name) => [royalties.find_product(book, name, selection.chapter) catch e { fail refused("{e}") }]
     none => List.filled_by(book.editions.size, edition => Product { edition })
   }
 
-  chosen.map(product => report.shares_table(book, product)).join("\n")
+  chosen.map(product => royalties.shares_table(book, product)).join("\n")
 }
 
 fn show_statements(book: Book, file: cli.File, recipient: Recipient) -> Text {
   contents = read_file(file)
   text = contents.utf8() else fail refused("{file}: isn't UTF-8")
-  settlement = sales.settle(book, sales.from_csv(text)) catch e { fail refused("{file}: {e}") }
+  settlement = royalties.settle(book, royalties.sales_from_csv(text)) catch e { fail refused("{file}: {e}") }
 
-  name = recipient.author else return report.all_statements(book, settlement)
-  author = contracts.find_author(book.authors(), name) catch e { fail refused("{e}") }
-  report.statements(book, settlement)[author]
+  name = recipient.author else return royalties.all_statements(book, settlement)
+  author = royalties.find_author(book, name) catch e { fail refused("{e}") }
+  royalties.statements(book, settlement)[author]
 }
 
 fn run(command: Command) {

@@ -1,8 +1,8 @@
 // These tests run the real main on a simulated machine.
 import server/scenarios { CommandResult, run_command, start_command, write_file }
 
-const example_book: [u8] = embed "../example/book.json"
-const example_sales: [u8] = embed "../example/sales.csv"
+const example_book: [u8] = embed "../../example/book.json"
+const example_sales: [u8] = embed "../../example/sales.csv"
 
 fn with_tool(scene: fn()) {
   scenarios.run(main, autostart: false, () => {

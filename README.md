@@ -59,25 +59,28 @@ Sales are a CSV file with the columns `edition`, `chapter` (blank for the whole 
 
 ## Using the library
 
-```stet
-import ./book { Book }
-import ./products
-import ./sales { Sale }
+Run `stet add DIR press/royalties` in your project, where DIR is this folder and `press` is any scope
+that you like. royalties.stet lists all that you can then use.
 
-fn example(book_json: [u8]) {
+```stet
+import press/royalties { Book, Sale }
+
+const book_json: [u8] = embed "book.json"
+
+fn main() {
   book = Book.from_json(book_json)  // Or use Book(title), and add_edition for each entry.
-  for stake in products.stakes(book, products.find(book, "4", "Tools")) {
+  for stake in royalties.stakes(book, royalties.find_product(book, "4", "Tools")) {
     Console.print("{stake.author.name()}: {stake.share}, origins: {stake.ancestry.size}")
   }
 
-  settlement = sales.settle(book, [Sale { edition: "4", copies: 50, receipts: 2000.00 }])
+  settlement = royalties.settle(book, [Sale { edition: "4", copies: 50, receipts: 2000.00 }])
   Console.print("{settlement.royalty} is paid as {settlement.payments}")
 }
 ```
 
 In src/, `entries` and `book` take the editions in, `lineage` traces pages, `contracts` and `shares`
 turn them into shares, `products` and `sales` give the answers, and `report` lays them out.
-`rational` and proofs/ are only for the claims, and aren't compiled.
+`rational` and proofs/ are only for the claims, and aren't compiled. The command is in royalties/.
 
 ## What's proved, and what's tested
 

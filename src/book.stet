@@ -69,7 +69,7 @@ pub type Edition {
 pub fn Book.new(title: Name) -> Book { Book { title } }
 
 // Reads a BookEntry. An unknown field is refused, since a misspelled "floor" would cost someone.
-pub fn Book.from_json(text: [u8]) -> Book {
+pub fn Book.from_json(text: [u8]) -> Book fails Refusal | json.Error {
   entry = json.decode_strict<BookEntry>(text)
   var book = Book(entry.title)
   for edition in entry.editions { book.add_edition(edition) }
@@ -84,8 +84,8 @@ pub spec fn Book.continues(self, earlier: Book) -> Bool {
   earlier.editions.is_prefix_of(@editions) and earlier.chapters.is_prefix_of(@chapters)
 }
 
-// Fails with a Refusal if the entry doesn't fit the book.
-pub fn Book.add_edition(edit self, entry: EditionEntry) {
+// Fails if the entry doesn't fit the book.
+pub fn Book.add_edition(edit self, entry: EditionEntry) fails Refusal {
   claim if fails { identical(self, old self) }
   claim @continues(old self)
   claim if succeeds { @editions.size == (old @editions).size + 1 }
@@ -273,11 +273,11 @@ fn divide_writing(pages: Fraction, entry: ChapterEntry, authors: [Author]) -> Li
   writings
 }
 
-pub fn Book.find_edition(self, name: Name) -> Size {
+pub fn Book.find_edition(self, name: Name) -> Size fails Problem {
   @editions.find_where(edition => edition.name == name) else fail Problem.unknown_edition(name)
 }
 
-pub fn Book.find_chapter(self, edition_at: Size, title: Name) -> Size {
+pub fn Book.find_chapter(self, edition_at: Size, title: Name) -> Size fails Problem {
   edition = @editions[edition_at]
   found = @chapters[edition.first..edition.end].find_where(chapter => chapter.title == title)
   edition.first + (found else fail Problem.unknown_chapter(edition.name, title))

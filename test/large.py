@@ -4,6 +4,7 @@ import json
 import os
 import random
 import subprocess
+import tempfile
 from fractions import Fraction
 
 EDITIONS, CHAPTERS, AUTHORS, SALES = 20, 100, 40, 1_000_000
@@ -64,6 +65,9 @@ def write_sales():
 def run(*arguments):
     return subprocess.check_output([os.environ["PROGRAM"], *arguments], text=True)
 
+
+scratch = tempfile.TemporaryDirectory()
+os.chdir(scratch.name)
 
 with open("book.json", "w") as file:
     json.dump(make_book(), file)

@@ -37,7 +37,9 @@ fn read_book(file: cli.File) -> Book {
 
 fn show_shares(book: Book, selection: Selection) -> Text {
   chosen: List<Product> = match selection.edition {
-    some(name) => [royalties.find_product(book, name, selection.chapter) catch e { fail refused("{e}") }]
+    some(name) => [
+      royalties.find_product(book, name, selection.chapter) catch e { fail refused("{e}") },
+    ]
     none => List.filled_by(book.editions.size, edition => Product { edition })
   }
 
@@ -47,7 +49,9 @@ fn show_shares(book: Book, selection: Selection) -> Text {
 fn show_statements(book: Book, file: cli.File, recipient: Recipient) -> Text {
   contents = read_file(file)
   text = contents.utf8() else fail refused("{file}: isn't UTF-8")
-  settlement = royalties.settle(book, royalties.sales_from_csv(text)) catch e { fail refused("{file}: {e}") }
+  settlement = royalties.settle(book, royalties.sales_from_csv(text)) catch e {
+    fail refused("{file}: {e}")
+  }
 
   name = recipient.author else return royalties.all_statements(book, settlement)
   author = royalties.find_author(book, name) catch e { fail refused("{e}") }

@@ -1,0 +1,86 @@
+// Shares a book's royalties among its original writers and later revisers. This is all that a user
+// of the package sees. The command is one such user.
+pub module
+
+import csv
+import ./src/book as books
+import ./src/contracts
+import ./src/entries
+import ./src/fraction
+import ./src/lineage
+import ./src/money
+import ./src/names
+import ./src/problems
+import ./src/products
+import ./src/rational
+import ./src/report
+import ./src/sales
+import ./src/shares
+
+pub type Name = names.Name
+pub type Money = money.Money
+pub type Fraction = fraction.Fraction
+pub type Portion = fraction.Portion
+pub type Count = fraction.Count
+pub type Pages = lineage.Pages
+pub type Rational = rational.Rational  // only for claims
+
+// What's entered.
+pub type EditionEntry = entries.EditionEntry
+pub type ChapterEntry = entries.ChapterEntry
+pub type SourceEntry = entries.SourceEntry
+pub type Weight = entries.Weight
+pub type Contract = contracts.Contract
+pub type StepDown = contracts.StepDown
+pub type Sale = sales.Sale
+
+// A book, which is made by `Book.from_json`, or by `Book(title)` and `add_edition`.
+pub type Book = books.Book
+pub type Edition = books.Edition
+pub type Author = contracts.Author
+pub type Shares = shares.Shares
+pub type Chapter = lineage.Chapter
+pub type Source = lineage.Source
+pub type Writing = lineage.Writing
+
+// The answers, and the refusals.
+pub type Product = products.Product
+pub type Stake = products.Stake
+pub type Origin = products.Origin
+pub type Credit = lineage.Credit
+pub type Settlement = sales.Settlement
+pub type Line = sales.Line
+pub type Problem = problems.Problem
+pub type Refusal = problems.Refusal
+
+// Finds a whole edition, or one of its chapters.
+pub fn find_product(book: Book, edition: Name, chapter: Name? = none) -> Product fails Problem {
+  products.find(book, edition, chapter)
+}
+
+// Returns the author's position in each list of stakes, payments or statements.
+pub fn find_author(book: Book, name: Name) -> Size fails Problem {
+  contracts.find_author(book.authors(), name)
+}
+
+// Returns the contribution, share and ancestry of each author of the product's edition.
+pub fn stakes(book: Book, product: Product) -> List<Stake> { products.stakes(book, product) }
+
+pub fn sales_from_csv(text: Str) -> List<Sale> fails csv.ParseError | csv.RecordError {
+  sales.from_csv(text)
+}
+
+// Turns sales into payments.
+pub fn settle(book: Book, sold: [Sale]) -> Settlement fails Problem { sales.settle(book, sold) }
+
+pub fn shares_table(book: Book, product: Product) -> Text { report.shares_table(book, product) }
+
+// Returns each author's own statement.
+pub fn statements(book: Book, settlement: Settlement) -> List<Text> {
+  report.statements(book, settlement)
+}
+
+// Returns a summary, followed by every author's statement.
+pub fn all_statements(book: Book, settlement: Settlement) -> Text {
+  report.all_statements(book, settlement)
+}

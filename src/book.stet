@@ -90,6 +90,20 @@ pub fn Book.add_edition(edit self, entry: EditionEntry) fails Refusal {
   claim @continues(old self)
   claim if succeeds { @editions.size == (old @editions).size + 1 }
 
+  // The new edition has the name, the rates and the chapters that were entered.
+  claim if succeeds {
+    edition = @editions[@editions.size - 1]
+    edition.name == entry.name
+      and edition.royalty == entry.royalty
+      and edition.chapter_royalty == (entry.chapter_royalty else entry.royalty)
+  }
+
+  claim if succeeds {
+    made = @chapters[(old @chapters).size..]
+    made.size == entry.chapters.size
+      and every at, chapter in made { entry.chapters[at].describes(chapter, @authors()) }
+  }
+
   // Everyone keeps their position, which is how contributions, shares and payments know them. Their
   // contract and their retirement change only as the entry says.
   claim if succeeds {
@@ -178,6 +192,10 @@ fn Book.make_chapters(
   }
 
   claim if succeeds {
+    every at, chapter in result { entry.chapters[at].describes(chapter, authors) }
+  }
+
+  claim if succeeds {
     every chapter in result { chapter.is_accounted_for() }
   }
 
@@ -189,6 +207,7 @@ fn Book.make_chapters(
     invariant chapters.size == done and have_own_titles(chapters)
     invariant every made in chapters { titles.has(names.appearance(made.title)) }
     invariant every at, made in chapters { @is_made_from(made, entry.chapters[at]) }
+    invariant every at, made in chapters { entry.chapters[at].describes(made, authors) }
 
     {
       if not titles.add(names.appearance(chapter.title)) { fail Problem.two_chapters }
@@ -236,6 +255,7 @@ fn make_chapter(
   authors: [Author],
 ) -> Chapter {
   claim if succeeds { result.is_accounted_for() and result.sources == old sources }
+  claim if succeeds { entry.describes(result, authors) }
   claim if succeeds and entry.is_unwritten() { result.is_untouched() }
 
   if sources.is_empty() and not entry.rewritten.is_zero() { fail Problem.nothing_to_rewrite }
@@ -256,6 +276,7 @@ fn make_chapter(
 
 fn divide_writing(pages: Fraction, entry: ChapterEntry, authors: [Author]) -> List<Writing> {
   claim if succeeds { lineage.pages_written(result) == pages.value() }
+  claim if succeeds { entry.has_writers_of(result, authors) }
 
   if entry.writers.is_empty() and not pages.is_zero() { fail Problem.no_writers }
   if pages.is_zero() and not entry.writers.is_empty() { fail Problem.nothing_written }

@@ -1,9 +1,10 @@
 // What the lead author enters. Entries refer to each other by name, and `book` checks them.
 import json { Json }
-import ./contracts { Contract }
+import ./contracts { Author, Contract }
 import ./fraction { Count, Fraction, Portion }
-import ./lineage { Chapter, Pages }
+import ./lineage { Chapter, Pages, Writing }
 import ./names { Name }
+import ./rational { Rational }
 
 pub data BookEntry { title: Name, editions: Editions }
 pub type Editions = List<EditionEntry> where not it.is_empty(), "can't be empty"
@@ -47,6 +48,27 @@ pub spec fn ChapterEntry.is_unwritten(self) -> Bool {
 
 pub spec fn ChapterEntry.only_takes_from(self, previous: Name) -> Bool {
   @is_unwritten() and every source in @from { source.is_from(previous) }
+}
+
+// Says that the chapter has this entry's title and added pages, keeps just what wasn't rewritten,
+// and credits what was written to this entry's writers.
+pub spec fn ChapterEntry.describes(self, chapter: Chapter, authors: [Author]) -> Bool {
+  chapter.title == @title
+    and chapter.pages == @added + chapter.sources.sum(source => source.pages)
+    and chapter.kept.value().plus(@rewritten.value()) == rational.whole(1)
+    and @has_writers_of(chapter.writings, authors)
+}
+
+// Says that each writer has one writing, and that their pages go by their weights.
+pub spec fn ChapterEntry.has_writers_of(self, writings: [Writing], authors: [Author]) -> Bool {
+  (people, weights) = (@writers.keys(), @writers.values())
+  writings.size == @writers.size and any total_weight: Rational {
+    every at, writing in writings {
+      authors.get(writing.author)?.contract.author == people[at]
+        and writing.pages.value().times(total_weight)
+          == lineage.pages_written(writings).times(rational.whole(weights[at]))
+    }
+  }
 }
 
 // A chapter's writers divide their pages in proportion to these.

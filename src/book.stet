@@ -65,6 +65,8 @@ pub type Edition {
       @shares.value(at) == author.retirement_share(@contributions[at])
     }
   }
+  // The active authors divide the rest by contribution, as far as their own floors allow.
+  claim contracts.divide_by_weight(@authors, @contributions, @shares)
 
 pub fn Book.new(title: Name) -> Book { Book { title } }
 

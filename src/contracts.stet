@@ -211,6 +211,24 @@ fn active_weights(authors: [Author], contributions: [Fraction]) -> List<Fraction
   authors.map(author => if author.is_retired() { Fraction.zero() } else { Fraction.one() })
 }
 
+// Says that each active author has their weight at one common rate, or their floor if that's more.
+pub spec fn divide_by_weight(
+  authors: [Author],
+  contributions: [Fraction],
+  divided: Shares,
+) -> Bool {
+  contributions.size == authors.size and divided.parts.size == authors.size and any rate: Rational {
+    every at, author in authors {
+      if author.editions_retired == 0 {
+        divided.value(at) == rational.larger(
+          weight_of(authors, contributions, at).times(rate),
+          author.contract.floor.value(),
+        )
+      }
+    }
+  }
+}
+
 pub fn edition_shares(authors: [Author], contributions: [Fraction]) -> Shares {
   require contributions.size == authors.size
   claim if succeeds { result.parts.size == authors.size }
@@ -229,6 +247,8 @@ pub fn edition_shares(authors: [Author], contributions: [Fraction]) -> Shares {
       }
     }
   }
+
+  claim if succeeds { divide_by_weight(authors, contributions, result) }
 
   guarantees = List.filled_by(authors.size, at => authors[at].guarantee(contributions[at]))
   divided = shares.with_minimums(guarantees, active_weights(authors, contributions))

@@ -40,6 +40,18 @@ pub spec fn Shares.is_spread(self, fixed: [Fraction], weights: [Fraction], rate:
   }
 }
 
+// Says that each share is its weight at this rate, or its minimum if that's more.
+pub spec fn Shares.is_divided(
+  self,
+  minimums: [Fraction],
+  weights: [Fraction],
+  rate: Rational,
+) -> Bool {
+  @parts.size == minimums.size and @parts.size == weights.size and every at in 0..minimums.size {
+    @value(at) == rational.larger(weights[at].value().times(rate), minimums[at].value())
+  }
+}
+
 fn sum(numbers: [Nat]) -> Nat {
   claim result.value() == numbers.sum(number => number.value())
 
@@ -136,6 +148,10 @@ pub fn with_minimums(minimums: [Fraction], weights: [Fraction]) -> Shares? {
     }
   }
 
+  claim if result is some(shares) {
+    any rate: Rational { shares.is_divided(minimums, weights, rate) }
+  }
+
   if not fraction.total(minimums).is_at_most(Fraction.one()) { return none }
 
   // Raising some to their minimums lowers the others, who may then have to be raised too.
@@ -148,20 +164,34 @@ pub fn with_minimums(minimums: [Fraction], weights: [Fraction]) -> Shares? {
       if weights[at].is_zero() { is_held[at] }
     }
 
+    invariant holds_nobody_back(is_held, minimums, weights)
+
     shares = spread(
       List.filled_by(is_held.size, at => if is_held[at] { minimums[at] } else { Fraction.zero() }),
       List.filled_by(is_held.size, at => if is_held[at] { Fraction.zero() } else { weights[at] }),
     ) else panic("some of the minimums can't come to more than all of them")
 
+    prove any rate: Rational { shares.holds(is_held, minimums, weights, rate) }
     is_short = List.filled_by(is_held.size, at => shares.is_below(at, minimums[at]))
+    proof if not is_short.has(true) { ends_divided(shares, is_held, minimums, weights) }
     if not is_short.has(true) { return shares }
+
+    spec was_held = is_held
     is_held = List.filled_by(is_held.size, at => is_held[at] or is_short[at])
+    proof holding_the_short_is_fair(shares, was_held, is_held, minimums, weights)
   }
 }
 
 fn Shares.is_below(self, at: Size, least: Fraction) -> Bool {
   require at < @parts.size
   claim result == not @is_at_least(at, least)
+  claim result == not least.value().is_at_most(@value(at))
 
+  proof rational.ratios_compare(
+    least.numerator.value(),
+    least.denominator.value(),
+    @parts[at].value(),
+    @whole.value(),
+  )
   @parts[at].mul(least.denominator).compare(least.numerator.mul(@whole)) < 0
 }

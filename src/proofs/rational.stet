@@ -133,6 +133,32 @@ pub proof fn plus_never_lowers(a: Rational, b: Rational) {
   unfold a.plus(b)
 }
 
+pub proof fn order_has_no_ties(a: Rational, b: Rational) {
+  require a.is_at_most(b), b.is_at_most(a)
+  claim a == b
+
+  same_terms(a.top, a.bottom, b.top, b.bottom)
+}
+
+pub proof fn order_chains(a: Rational, b: Rational, c: Rational) {
+  require a.is_at_most(b), b.is_at_most(c)
+  claim a.is_at_most(c)
+}
+
+pub proof fn times_keeps_order(factor: Rational, a: Rational, b: Rational) {
+  require a.is_at_most(b)
+  claim factor.times(a).is_at_most(factor.times(b))
+
+  unfold factor.times(a)
+  unfold factor.times(b)
+  ratios_compare(
+    factor.top * a.top,
+    factor.bottom * a.bottom,
+    factor.top * b.top,
+    factor.bottom * b.bottom,
+  )
+}
+
 pub proof fn plus_swaps(a: Rational, b: Rational, c: Rational) {
   claim a.plus(b).plus(c) == a.plus(c).plus(b)
 

@@ -122,12 +122,28 @@ pub fn stakes(book: Book, product: Product) -> List<Stake> {
     }
   }
 
+  // What's given up of a chapter is divided by the contributions to its whole edition.
+  claim if product.chapter is not none {
+    any rate: Rational {
+      every at, stake in result {
+        stake.share.value() == stake.author.stepped_down(stake.contribution)
+          .plus(contracts.weight_of(sold.authors, sold.contributions, at).times(rate))
+      }
+    }
+  }
+
   edition = book.editions[product.edition]
   (first, end) = product.chapter.map(at => (at, at + 1)) else (edition.first, edition.end)
   credits = lineage.trace_credits(book.chapters[..end], first)
   routes = lineage.routes(book.chapters[..end], first)
   contributions = lineage.contributions(credits, edition.authors.size)
   product_shares = shares_of(book, product)
+
+  // `shares_of` traces a chapter for itself, and finds these same contributions.
+  prove if product.chapter is not none {
+    product_shares
+      == contracts.chapter_shares(edition.authors, contributions, edition.contributions)
+  }
 
   ancestries = ancestries_of(credits, routes, edition.authors.size)
   found = List.filled_by(edition.authors.size, at => Stake {

@@ -77,6 +77,8 @@ test "a chapter that makes no sense is refused, and the book stays as it was" {
   expect refusal([moved("A", "Basic")]) == `edition "1" has no chapter "Basic"`
   expect refusal([moved("B", "Basics", 20), moved("A", "Basics", 11)])
     == `it takes 11 pages from "Basics", which has 10 left`
+  expect refusal([moved("B", "Basics", 20), basics])
+    == `it takes 30 pages from "Basics", which has 10 left`
   expect refusal([
     ChapterEntry { ..empty, from: [SourceEntry { chapter: "Basics", edition: "2" }] },
   ]) == `there's no edition "2"`

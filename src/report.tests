@@ -225,6 +225,36 @@ test "an edition's table lists what was cut, and a chapter's doesn't" {
   expect not shares_table(book, products.find(book, "2", "Basics")).contains("Cut")
 }
 
+// Returns a line for each chapter of the book's latest edition that the entry doesn't wholly take.
+fn cuts_by(entry: EditionEntry, book: Book) -> List<Text> {
+  latest = book.editions.last() else return []
+  var left = Map.of(book.chapters[latest.first..], chapter => (chapter.title, Int(chapter.pages)))
+  for source in entry.chapters.flat_map(chapter => chapter.from) {
+    if source.edition is none {
+      left[source.chapter] -= source.pages else panic("it's generated")
+    }
+  }
+
+  left.retain((_, count) => count > 0)
+  left.map((title, count) => "Cut: {count.with_noun("page", "pages")} of {title}")
+}
+
+test "every cut is listed, even if its pages come back later" (seed: u64) {
+  set_time_limit(120s)
+  var rng = random.new(seed), book = Book("Stet"), expected = List<List<Text>>()
+  for _ in 0..5 {
+    entry = histories.revision(edit rng, book)
+    cuts = cuts_by(entry, book)
+    book.add_edition(entry) catch Refusal { problem: :overpromised(_), .. } { continue }
+    expected.push(cuts)
+  }
+
+  for edition, cuts in expected {
+    shown = shares_table(book, Product { edition })
+    expect shown.lines().filter(row => row.starts_with("Cut")).join("\n") == cuts.join("\n")
+  }
+}
+
 type Percentage = Decimal(4)
 
 // Reads the figure at the end of each row that starts with the label.
@@ -239,7 +269,7 @@ fn generated_sales(edit rng: Rng, book: Book) -> List<Sale> {
   book.chapters.map(chapter => Sale {
     edition: book.editions[chapter.edition].name,
     chapter: if rng.below(2) == 0 { none } else { chapter.title },
-    copies: 1,
+    copies: rng.below(3) - 1,
     receipts: Money.units(rng.below(3_000_000) - 1_000_000),
   })
 }
@@ -248,6 +278,10 @@ fn expect_entry(entry: Str, line: Line, stake: Stake, payment: Money) {
   expect figures<Money>(entry, "Royalty") == [line.royalty]
   expect figures<Money>(entry, "Payment") == [payment]
   expect entry.count("Surviving pages") == stake.ancestry.size
+
+  // Every chapter that the pages passed through is named, between two quotes.
+  stops = entry.lines().filter(row => row.trim().starts_with("then"))
+  expect stops.sum(row => row.count(`"`)) == 2 * stake.ancestry.sum(origin => origin.route.size)
 
   // The steps lead to the share. Each of them, and the share, is rounded by up to half a unit.
   steps = ["Contribution", "Step-down", "Adjustment", "Redistribution"].flat_map(

@@ -9,11 +9,23 @@ Each has the answer that the program takes today.
 - **Does a floor last after all of an author's material has gone?** Yes, until a later edition
   replaces the contract.
 - **In what proportion do active writers share the difference?** By their contributions to the whole
-  edition, for a single chapter's sale too. If none of them has any material, they share it equally.
+  edition, for a single chapter's sale too. If none of them has any material, they share it equally,
+  even one who has a contract but has never written.
 - **What if the contracts can't all be kept?** If the retired authors' shares and the active
   authors' floors come to more than one, the edition is refused. No promise is quietly cut.
 - **Whose material goes when part of a chapter is moved, cut or rewritten?** Everyone's in that
-  chapter, in proportion. The program doesn't know who wrote which page.
+  chapter, in proportion. The program doesn't know who wrote which page. So if Ann's 30 pages and
+  Bo's 10 are merged and later split as they were, Ann gets 75% of the sales of Bo's chapter. Their
+  contributions to the edition stay, until one of the two is cut or rewritten. The alternative is
+  for an entry to say which of a merged chapter's sources it takes.
+- **Should a new author have to be announced?** No. A contract under a new name makes a new author,
+  even if it's a typo such as "Cyy", or has a look-alike letter from another alphabet, and any floor
+  in it is paid. The alternative is a `joining` list beside `retiring`.
+- **Should a sale be refused if its copies and receipts have opposite signs?** No, since a row may
+  net sales against returns at other prices. But a return that's entered as -15 copies and 599.85 is
+  then paid as a sale.
+- **Can sales be in several currencies?** No. Other columns in the sales are ignored, even one called
+  `currency`, and all receipts are added up. The alternative is to refuse unknown columns.
 
 ## Rules that must always hold
 

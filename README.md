@@ -46,7 +46,8 @@ would do as well if the whole book counts in them. Fields in bold are required.
 | | `edition` | An older edition, to bring back pages that were cut. |
 
 Sales are a CSV file with the columns `edition`, `chapter` (blank for the whole book), `copies` and
-`receipts` (for all the copies in that row), as in example/sales.csv. A return is negative.
+`receipts` (for all the copies in that row), as in example/sales.csv. A return is negative, in both
+columns. Only the receipts decide what's paid.
 
 ## How a share is worked out
 
@@ -88,24 +89,29 @@ Proved, for every call that returns:
 
 - **Shares.** The shares of each edition and each chapter total exactly one. Adding an edition never
   alters those of an older one or of its chapters, and an edition that's refused changes nothing.
+- **Entries.** An edition has the rates that were entered. Each chapter keeps just the part of its
+  sources that wasn't rewritten, and its rewritten and added pages go to its writers by weight. That
+  its sources are the ones named is only tested for pages that come back from an older edition.
 - **Payments.** They equal the royalty to the cent, for each product and in all, and an author's
   total is the sum of their own payments. Each product that was sold has one line, which adds up its
   own sales. Its royalty is those receipts at the rate that its edition holds for it, to the nearest
   cent, and each payment is less than a cent from that author's share of it.
 - **Moving and splitting.** If an entry only moves, splits or merges the previous edition's chapters,
-  and is accepted, everyone has the contribution that they had, even if the contracts change. That
-  it's accepted is only tested, and so is a move in an edition that also writes, cuts or restores.
+  and is accepted, everyone has the contribution to the edition that they had, even if the contracts
+  change. That it's accepted is only tested, and so is a move in an edition that also writes, cuts
+  or restores.
 - **Every page is credited once.** No chapter gives more pages than it has. A product's credits add
   up to its length, its contributions total one, and the pages in an author's ancestry are their
-  contribution's part of that length. *Whose* pages they are after writing or cutting is only tested.
+  contribution's part of that length. Tracing *whose* pages survive a rewrite or a cut is only
+  tested.
 - **Contracts.** A contract carries on until it's replaced, and time in retirement counts from the
   edition in which the author retired. Nobody's share of an edition is below their floor. A retired
-  author's is their floor or their contribution at that edition's step, whichever is more. How the
-  active authors divide the rest of an edition is only tested.
+  author's is their floor or their contribution at that edition's step, whichever is more. The active
+  authors divide the rest by contribution, or equally if none has any, except that whoever would
+  fall below their floor gets exactly that.
 - **Single chapters.** A retired author gets just their stepped-down contribution. An active one gets
   their own contribution, and a part of what was given up that goes by their contribution to the
-  edition, or an equal part if no active author has any. That the edition's contributions are the
-  ones passed to that last rule is only tested.
+  edition, or an equal part if no active author has any.
 
 No proof says that a valid book or sale is accepted, or that a call never panics.
 
@@ -115,9 +121,12 @@ Only tested:
   with the chapters that it passed through, that valid editions are accepted, and which contracts are
   refused as promising too much.
 - All of the printed text. Statements are compared whole with examples, and those of generated books
-  are read back, to check that they list the right products and that their figures add up.
-- By examples: reading the files, taking an edition's rates from its entry, the other refusals, the
-  list of cuts and the exit codes. Who gets a spare cent is also compared with the standard library.
+  are read back, to check that they list the right products and that their figures add up. Generated
+  books also check the list of cuts, and that later editions don't change a statement.
+- On generated spellings: that names which look the same are refused.
+- By examples: reading the files, the other refusals and the exit codes. Who gets a spare cent is
+  also compared with the standard library.
+- A script adds the library to a new project, and runs the example above.
 - A script runs 20 editions of 100 chapters, 40 authors and a million sales through the command,
   which takes about two seconds and 110 MB for the statements.
 

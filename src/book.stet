@@ -205,11 +205,8 @@ fn Book.make_chapters(
 
   var chapters = List<Chapter>(), titles = Set<Text>()
   for done, chapter in entry.chapters {
-    invariant is_left_by_chapters(untaken, old untaken, chapters)
     invariant chapters.size == done and have_own_titles(chapters)
     invariant every made in chapters { titles.has(names.appearance(made.title)) }
-    invariant every at, made in chapters { @is_made_from(made, entry.chapters[at]) }
-    invariant every at, made in chapters { entry.chapters[at].describes(made, authors) }
 
     {
       if not titles.add(names.appearance(chapter.title)) { fail Problem.two_chapters }

@@ -255,8 +255,6 @@ pub fn edition_shares(authors: [Author], contributions: [Fraction]) -> Shares {
     else fail Problem.overpromised(fraction.total(guarantees))
   prove every at, author in authors {
     if author.is_retired() { divided.value(at) == guarantees[at].value() }
-  } by {
-    guarantees[at].has_value(divided.parts[at].value(), divided.whole.value())
   }
 
   divided

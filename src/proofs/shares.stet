@@ -95,7 +95,6 @@ proof fn holding_the_short_is_fair(
         nobody_gains_for_free(before, after, at)
       }
     } else {
-      prove need_minimums(is_held, minimums, weights, old_rate)
       prove every at in 0..minimums.size {
         if is_held[at] {
           weights[at].value().times(rate).is_at_most(minimums[at].value())
@@ -118,7 +117,6 @@ proof fn ends_divided(shares: Shares, is_held: [Bool], minimums: [Fraction], wei
   prove every rate: Rational {
     if shares.holds(is_held, minimums, weights, rate) { shares.is_divided(minimums, weights, rate) }
   } by {
-    prove need_minimums(is_held, minimums, weights, rate)
     prove every at, least in minimums {
       if shares.value(at).is_at_most(least.value()) { shares.value(at) == least.value() }
     } by {

@@ -91,7 +91,7 @@ Proved, for every call that returns:
   alters those of an older one or of its chapters, and an edition that's refused changes nothing.
 - **Entries.** An edition has the rates that were entered. Each chapter keeps just the part of its
   sources that wasn't rewritten, and its rewritten and added pages go to its writers by weight. That
-  its sources are the ones named is only tested for pages that come back from an older edition.
+  its sources are the ones named is only tested.
 - **Payments.** They equal the royalty to the cent, for each product and in all, and an author's
   total is the sum of their own payments. Each product that was sold has one line, which adds up its
   own sales. Its royalty is those receipts at the rate that its edition holds for it, to the nearest

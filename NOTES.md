@@ -24,8 +24,8 @@ Each has the answer that the program takes today.
 - **Should a sale be refused if its copies and receipts have opposite signs?** No, since a row may
   net sales against returns at other prices. But a return that's entered as -15 copies and 599.85 is
   then paid as a sale.
-- **Can sales be in several currencies?** No. Other columns in the sales are ignored, even one called
-  `currency`, and all receipts are added up. The alternative is to refuse unknown columns.
+- **Can sales be in several currencies?** No. Other columns in the sales are ignored, even one
+  called `currency`, and all receipts are added up. The alternative is to refuse unknown columns.
 
 ## Rules that must always hold
 
@@ -58,5 +58,6 @@ Each has the answer that the program takes today.
 - If returns exceed sales, the payments are negative. Nothing is carried from one run to the next.
 - A statement leaves out a product in which the author has neither a contribution nor a share. Its
   pages and percentages are rounded for showing, and payments come from the exact shares.
-- If an author's share of an edition is just their floor, the statement calls the whole step to it an
-  adjustment to the floor if it's a gain, and a redistribution limited by their floor if it's a loss.
+- If an author's share of an edition is just their floor, the statement calls the whole step to it
+  an adjustment to the floor if it's a gain, and a redistribution limited by their floor if it's a
+  loss.

@@ -60,8 +60,8 @@ columns. Only the receipts decide what's paid.
 
 ## Using the library
 
-Run `stet add DIR press/royalties` in your project, where DIR is this folder and `press` is any scope
-that you like. royalties.stet lists all that you can then use.
+Run `stet add DIR press/royalties` in your project, where DIR is this folder and `press` is any
+scope that you like. royalties.stet lists all that you can then use.
 
 ```stet
 import press/royalties { Book, Sale }
@@ -96,30 +96,30 @@ Proved, for every call that returns:
   total is the sum of their own payments. Each product that was sold has one line, which adds up its
   own sales. Its royalty is those receipts at the rate that its edition holds for it, to the nearest
   cent, and each payment is less than a cent from that author's share of it.
-- **Moving and splitting.** If an entry only moves, splits or merges the previous edition's chapters,
-  and is accepted, everyone has the contribution to the edition that they had, even if the contracts
-  change. That it's accepted is only tested, and so is a move in an edition that also writes, cuts
-  or restores.
+- **Moving and splitting.** If an entry only moves, splits or merges the previous edition's
+  chapters, and is accepted, everyone has the contribution to the edition that they had, even if the
+  contracts change. That it's accepted is only tested, and so is a move in an edition that also
+  writes, cuts or restores.
 - **Every page is credited once.** No chapter gives more pages than it has. A product's credits add
   up to its length, its contributions total one, and the pages in an author's ancestry are their
   contribution's part of that length. Tracing *whose* pages survive a rewrite or a cut is only
   tested.
 - **Contracts.** A contract carries on until it's replaced, and time in retirement counts from the
   edition in which the author retired. Nobody's share of an edition is below their floor. A retired
-  author's is their floor or their contribution at that edition's step, whichever is more. The active
-  authors divide the rest by contribution, or equally if none has any, except that whoever would
-  fall below their floor gets exactly that.
-- **Single chapters.** A retired author gets just their stepped-down contribution. An active one gets
-  their own contribution, and a part of what was given up that goes by their contribution to the
-  edition, or an equal part if no active author has any.
+  author's is their floor or their contribution at that edition's step, whichever is more. The
+  active authors divide the rest by contribution, or equally if none has any, except that whoever
+  would fall below their floor gets exactly that.
+- **Single chapters.** A retired author gets just their stepped-down contribution. An active one
+  gets their own contribution, and a part of what was given up that goes by their contribution to
+  the edition, or an equal part if no active author has any.
 
 No proof says that a valid book or sale is accepted, or that a call never panics.
 
 Only tested:
 
 - Against an independent model, on generated histories: each author's pages, share and ancestry,
-  with the chapters that it passed through, that valid editions are accepted, and which contracts are
-  refused as promising too much.
+  with the chapters that it passed through, that valid editions are accepted, and which contracts
+  are refused as promising too much.
 - All of the printed text. Statements are compared whole with examples, and those of generated books
   are read back, to check that they list the right products and that their figures add up. Generated
   books also check the list of cuts, and that later editions don't change a statement.

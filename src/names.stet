@@ -1,5 +1,5 @@
-// The name of a book, an edition, a chapter or an author. Names are compared exactly and printed as
-// they are, and a blank chapter in a sale means the whole book.
+// The name of a book, an edition, a chapter or an author. Names are looked up exactly and printed
+// as they are, and a blank chapter in a sale means the whole book.
 import unicode
 
 pub type Name = Text

@@ -25,6 +25,10 @@ test "a return takes back just what the sale paid" (cents: u32) {
   expect settled("4,,-1,{-amount}").payments == settled("4,,1,{amount}").payments.map(paid => -paid)
 }
 
+test "free copies and price corrections are accepted" {
+  expect settled("4,,0,-10.00\n4,,5,0").payments == [-0.62, -0.12, -0.08, -0.68]
+}
+
 test "with no sales, nobody is paid" { expect settled("").payments == [0, 0, 0, 0] }
 
 test "a sale of something that doesn't exist is refused" {

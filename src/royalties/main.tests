@@ -124,6 +124,20 @@ test "a mistake in the sales is reported, and no statement is printed" with scen
   })
 }
 
+fn statements_for(sales: Str) -> CommandResult {
+  write_file("sales.csv", sales)
+  run_command("statements book.json sales.csv")
+}
+
+test "a sale whose copies and receipts have opposite signs is refused" with scenarios {
+  with_tool(() => {
+    for row in ["4,,-15,599.85", "4,,15,-599.85"] {
+      expect statements_for("edition,chapter,copies,receipts\n4,,1,39.99\n{row}\n")
+        == refusal("sales.csv: copies and receipts can't have opposite signs, on line 3")
+    }
+  })
+}
+
 fn shares_after_edit(old_text: Str, new_text: Str) -> CommandResult {
   write_file("book.json", example_book.replace(old_text, new_text))
   run_command("shares book.json")

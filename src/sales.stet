@@ -101,6 +101,11 @@ spec fn Line.is_for(self, product: Product, tally: Tally) -> Bool {
 
 // Fails with a Problem if a sale isn't of this book, or a total is too large to hold.
 pub fn settle(book: Book, sales: [Sale]) -> Settlement {
+  // Nobody is paid for a return, or charged for a sale.
+  claim if succeeds {
+    every sale in sales { sale.copies * sale.receipts.units >= 0 }
+  }
+
   // Each product that was sold has exactly one line.
   claim if succeeds {
     every sale in sales {

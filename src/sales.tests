@@ -29,6 +29,23 @@ test "free copies and price corrections are accepted" {
   expect settled("4,,0,-10.00\n4,,5,0").payments == [-0.62, -0.12, -0.08, -0.68]
 }
 
+test "a sale is accepted unless its signs are opposite" (copies: Int, cents: Int) {
+  book = Book.from_json(example_book)
+  sale = Sale {
+    edition: "4",
+    copies: copies * each(0, 1),
+    receipts: Money.units(cents * each(0, 1)),
+  }
+
+  file = "edition,chapter,copies,receipts\n\n4,,{sale.copies},{sale.receipts}\n"
+  if sale.copies.sign() * sale.receipts.units.sign() < 0 {
+    expect settle(book, [sale]) fails Problem(_)
+    expect from_csv(file) fails csv.RecordError { line: 3, .. }
+  } else {
+    expect settle(book, from_csv(file)).lines[0].receipts == sale.receipts
+  }
+}
+
 test "with no sales, nobody is paid" { expect settled("").payments == [0, 0, 0, 0] }
 
 test "a sale of something that doesn't exist is refused" {

@@ -21,9 +21,6 @@ Each has the answer that the program takes today.
 - **Should a new author have to be announced?** No. A contract under a new name makes a new author,
   even if it's a typo such as "Cyy", or has a look-alike letter from another alphabet, and any floor
   in it is paid. The alternative is a `joining` list beside `retiring`.
-- **Should a sale be refused if its copies and receipts have opposite signs?** No, since a row may
-  net sales against returns at other prices. But a return that's entered as -15 copies and 599.85 is
-  then paid as a sale.
 - **Can sales be in several currencies?** No. Other columns in the sales are ignored, even one
   called `currency`, and all receipts are added up. The alternative is to refuse unknown columns.
 
@@ -55,6 +52,8 @@ Each has the answer that the program takes today.
 - A product's sales in one file are added up first. Its royalty is then rounded to the nearest cent,
   with half a cent going away from zero. Spare cents go to the largest remainders, and in a tie to
   the author whose first contract was entered earlier.
+- Signs are checked for each sale, so a product's total copies and receipts may still differ in
+  sign.
 - If returns exceed sales, the payments are negative. Nothing is carried from one run to the next.
 - A statement leaves out a product in which the author has neither a contribution nor a share. Its
   pages and percentages are rounded for showing, and payments come from the exact shares.

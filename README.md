@@ -47,7 +47,8 @@ would do as well if the whole book counts in them. Fields in bold are required.
 
 Sales are a CSV file with the columns `edition`, `chapter` (blank for the whole book), `copies` and
 `receipts` (for all the copies in that row), as in example/sales.csv. A return is negative, in both
-columns. Only the receipts decide what's paid.
+columns, and a sale whose copies and receipts have opposite signs is refused. Either may be zero, for
+free copies or a price correction. Only the receipts decide what's paid.
 
 ## How a share is worked out
 
@@ -95,7 +96,8 @@ Proved, for every call that returns:
 - **Payments.** They equal the royalty to the cent, for each product and in all, and an author's
   total is the sum of their own payments. Each product that was sold has one line, which adds up its
   own sales. Its royalty is those receipts at the rate that its edition holds for it, to the nearest
-  cent, and each payment is less than a cent from that author's share of it.
+  cent, and each payment is less than a cent from that author's share of it. No sale is settled
+  whose copies and receipts have opposite signs.
 - **Moving and splitting.** If an entry only moves, splits or merges the previous edition's
   chapters, and is accepted, everyone has the contribution to the edition that they had, even if the
   contracts change. That it's accepted is only tested, and so is a move in an edition that also

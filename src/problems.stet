@@ -23,6 +23,7 @@ pub type Problem =
   | no_writers
   | nothing_written
   | retired_writer(Name)
+  | opposite_signs(sale: Size)
   | sales_too_large
 
 pub Problem is Shown {
@@ -51,6 +52,7 @@ pub Problem is Shown {
       :no_writers => "it has rewritten or added pages, but no writers"
       :nothing_written => "it has writers, but no rewritten or added pages"
       :retired_writer(author) => "{author} has retired, and can't be one of its writers"
+      :opposite_signs(sale) => "the copies and receipts of sale {sale + 1} have opposite signs"
       :sales_too_large => "the sales add up to more than can be counted"
     }
   }

@@ -266,11 +266,14 @@ fn figures<D: Decimal>(text: Str, label: Str) -> List<D> {
 }
 
 fn generated_sales(edit rng: Rng, book: Book) -> List<Sale> {
-  book.chapters.map(chapter => Sale {
-    edition: book.editions[chapter.edition].name,
-    chapter: if rng.below(2) == 0 { none } else { chapter.title },
-    copies: rng.below(3) - 1,
-    receipts: Money.units(rng.below(3_000_000) - 1_000_000),
+  book.chapters.map(chapter => {
+    cents = rng.below(3_000_000) - 1_000_000
+    Sale {
+      edition: book.editions[chapter.edition].name,
+      chapter: if rng.below(2) == 0 { none } else { chapter.title },
+      copies: rng.below(3) * cents.sign(),
+      receipts: Money.units(cents),
+    }
   })
 }
 

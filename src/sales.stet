@@ -17,8 +17,13 @@ pub data Sale {
 
 pub Sale is csv.Csv
 
+fn Sale.has_opposite_signs(self) -> Bool { @copies.sign() * @receipts.units.sign() < 0 }
+
+// A file's sales are checked as they're read, so that a refusal can give the line.
+type Row = Sale where not it.has_opposite_signs(), "copies and receipts can't have opposite signs"
+
 pub fn from_csv(text: Str) -> List<Sale> {
-  csv.decode<Sale>(text, ',', csv.RecordOptions { trim_cells: true })
+  csv.decode<Row>(text, ',', csv.RecordOptions { trim_cells: true })
 }
 
 // All the sales of one product.
@@ -99,7 +104,8 @@ spec fn Line.is_for(self, product: Product, tally: Tally) -> Bool {
   @product == product and @copies == tally.copies and @receipts == tally.receipts
 }
 
-// Fails with a Problem if a sale isn't of this book, or a total is too large to hold.
+// Fails with a Problem if a sale has opposite signs or isn't of this book, or if a total is too
+// large to hold.
 pub fn settle(book: Book, sales: [Sale]) -> Settlement {
   // Nobody is paid for a return, or charged for a sale.
   claim if succeeds {
@@ -127,6 +133,10 @@ pub fn settle(book: Book, sales: [Sale]) -> Settlement {
         and line.has_own_rate(book)
         and line.has_own_shares(book)
     }
+  }
+
+  if sales.find_where(sale => sale.has_opposite_signs()) is some(at) {
+    fail Problem.opposite_signs(at)
   }
 
   var lines = List<Line>(), royalty: Money = 0

@@ -39,7 +39,7 @@ test "a sale is accepted unless its signs are opposite" (copies: Int, cents: Int
 
   file = "edition,chapter,copies,receipts\n\n4,,{sale.copies},{sale.receipts}\n"
   if sale.copies.sign() * sale.receipts.units.sign() < 0 {
-    expect settle(book, [sale]) fails Problem(_)
+    expect settle(book, [sale]) fails Problem.opposite_signs(0)
     expect from_csv(file) fails csv.RecordError { line: 3, .. }
   } else {
     expect settle(book, from_csv(file)).lines[0].receipts == sale.receipts

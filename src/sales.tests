@@ -61,6 +61,11 @@ test "a part of a cent is refused, and so is a file with no chapter column" {
   }
 }
 
+test "the columns can come in any order" {
+  sold = from_csv("receipts,copies,chapter,edition\n424.15,85,Tools,4")
+  expect settle(Book.from_json(example_book), sold).payments == [33.33, 0, 10.60, 62.11]
+}
+
 test "totals that are too large are refused" {
   expect settled("4,,1,92233720368547758.07\n4,,1,0.01") fails Problem.sales_too_large
   expect settled("4,,9223372036854775807,1.00\n4,,1,1.00") fails Problem.sales_too_large

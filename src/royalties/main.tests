@@ -138,6 +138,16 @@ test "a sale whose copies and receipts have opposite signs is refused" with scen
   })
 }
 
+test "sales with a currency column are refused" with scenarios {
+  with_tool(() => {
+    sales = "edition,chapter,copies,receipts,currency\n4,,1,5.00,USD\n4,,1,500,JPY\n"
+    expect statements_for(sales) == refusal(
+      "sales.csv: currency: the only columns allowed are edition, chapter, copies and receipts, "
+        + "on line 1"
+    )
+  })
+}
+
 fn shares_after_edit(old_text: Str, new_text: Str) -> CommandResult {
   write_file("book.json", example_book.replace(old_text, new_text))
   run_command("shares book.json")

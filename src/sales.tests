@@ -1,3 +1,5 @@
+import random
+
 const example_book: [u8] = embed "../example/book.json"
 
 fn settled(rows: Str) -> Settlement {
@@ -64,6 +66,33 @@ test "a part of a cent is refused, and so is a file with no chapter column" {
 test "the columns can come in any order" {
   sold = from_csv("receipts,copies,chapter,edition\n424.15,85,Tools,4")
   expect settle(Book.from_json(example_book), sold).payments == [33.33, 0, 10.60, 62.11]
+}
+
+test "no column is ever ignored, wherever it is and whatever it's called" (name: Text, seed: u64) {
+  var rng = random.new(seed)
+  var columns: List<(Text, Text)> = [
+    ("edition", "4"),
+    (" chapter", "Tools"),
+    ("copies\t", "85"),
+    ("receipts", "424.15"),
+  ]
+  rng.shuffle(edit columns)
+  expect from_csv(file_of(columns))
+    == [Sale { edition: "4", chapter: "Tools", copies: 85, receipts: 424.15 }]
+
+  extra: Text = each("x{name}x", "Receipts", "")
+  at = rng.below(5)
+  columns.insert(at, (extra, each("USD", "")))
+  named: Text = if extra.is_empty() { "column {at + 1}" } else { extra }
+  expect from_csv(file_of(columns)) fails csv.RecordError { column: named, line: 1, .. }
+}
+
+// Writes a header and one row, from each column's name and cell.
+fn file_of(columns: [(Text, Text)]) -> Text {
+  var file = csv.Writer.for_programs(',')
+  file.write_row(columns.map(column => column.0))
+  file.write_row(columns.map(column => column.1))
+  file.take_text()
 }
 
 test "totals that are too large are refused" {

@@ -21,8 +21,6 @@ Each has the answer that the program takes today.
 - **Should a new author have to be announced?** No. A contract under a new name makes a new author,
   even if it's a typo such as "Cyy", or has a look-alike letter from another alphabet, and any floor
   in it is paid. The alternative is a `joining` list beside `retiring`.
-- **Can sales be in several currencies?** No. Other columns in the sales are ignored, even one
-  called `currency`, and all receipts are added up. The alternative is to refuse unknown columns.
 
 ## Rules that must always hold
 
@@ -52,6 +50,8 @@ Each has the answer that the program takes today.
 - A product's sales in one file are added up first. Its royalty is then rounded to the nearest cent,
   with half a cent going away from zero. Spare cents go to the largest remainders, and in a tie to
   the author whose first contract was entered earlier.
+- A column of the sales that has no name is refused too, even if it's empty, and is given by its
+  number.
 - Signs are checked for each sale, so a product's total copies and receipts may still differ in
   sign.
 - If returns exceed sales, the payments are negative. Nothing is carried from one run to the next.

@@ -46,9 +46,12 @@ would do as well if the whole book counts in them. Fields in bold are required.
 | | `edition` | An older edition, to bring back pages that were cut. |
 
 Sales are a CSV file with the columns `edition`, `chapter` (blank for the whole book), `copies` and
-`receipts` (for all the copies in that row), as in example/sales.csv. A return is negative, in both
-columns, and a sale whose copies and receipts have opposite signs is refused. Either may be zero, for
-free copies or a price correction. Only the receipts decide what's paid.
+`receipts` (for all the copies in that row), as in example/sales.csv. They can be in any order, and
+any other column is refused. **All receipts must be in one currency.**
+
+A return is negative in both `copies` and `receipts`, and a sale in which they have opposite signs
+is refused. Either may be zero, for free copies or a price correction. Only the receipts decide
+what's paid.
 
 ## How a share is worked out
 

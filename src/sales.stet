@@ -23,8 +23,27 @@ fn Sale.has_opposite_signs(self) -> Bool { @copies.sign() * @receipts.units.sign
 type Row = Sale where not it.has_opposite_signs(), "copies and receipts can't have opposite signs"
 
 pub fn from_csv(text: Str) -> List<Sale> {
+  refuse_other_columns(text)
   csv.decode<Row>(text, ',', csv.RecordOptions { trim_cells: true })
 }
+
+// `decode` would ignore another column, even one that changes what the receipts mean.
+fn refuse_other_columns(text: Str) {
+  var header = csv.reader(text, ',')
+  if not header.next() { return }
+  allowed = csv.column_names<Sale>()
+  for at, cell in header.row {
+    name = cell.trim_chars(padding)
+    if allowed.has(name) { continue }
+    fail csv.RecordError {
+      column: if name.is_empty() { "column {at + 1}" } else { name },
+      line: header.line,
+      message: "the only columns allowed are edition, chapter, copies and receipts",
+    }
+  }
+}
+
+const padding = ascii_set(" \t")  // what `trim_cells` removes
 
 // All the sales of one product.
 pub type Line {

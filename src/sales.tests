@@ -57,8 +57,13 @@ test "a sale of something that doesn't exist is refused" {
 
 test "a part of a cent is refused, and so is a file with no chapter column" {
   expect settled("4,,1,1.005") fails csv.RecordError { column: "receipts", line: 2, .. }
-  expect from_csv("edition,Chapter,copies,receipts\n4,Tools,1,1.00") fails csv.RecordError {
+  expect from_csv("edition,copies,receipts\n4,1,1.00") fails csv.RecordError {
     column: "chapter",
+    ..,
+  }
+
+  expect from_csv("edition,Chapter,copies,receipts\n4,Tools,1,1.00") fails csv.RecordError {
+    column: "Chapter",
     ..,
   }
 }

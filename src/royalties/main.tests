@@ -194,6 +194,27 @@ test "a contract under a name that looks like another author's is refused" with 
   })
 }
 
+// Gives the example's fourth edition a contract that was meant for Cy, and these other fields.
+fn statements_with_typo(fields: Str) -> CommandResult {
+  typo = `"contracts": [{"author": "Cyy", "step_down": ["50%"], "floor": "8%"}], `
+  retiring = `"retiring": ["Cy"]`
+  write_file("book.json", example_book.replace(retiring, typo + fields + retiring))
+  run_command("statements book.json sales.csv")
+}
+
+test "a contract under a new name is refused, unless they write or are joining" with scenarios {
+  with_tool(() => {
+    expect statements_with_typo("") == refusal(
+      `book.json: edition "4": a contract has the new name Cyy, `
+        + `which is neither among this edition's writers nor in "joining"`
+    )
+    expect statements_with_typo(`"joining": ["Cyy"], `).stdout
+      .contains("statement for Cyy\nPayment: 568.66\n")
+    expect statements_with_typo(`"joining": ["Cyy", "Cy"], `)
+      == refusal(`book.json: edition "4": Cy is joining, but isn't getting a first contract`)
+  })
+}
+
 test "each other exit code" with scenarios {
   with_tool(() => {
     expect run_command("shares book.json --edition 5") == refusal(`there's no edition "5"`)

@@ -115,6 +115,15 @@ pub fn Book.add_edition(edit self, entry: EditionEntry) fails Refusal {
       and contracts.have_retirements(after, before, entry.retiring, entry.returning)
   }
 
+  // After the first edition, a contract alone never makes an author. Whoever is joining is new.
+  claim if succeeds {
+    newcomers = @authors()[(old self).authors().size..]
+    are_announced = every author in newcomers { entry.announces(author.contract.author) }
+    ((old @editions).is_empty() or are_announced) and every name in entry.joining {
+      any author in newcomers { author.contract.author == name }
+    }
+  }
+
   // Moving, splitting or merging chapters without rewriting them changes nobody's contribution.
   claim if succeeds and (old @editions).last() is some(previous) {
     if entry.only_rearranges(previous.name, (old @chapters)[previous.first..]) {

@@ -119,6 +119,41 @@ test "a rearrangement may name the edition that it takes from, and may change th
   expect book.editions[1].contributions == fractions("3/4 1/4 0")
 }
 
+test "a later edition's new author has to write or be joining, and only a new one can join" {
+  (name, is_first) = (each<Name>("Bo", "Cy"), each(false, true))
+  (signs, writes, joins) = (each(false, true), each(false, true), each(false, true))
+  var book = if is_first { Book("Stet") } else { first_edition() }
+  var entry = EditionEntry {
+    ..edition("2", [ChapterEntry { title: "A", added: 1, writers: by("Ann") }]),
+    contracts: [Contract { author: "Ann" }],
+  }
+
+  if signs {
+    entry.contracts.push(Contract { author: name, floor: ratio(1, 10) })
+  }
+
+  if writes {
+    entry.chapters.push(ChapterEntry { title: "B", added: 1, writers: by(name) })
+  }
+
+  if joins { entry.joining.push(name) }
+
+  is_valid = if name == "Bo" and not is_first {
+    not joins
+  } else if signs {
+    is_first or writes or joins
+  } else {
+    not writes and not joins
+  }
+
+  book.add_edition(entry) catch refused {
+    expect not is_valid and "{refused}".contains(name)
+    return
+  }
+
+  expect is_valid
+}
+
 // Each row has ways to type one piece of a name, which a reader wouldn't tell apart.
 const pieces: List<List<Text>> = [
   ["", "\u{feff}", "\u{200b} "],

@@ -16,9 +16,15 @@ pub data EditionEntry {
   royalty: Portion,                  // the authors' part of the receipts
   chapter_royalty: Portion? = none,  // the same for single chapters, if it differs
   contracts: List<Contract> = [],    // only the new and the changed ones
+  joining: List<Name> = [],          // new authors, who needn't be listed if they write for it
   retiring: List<Name> = [],         // authors for whom this is the first edition without them
   returning: List<Name> = [],
   chapters: List<ChapterEntry>,
+}
+
+// Says that the name is entered somewhere besides a contract, so it's less likely to be a typo.
+pub spec fn EditionEntry.announces(self, name: Name) -> Bool {
+  @joining.has(name) or any chapter in @chapters { chapter.writers.has(name) }
 }
 
 // Says that the entry only moves, splits or merges `chapters`, which are all those of the edition

@@ -18,9 +18,6 @@ Each has the answer that the program takes today.
   Bo's 10 are merged and later split as they were, Ann gets 75% of the sales of Bo's chapter. Their
   contributions to the edition stay, until one of the two is cut or rewritten. The alternative is
   for an entry to say which of a merged chapter's sources it takes.
-- **Should a new author have to be announced?** No. A contract under a new name makes a new author,
-  even if it's a typo such as "Cyy", or has a look-alike letter from another alphabet, and any floor
-  in it is paid. The alternative is a `joining` list beside `retiring`.
 
 ## Rules that must always hold
 
@@ -33,6 +30,7 @@ Each has the answer that the program takes today.
 6. A retired author gets their stepped-down contribution or their floor, whichever is more, and
    never pays for someone else's floor.
 7. Every page is credited once, and the ancestry on a statement adds up to the contribution.
+8. After the first edition, a contract alone never makes a new author.
 
 ## Other rules
 

@@ -36,6 +36,7 @@ would do as well if the whole book counts in them. Fields in bold are required.
 | an edition | **`name`**, **`chapters`** | Pages of the previous edition that no chapter takes are cut, and `shares` lists them. |
 | | **`royalty`**, `chapter_royalty` | The authors' part of the receipts, and of single chapters' if that differs. |
 | | `contracts` | New and changed contracts. The others carry on. |
+| | `joining` | Authors who get their first contract here. After the first edition, a contract under a new name is refused unless that name is listed, or is a writer of one of this edition's chapters. A name that's mistyped in both places still makes a new author. |
 | | `retiring`, `returning` | Authors for whom this is the first edition without them, or with them again. |
 | a contract | **`author`**, `floor` | The author's least share of each edition. |
 | | `step_down` | The part of their contribution that they *keep* in each edition after retiring. The last step goes on for good. With none, they keep it all. |
@@ -114,6 +115,8 @@ Proved, for every call that returns:
   author's is their floor or their contribution at that edition's step, whichever is more. The
   active authors divide the rest by contribution, or equally if none has any, except that whoever
   would fall below their floor gets exactly that.
+- **New authors.** After the first edition, each new author is in that edition's `joining` or is one
+  of its writers. Everyone in `joining` is new.
 - **Single chapters.** A retired author gets just their stepped-down contribution. An active one
   gets their own contribution, and a part of what was given up that goes by their contribution to
   the edition, or an equal part if no active author has any.

@@ -115,13 +115,9 @@ pub fn Book.add_edition(edit self, entry: EditionEntry) fails Refusal {
       and contracts.have_retirements(after, before, entry.retiring, entry.returning)
   }
 
-  // After the first edition, a contract alone never makes an author. Whoever is joining is new.
+  // After the first edition, a contract alone never makes an author.
   claim if succeeds {
-    newcomers = @authors()[(old self).authors().size..]
-    are_announced = every author in newcomers { entry.announces(author.contract.author) }
-    ((old @editions).is_empty() or are_announced) and every name in entry.joining {
-      any author in newcomers { author.contract.author == name }
-    }
+    entry.admits(@authors()[(old self).authors().size..], (old @editions).is_empty())
   }
 
   // Moving, splitting or merging chapters without rewriting them changes nobody's contribution.
@@ -141,6 +137,10 @@ pub fn Book.add_edition(edit self, entry: EditionEntry) fails Refusal {
     entry.retiring,
     entry.returning,
   ) catch problem {
+    fail Refusal { edition: entry.name, problem }
+  }
+
+  @check_newcomers(entry, authors[@authors().size..]) catch problem {
     fail Refusal { edition: entry.name, problem }
   }
 
@@ -184,6 +184,22 @@ pub fn Book.add_edition(edit self, entry: EditionEntry) fails Refusal {
   for chapter in added { untaken.push(chapter.pages) }
   @untaken = untaken
   @chapters = chapters
+}
+
+// A typo in a changed contract would otherwise make a new author, who would draw its floor.
+fn Book.check_newcomers(self, entry: EditionEntry, newcomers: [Author]) {
+  claim succeeds == entry.admits(newcomers, @editions.is_empty())
+
+  for name in entry.joining {
+    if not newcomers.any(author => author.name() == name) { fail Problem.not_new(name) }
+  }
+
+  if @editions.is_empty() { return }
+  for author in newcomers {
+    name = author.contract.author
+    is_writer = entry.chapters.any(chapter => chapter.writers.has(name))
+    if not is_writer and not entry.joining.has(name) { fail Problem.not_joining(name) }
+  }
 }
 
 fn Book.make_chapters(

@@ -113,6 +113,7 @@ test "a rearrangement may name the edition that it takes from, and may change th
   book.add_edition(EditionEntry {
     ..edition("2", [merged, moved("Applets", "Basics", 7)]),
     contracts: [Contract { author: "Cy", floor: ratio(1, 10) }],
+    joining: ["Cy"],
     retiring: ["Bo"],
   })
 
@@ -189,6 +190,8 @@ fn accepts_both(kind: Named, first: Name, second: Name) -> Bool {
     :chapters => later.chapters = [moved(first, "A", 10), moved(second, "A", 20)]
   }
 
+  earlier.joining = earlier.contracts.map(contract => contract.author)
+  later.joining = later.contracts.map(contract => contract.author)
   book.add_edition(earlier)
   book.add_edition(later) catch _ { return false }
   true

@@ -22,9 +22,17 @@ pub data EditionEntry {
   chapters: List<ChapterEntry>,
 }
 
-// Says that the name is entered somewhere besides a contract, so it's less likely to be a typo.
-pub spec fn EditionEntry.announces(self, name: Name) -> Bool {
-  @joining.has(name) or any chapter in @chapters { chapter.writers.has(name) }
+// Says that whoever is joining is new, and that after the first edition, whoever is new is joining
+// or is a writer.
+pub spec fn EditionEntry.admits(self, newcomers: [Author], is_first: Bool) -> Bool {
+  are_new = every name in @joining {
+    any author in newcomers { author.contract.author == name }
+  }
+
+  are_new and every author in newcomers {
+    name = author.contract.author
+    is_first or @joining.has(name) or any chapter in @chapters { chapter.writers.has(name) }
+  }
 }
 
 // Says that the entry only moves, splits or merges `chapters`, which are all those of the edition

@@ -59,6 +59,11 @@ pub fn revision(edit rng: Rng, book: Book) -> EditionEntry {
     for _ in 0..2 { chapter.writers[pick(edit rng, active)] = 1 + rng.below(3) }
   }
 
+  // A newcomer who writes needn't be listed.
+  entry.joining.retain(
+    name => rng.below(2) == 0 or not entry.chapters.any(chapter => chapter.writers.has(name))
+  )
+
   entry
 }
 
@@ -68,6 +73,7 @@ fn change_authors(edit rng: Rng, book: Book, edit entry: EditionEntry) -> List<N
   for at, name in people {
     known = book.authors().first_where(author => author.name() == name)
     if known is none and at > 0 and rng.below(3) == 0 { continue }
+    if known is none { entry.joining.push(name) }
     if known is none or rng.below(5) == 0 {
       entry.contracts.push(Contract {
         author: name,

@@ -6,6 +6,8 @@ pub type Problem =
   | no_contract(Name)
   | two_contracts(Name)
   | looks_like(Name)
+  | not_joining(Name)
+  | not_new(Name)
   | already_retired(Name)
   | not_retired(Name)
   | nobody_active
@@ -33,6 +35,9 @@ pub Problem is Shown {
       :two_contracts(author) => "{author} has two contracts"
       :looks_like(author) =>
         "a contract's name looks like that of {author}, but is typed differently"
+      :not_joining(author) => "a contract has the new name {author}, "
+        + "which is neither among this edition's writers nor in \"joining\""
+      :not_new(author) => "{author} is joining, but isn't getting a first contract"
       :already_retired(author) => "{author} has already retired"
       :not_retired(author) => "{author} is returning, but hadn't retired"
       :nobody_active => "there has to be an active author"

@@ -22,6 +22,7 @@ const departures = """
        \{"title": "Applets", "added": 25, "writers": \{"Cy": 1}}]},
     \{"name": "2", "royalty": "12.5%", "chapter_royalty": "40%",
      "contracts": [\{"author": "Ed"}],
+     "joining": ["Ed"],
      "retiring": ["Bo", "Cy", "Di"],
      "chapters": [
        \{"title": "Basics", "from": [\{"chapter": "Basics"}]},
@@ -172,6 +173,7 @@ test "a settlement can be printed after another author has joined" {
     name: "3",
     royalty: ratio(1, 10),
     contracts: [Contract { author: "Flo" }],
+    joining: ["Flo"],
     chapters: [ChapterEntry { title: "Basics", from: [SourceEntry { chapter: "Basics" }] }],
   })
 

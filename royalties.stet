@@ -6,6 +6,7 @@ import csv
 import ./src/book as books
 import ./src/contracts
 import ./src/entries
+import ./src/extracts
 import ./src/fraction
 import ./src/lineage
 import ./src/money
@@ -41,6 +42,8 @@ pub type Author = contracts.Author
 pub type Shares = shares.Shares
 pub type Chapter = lineage.Chapter
 pub type Source = lineage.Source
+pub type Extract = extracts.Extract
+pub type Cut = books.Cut
 pub type Writing = lineage.Writing
 
 // The answers, and the refusals.

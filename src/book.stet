@@ -4,6 +4,7 @@ part proofs/book
 import json
 import ./contracts { Author }
 import ./entries { BookEntry, ChapterEntry, EditionEntry, SourceEntry }
+import ./extracts { Extract }
 import ./fraction { Count, Fraction, Portion }
 import ./lineage { Chapter, Pages, Source, Writing }
 import ./names { Name }
@@ -15,7 +16,7 @@ pub type Book {
   pub readonly title: Name,
   pub readonly editions: List<Edition> = [],
   pub readonly chapters: List<Chapter> = [],  // of all the editions, oldest first
-  untaken: List<Count> = [],                  // each chapter's pages that no later one has taken
+  untaken: List<Stock> = [],                  // each chapter's pages that no later one has taken
 }
   claim every edition in @editions { edition.first < edition.end <= @chapters.size }
   claim @chapters.size == (@editions.last()?.end else 0)
@@ -29,12 +30,15 @@ pub type Book {
   // No page is taken twice, even by different editions.
   claim takes_only_before(@chapters, @chapters.size) and @untaken.size == @chapters.size
   claim every at, chapter in @chapters {
-    lineage.taken_by(@chapters, at) + @untaken[at] == chapter.pages
+    lineage.taken_by(@chapters, at) + @untaken[at].pages == chapter.pages
   }
   // The contributions that an edition holds are always those that its chapters give.
   claim every edition in @editions {
     lineage.are_contributions(edition.contributions, @chapters[..edition.end], edition.first)
   }
+
+// The pages of a chapter that are still there to be taken, and whose they are.
+type Stock { pages: Count, extract: Extract }
 
 spec fn have_own_titles(chapters: [Chapter]) -> Bool {
   every at, chapter in chapters {
@@ -181,7 +185,10 @@ pub fn Book.add_edition(edit self, entry: EditionEntry) fails Refusal {
     lineage.taken_by(chapters, at) == lineage.taken_by(@chapters, at) + lineage.taken_by(added, at)
   }
 
-  for chapter in added { untaken.push(chapter.pages) }
+  for chapter in added {
+    untaken.push(Stock { pages: chapter.pages, extract: Extract.everything() })
+  }
+
   @untaken = untaken
   @chapters = chapters
 }
@@ -206,7 +213,7 @@ fn Book.make_chapters(
   self,
   entry: EditionEntry,
   authors: [Author],
-  edit untaken: List<Count>,
+  edit untaken: List<Stock>,
 ) -> List<Chapter> {
   claim if succeeds { result.size == entry.chapters.size and result.size > 0 }
   claim if succeeds {
@@ -245,7 +252,7 @@ fn Book.make_chapters(
   chapters
 }
 
-fn Book.take_sources(self, wanted: [SourceEntry], edit untaken: List<Count>) -> List<Source> {
+fn Book.take_sources(self, wanted: [SourceEntry], edit untaken: List<Stock>) -> List<Source> {
   claim if succeeds { @are_meant_by(result, wanted) }
   claim if succeeds { is_left_by_sources(untaken, old untaken, result) }
 
@@ -256,7 +263,7 @@ fn Book.take_sources(self, wanted: [SourceEntry], edit untaken: List<Count>) -> 
 }
 
 // A page can be taken only once, or its writer would be credited twice.
-fn Book.take_pages(self, source: SourceEntry, edit untaken: List<Count>) -> Source {
+fn Book.take_pages(self, source: SourceEntry, edit untaken: List<Stock>) -> Source {
   claim if succeeds { @is_meant_by(result, source) }
 
   edition = match source.edition {
@@ -266,10 +273,15 @@ fn Book.take_pages(self, source: SourceEntry, edit untaken: List<Count>) -> Sour
 
   chapter = @find_chapter(edition, source.chapter)
   pages = source.pages else @chapters[chapter].pages
-  left = untaken[chapter]
-  if pages > left { fail Problem.too_few_pages(source.chapter, pages, left) }
-  untaken[chapter] = left - pages
-  Source { chapter, pages }
+  stock = untaken[chapter]
+  if pages > stock.pages {
+    fail Problem.too_few_pages(source.chapter, pages, stock.pages)
+  }
+
+  part = Portion(Fraction.whole(pages).over(Fraction.whole(stock.pages)))
+  (extract, left) = stock.extract.split(none, part)
+  untaken[chapter] = Stock { pages: stock.pages - pages, extract: left }
+  Source { chapter, pages, extract }
 }
 
 fn make_chapter(
@@ -328,17 +340,19 @@ pub fn Book.find_chapter(self, edition_at: Size, title: Name) -> Size fails Prob
   edition.first + (found else fail Problem.unknown_chapter(edition.name, title))
 }
 
+pub data Cut { chapter: Size, pages: Pages }
+
 // Returns the pages of the previous edition that this one didn't take.
-pub fn Book.cut_pages(self, edition_at: Size) -> List<Source> {
+pub fn Book.cut_pages(self, edition_at: Size) -> List<Cut> {
   previous = @editions.get(edition_at - 1) else return []
   edition = @editions[edition_at]
   sources = @chapters[edition.first..edition.end].flat_map(chapter => chapter.sources)
 
-  var cut = List<Source>()
+  var cut = List<Cut>()
   for chapter in previous.first..previous.end {
     taken = sources.sum(source => if source.chapter == chapter { source.pages } else { 0 })
     if Pages.of(@chapters[chapter].pages - taken) is some(pages) {
-      cut.push(Source { chapter, pages })
+      cut.push(Cut { chapter, pages })
     }
   }
 

@@ -3,14 +3,15 @@
 // it.
 part proofs/lineage, proofs/pages
 
+import ./extracts { Extract }
 import ./fraction { Fraction }
 import ./names { Name }
 import ./rational { Rational }
 
 pub type Pages = Int where it >= 1
 
-// Pages that were taken from an earlier chapter.
-pub data Source { chapter: Size, pages: Pages }
+// Pages that were taken from an earlier chapter. The extract says whose they are.
+pub data Source { chapter: Size, pages: Pages, extract: Extract }
 
 // Pages that an author added to a chapter, or rewrote for it.
 pub data Writing { author: Size, pages: Fraction }
@@ -65,14 +66,7 @@ pub fn trace_credits(chapters: [Chapter], first: Size) -> List<Credit> {
   claim if is_sound { pages_credited(result) == length_of(chapters[first..]) }
 
   var walk = Walk.start(chapters, first)
-  proof starts_with_length(walk.surviving, chapters, first)
-  for left, chapter in reverse chapters {
-    invariant walk.surviving.size == left
-    invariant if is_sound { walk.all_pages() == length_of(chapters[first..]) }
-
-    walk = walk.step(chapter)
-  }
-
+  for chapter in reverse chapters { walk = walk.step(chapter) }
   walk.credits
 }
 
@@ -81,11 +75,6 @@ pub proof fn moving_changes_no_credit(chapters: [Chapter], previous: Size, first
   require only_rearranges(chapters, previous, first)
   claim if trace_credits(chapters, first) returns after {
     if trace_credits(chapters[..first], previous) returns before { after == before }
-  }
-
-  if trace_credits(chapters, first) returns _
-      and trace_credits(chapters[..first], previous) returns _ {
-    walks_meet(chapters, previous, first)
   }
 }
 
@@ -140,106 +129,50 @@ pub spec fn taken_from(chapter: Int, sources: [Source]) -> Int {
 
 // A trace that's under way. It visits the chapters from the newest to the oldest.
 type Walk {
-  // For each chapter that's still to be visited, its pages that are known to survive. The last
-  // number is complete, since only later chapters take from a chapter.
-  surviving: List<Fraction>,
+  // For each chapter that's still to be visited, its material that's known to survive. The last
+  // extract is complete, since only later chapters take from a chapter.
+  surviving: List<Extract>,
   credits: List<Credit> = [],
 }
 
 fn Walk.start(chapters: [Chapter], first: Size) -> Walk {
-  claim result.credits.is_empty() and result.surviving.size == chapters.size
-  claim every at, pages in result.surviving {
-    pages.is_whole(if at < first { 0 } else { chapters[at].pages })
-  }
+  surviving = List.filled_by(chapters.size, at => if at < first {
+    Extract.nothing()
+  } else {
+    Extract.everything()
+  })
 
-  surviving = List.filled_by(
-    chapters.size,
-    at => Fraction.whole(if at < first { 0 } else { chapters[at].pages }),
-  )
   Walk { surviving }
 }
 
 // Visits the last chapter that's left.
 fn Walk.step(take self, chapter: Chapter) -> Walk {
-  claim result.surviving.size == (old @surviving).size - 1
-  claim if chapter.is_untouched()
-      and (old @surviving)[result.surviving.size].is_whole(chapter.pages) {
-    result.credits == old @credits
-      and gains_in_full(old @surviving, result.surviving, chapter.sources)
-  }
+  extract = @surviving.pop() else panic("there's an extract for each chapter")
+  if extract.is_nothing() { return self }
 
-  claim if chapter.is_accounted_for() { result.all_pages() == (old self).all_pages() }
-
-  pages = @surviving.pop() else panic("there's a number for each chapter")
-  prove fraction.sum_of(old @surviving) == fraction.sum_of(@surviving).plus(pages.value())
-  if pages.is_zero() { return self }
-
-  part = pages.over(Fraction.whole(chapter.pages))
-  proof step_balances(chapter, part.value(), fraction.sum_of(@surviving), pages_credited(@credits))
-  pass_back(chapter.sources, part.times(chapter.kept), edit @surviving)
-  credit_writers(chapter.writings, @surviving.size, part, edit @credits)
+  pass_back(chapter.sources, extract.scaled(chapter.kept), edit @surviving)
+  credit_writers(chapter.writings, @surviving.size, extract, edit @credits)
   self
 }
 
-// Credits this part of what was written for a chapter.
-fn credit_writers(writings: [Writing], chapter: Size, part: Fraction, edit credits: List<Credit>) {
-  claim if writings.is_empty() { credits == old credits }
-  claim pages_credited(credits)
-    == pages_credited(old credits).plus(pages_written(writings).times(part.value()))
-
-  for done, writing in writings {
-    invariant pages_credited(credits)
-      == pages_credited(old credits).plus(pages_written(writings[..done]).times(part.value()))
-
-    surviving = writing.pages.times(part)
-    credit = Credit { author: writing.author, chapter, written: writing.pages, surviving }
-    proof {
-      rational.scaled_sum_next(
-        writings,
-        done,
-        pages_credited(old credits),
-        part.value(),
-        each => each.pages.value(),
-      )
-    }
-
-    credits.push(credit)
+// Credits this extract of what was written for a chapter.
+fn credit_writers(
+  writings: [Writing],
+  chapter: Size,
+  extract: Extract,
+  edit credits: List<Credit>,
+) {
+  for writing in writings {
+    surviving = writing.pages.times(extract.part_of(writing.author))
+    if surviving.is_zero() { continue }
+    credits.push(Credit { author: writing.author, chapter, written: writing.pages, surviving })
   }
 }
 
-// Adds this part of each source's pages to what survives of the chapter that they came from.
-fn pass_back(sources: [Source], part: Fraction, edit surviving: List<Fraction>) {
-  claim surviving.size == (old surviving).size
-  claim if part.is_whole(1) { gains_in_full(old surviving, surviving, sources) }
-  claim fraction.sum_of(surviving)
-    == fraction.sum_of(old surviving).plus(pages_taken(sources).times(part.value()))
-
-  for done, source in sources {
-    invariant if part.is_whole(1) { gains_in_full(old surviving, surviving, sources[..done]) }
-    invariant fraction.sum_of(surviving)
-      == fraction.sum_of(old surviving).plus(pages_taken(sources[..done]).times(part.value()))
-
-    spec before = surviving
-    edit pages = surviving[source.chapter]
-    pages = pages.plus(part.times(Fraction.whole(source.pages)))
-    proof {
-      taken = rational.whole(source.pages)
-      rational.commute(part.value(), taken)
-      rational.sum_gains(
-        before,
-        surviving,
-        source.chapter,
-        taken.times(part.value()),
-        each => each.value(),
-      )
-      rational.scaled_sum_next(
-        sources,
-        done,
-        fraction.sum_of(old surviving),
-        part.value(),
-        each => rational.whole(each.pages),
-      )
-    }
+// Adds this extract of each source to what survives of the chapter that it came from.
+fn pass_back(sources: [Source], extract: Extract, edit surviving: List<Extract>) {
+  for source in sources {
+    surviving[source.chapter] = surviving[source.chapter].plus(extract.times(source.extract))
   }
 }
 

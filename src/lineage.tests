@@ -9,9 +9,14 @@ fn written_by(author: Size, pages: Pages) -> Chapter {
   Chapter { edition: 0, title: "New", pages, sources: [], kept: Fraction.one(), writings }
 }
 
-// Each source is a chapter and a number of pages.
-fn made_from(taken: [(Size, Pages)], percent_by_cy: Int = 0) -> Chapter {
-  sources = taken.map(((chapter, pages)) => Source { chapter, pages })
+// Each source is a chapter, a number of pages, and the length of that chapter.
+fn made_from(taken: [(Size, Pages, Pages)], percent_by_cy: Int = 0) -> Chapter {
+  sources = taken.map(((chapter, pages, length)) => Source {
+    chapter,
+    pages,
+    extract: Extract.everything().scaled(ratio(pages, length)),
+  })
+
   pages = sources.sum(source => source.pages)
   rewriting = Writing { author: cy, pages: ratio(pages * percent_by_cy, 100) }
   Chapter {
@@ -33,24 +38,29 @@ test "a longer chapter counts for more" {
 }
 
 test "a rewrite takes from everyone in a merged chapter alike" {
-  chapters = [written_by(ann, 30), written_by(bo, 10), made_from([(0, 30), (1, 10)], 20)]
+  chapters = [written_by(ann, 30), written_by(bo, 10), made_from([(0, 30, 30), (1, 10, 10)], 20)]
   expect contributions_to(chapters, 2) == fractions("60% 20% 20%")
   expect trace_credits(chapters, 2)[1]
     == Credit { author: bo, chapter: 1, written: ratio(10, 1), surviving: ratio(8, 1) }
 }
 
 test "pages that are cut count for nothing" {
-  chapters = [written_by(ann, 30), written_by(bo, 10), made_from([(0, 10)]), made_from([(1, 10)])]
+  chapters = [
+    written_by(ann, 30),
+    written_by(bo, 10),
+    made_from([(0, 10, 30)]),
+    made_from([(1, 10, 10)]),
+  ]
   expect contributions_to(chapters, 2) == fractions("1/2 1/2 0")
 }
 
 test "a split, and a merge back, leave the credits as they were" {
   chapters = [
     written_by(ann, 7),
-    made_from([(0, 7)], 30),
-    made_from([(1, 3)]),
-    made_from([(1, 4)]),
-    made_from([(3, 4), (2, 3)]),
+    made_from([(0, 7, 7)], 30),
+    made_from([(1, 3, 7)]),
+    made_from([(1, 4, 7)]),
+    made_from([(3, 4, 4), (2, 3, 3)]),
   ]
   before = trace_credits(chapters[..2], 1)
   expect trace_credits(chapters[..4], 2) == before
@@ -59,7 +69,7 @@ test "a split, and a merge back, leave the credits as they were" {
 }
 
 test "nothing comes through a chapter that's wholly rewritten" {
-  chapters = [written_by(ann, 8), made_from([(0, 4)], 100), made_from([(0, 4)])]
+  chapters = [written_by(ann, 8), made_from([(0, 4, 8)], 100), made_from([(0, 4, 8)])]
   expect contributions_to(chapters, 1) == fractions("1/2 0 1/2")
   expect routes(chapters, 1)[0] == [2]
   expect trace_credits(chapters[..2], 1).map(credit => credit.author) == [cy]

@@ -89,14 +89,16 @@ proof fn makes_rearrangement(
 }
 
 // The rest is about the pages that are still there to be taken.
-spec fn is_left_by_sources(after: [Count], before: [Count], sources: [Source]) -> Bool {
-  after.size == before.size
-    and every at, left in after { left + lineage.taken_from(at, sources) == before[at] }
+spec fn is_left_by_sources(after: [Stock], before: [Stock], sources: [Source]) -> Bool {
+  after.size == before.size and every at, left in after {
+    left.pages + lineage.taken_from(at, sources) == before[at].pages
+  }
 }
 
-spec fn is_left_by_chapters(after: [Count], before: [Count], chapters: [Chapter]) -> Bool {
-  after.size == before.size
-    and every at, left in after { left + lineage.taken_by(chapters, at) == before[at] }
+spec fn is_left_by_chapters(after: [Stock], before: [Stock], chapters: [Chapter]) -> Bool {
+  after.size == before.size and every at, left in after {
+    left.pages + lineage.taken_by(chapters, at) == before[at].pages
+  }
 }
 
 spec fn takes_only_before(chapters: [Chapter], end: Int) -> Bool {

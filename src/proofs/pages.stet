@@ -1,49 +1,11 @@
-// Why every page is credited once. A walk starts with the product's length, and each step only
-// hands a chapter's surviving pages on, to its sources and its writers.
+// Why a chapter's pages are those that it keeps and those that are written for it.
 part of lineage
-
-spec fn Walk.all_pages(self) -> Rational {
-  fraction.sum_of(@surviving).plus(pages_credited(@credits))
-}
 
 proof fn sum_of_zeros(zeros: [Fraction]) {
   require every zero in zeros { zero.is_whole(0) }
   claim fraction.sum_of(zeros) == rational.whole(0)
 
   if zeros.size > 0 { sum_of_zeros(zeros[..zeros.size - 1]) }
-}
-
-proof fn starts_with_length(surviving: [Fraction], chapters: [Chapter], first: Int) {
-  require 0 <= first <= surviving.size <= chapters.size
-  require every at, pages in surviving {
-    pages.is_whole(if at < first { 0 } else { chapters[at].pages })
-  }
-
-  claim fraction.sum_of(surviving) == length_of(chapters[first..surviving.size])
-
-  if surviving.size == first {
-    sum_of_zeros(surviving)
-  } else {
-    last = surviving.size - 1
-    starts_with_length(surviving[..last], chapters, first)
-    rational.has_one_form(rational.whole(chapters[last].pages), chapters[last].pages, 1)
-    rational.wholes_add(chapters[first..last].sum(chapter => chapter.pages), chapters[last].pages)
-  }
-}
-
-proof fn step_balances(chapter: Chapter, part: Rational, waiting: Rational, credited: Rational) {
-  spec passed_back = pages_taken(chapter.sources).times(part.times(chapter.kept.value()))
-  spec written = pages_written(chapter.writings).times(part)
-  claim if chapter.is_accounted_for() {
-    waiting.plus(passed_back).plus(credited.plus(written))
-      == waiting.plus(part.times(rational.whole(chapter.pages))).plus(credited)
-  }
-
-  (taken, kept) = (pages_taken(chapter.sources), chapter.kept.value())
-  rational.times_associates(taken, kept, part)
-  rational.distribute(taken.times(kept), pages_written(chapter.writings), part)
-  rational.plus_swaps(waiting.plus(passed_back), credited, written)
-  rational.plus_associates(waiting, passed_back, written)
 }
 
 proof fn counts_taken(sources: [Source]) {

@@ -153,6 +153,32 @@ fn shares_after_edit(old_text: Str, new_text: Str) -> CommandResult {
   run_command("shares book.json")
 }
 
+test "a chapter that takes one author's pages keeps them through later editions" with scenarios {
+  with_tool(() => {
+    shown =
+      shares_after_edit(`"pages": 24`, `"pages": 24, "by": "Bo"`).stdout.split_text("\n\n").list()
+    expect column(shown[1], 1) == "2/5 4/15 1/3"
+    expect column(shown[3], 1) == "441/1040 3/40 1/20 469/1040"
+    expect column(shown[3], 4) == "63 24 6 67"
+    expect column(run_command("shares book.json --edition 2 --chapter Top-Down").stdout, 4)
+      == "0 24 0"
+    expect column(run_command("shares book.json --edition 2 --chapter Bottom-Up").stdout, 4)
+      == "20 16 0"
+    expect run_command("statements book.json sales.csv").stdout.contains("""
+      Ann     3,104.94
+      Bo        554.71
+      Cy        394.69
+      Di      3,303.87
+      """)
+  })
+}
+
+// Returns a column of a table of shares, counting from the right.
+fn column(table: Str, place: Size) -> Text {
+  rows = table.lines()[2..].map(row => row.words().list())
+  rows.map(cells => cells[cells.size - place]).join(" ")
+}
+
 test "a mistake in the book is reported with its place" with scenarios {
   with_tool(() => {
     expect shares_after_edit(`"floor"`, `"flor"`) == refusal(

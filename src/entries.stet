@@ -92,6 +92,7 @@ pub data SourceEntry {
   chapter: Name,
   edition: Name? = none,  // the previous one, unless cut material is being brought back
   pages: Pages? = none,   // the whole chapter, unless it's split or shortened
+  by: Name? = none,       // the author whose pages these are, unless they're a mix of what's left
 }
 
 pub spec fn SourceEntry.is_from(self, previous: Name) -> Bool {

@@ -6,6 +6,7 @@ import ./entries { ChapterEntry, EditionEntry, SourceEntry }
 import ./fraction { Portion }
 import ./helpers { fractions, ratio }
 import ./names { Name }
+import ./products { Product }
 
 const people: List<Name> = ["Ann", "Bo", "Cy", "Di"]
 const step_downs: List<Text> = ["", "0", "1/2", "1 2/3 10%"]
@@ -16,17 +17,37 @@ fn pick<T: Copy + Owned>(edit rng: Rng, choices: [T]) -> T { choices[rng.below(c
 pub fn rearrangement(edit rng: Rng, book: Book) -> EditionEntry {
   var chapters = List.filled_by(1 + rng.below(4), at => ChapterEntry { title: "Chapter {at}" })
   if book.editions.last() is some(previous) {
-    for chapter in book.chapters[previous.first..previous.end] {
-      split = rng.below(chapter.pages)
-      for pages in [split, chapter.pages - split] {
-        if pages == 0 { continue }
-        chapters[rng.below(chapters.size)].from.push(SourceEntry { chapter: chapter.title, pages })
+    names_writers = rng.below(3) > 0
+    for at in previous.first..previous.end {
+      var sources = if names_writers { sources_by_writers(edit rng, book, at) } else { [] }
+      rest = book.chapters[at].pages - sources.sum(source => source.pages else 0)
+      split = rng.below(rest + 1)
+      for pages in [split, rest - split] {
+        if pages > 0 { sources.push(SourceEntry { chapter: book.chapters[at].title, pages }) }
       }
+
+      rng.shuffle(edit sources)
+      for source in sources { chapters[rng.below(chapters.size)].from.push(source) }
     }
   }
 
   chapters.retain(chapter => not chapter.from.is_empty())
   EditionEntry { name: "{book.editions.size + 1}", royalty: ratio(1, 8), chapters }
+}
+
+// Takes none, some or all of each author's whole pages in the chapter.
+fn sources_by_writers(edit rng: Rng, book: Book, at: Size) -> List<SourceEntry> {
+  chapter = book.chapters[at]
+  var sources = List<SourceEntry>()
+  for stake in products.stakes(book, Product { edition: chapter.edition, chapter: at }) {
+    own = stake.pages()
+    most = own.numerator.div_rem(own.denominator)?.quotient.to_u64() else panic("it's short")
+    pages = pick(edit rng, [0, rng.below(Int(most) + 1), Int(most)])
+    if pages == 0 { continue }
+    sources.push(SourceEntry { chapter: chapter.title, pages, by: stake.author.contract.author })
+  }
+
+  sources
 }
 
 // An edition with any kind of change. It's valid, except that its contracts may promise too much.

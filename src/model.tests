@@ -1,7 +1,7 @@
 // A slow and plain version of the rules, which calls none of the library's code. It carries
 // everyone's pages forward from edition to edition, where the library traces them back.
 import big { Integer }
-import ./entries { ChapterEntry, EditionEntry }
+import ./entries { ChapterEntry, EditionEntry, SourceEntry }
 import ./fraction { Fraction }
 
 pub data Ratio { top: Integer, bottom: Integer }
@@ -55,6 +55,7 @@ pub type Model {
   editions: List<Text> = [],
   people: Map<Text, Person> = Map(),
   chapters: Map<(Text, Text), List<Scrap>> = Map(),
+  left: Map<(Text, Text), List<Scrap>> = Map(),  // what no later chapter has taken of each
 }
 
 pub fn Model.new() -> Model { Model {} }
@@ -70,27 +71,61 @@ pub fn Model.add_edition(edit self, entry: EditionEntry) {
 
   for name in entry.retiring { @people[name].retired_in = @editions.size }
   for name in entry.returning { @people[name].retired_in = none }
-  for chapter in entry.chapters {
-    var scraps = @make_scraps(chapter)
+
+  var taken = List.filled(entry.chapters.size, List<Scrap>())
+  for is_by_author in [true, false] {
+    // Each round is measured against what was there at its start, so order can't matter.
+    before = copy @left
+    for at, chapter in entry.chapters {
+      for source in chapter.from {
+        if (source.by is not none) != is_by_author { continue }
+        taken[at].append(@take_scraps(source, before))
+      }
+    }
+  }
+
+  for at, chapter in entry.chapters {
+    var scraps = make_scraps(chapter, taken[at])
     for edit scrap in scraps { scrap.path.push((entry.name, chapter.title)) }
-    @chapters[(entry.name, chapter.title)] = scraps.filter(scrap => scrap.pages != int(0))
+    scraps.retain(scrap => scrap.pages != int(0))
+    @chapters[(entry.name, chapter.title)] = scraps
+    @left[(entry.name, chapter.title)] = scraps
   }
 
   @editions.push(entry.name)
 }
 
-fn Model.make_scraps(self, chapter: ChapterEntry) -> List<Scrap> {
+fn pages_by(author: Text?, scraps: [Scrap]) -> Ratio {
+  sum(scraps.filter(scrap => author is none or scrap.author == author).map(scrap => scrap.pages))
+}
+
+fn Model.take_scraps(edit self, source: SourceEntry, before: Map<(Text, Text), List<Scrap>>) -> List<Scrap> {
+  place: (Text, Text) = (source.edition else @editions[@editions.size - 1], source.chapter)
+  wanted = source.pages.map(pages => int(pages)) else pages_by(none, @chapters[place])
+  part = wanted.div(pages_by(source.by, before[place]))
+
+  var taken = List<Scrap>()
+  for at, scrap in before[place] {
+    if source.by is some(author) and scrap.author != author { continue }
+    pages = scrap.pages.mul(part)
+    @left[place][at].pages = @left[place][at].pages.sub(pages)
+    taken.push(Scrap { ..scrap, pages })
+  }
+
+  taken
+}
+
+pub fn Model.whole_pages_left(self, author: Text, place: (Text, Text)) -> Int {
+  pages = pages_by(author, @left[place])
+  pages.top.div_rounded(pages.bottom, :down)?.to_int() else panic("a chapter is short")
+}
+
+fn make_scraps(chapter: ChapterEntry, taken: [Scrap]) -> List<Scrap> {
   var scraps = List<Scrap>(), fresh = int(chapter.added)
-  for source in chapter.from {
-    earlier = @chapters[(source.edition else @editions[@editions.size - 1], source.chapter)]
-    length = sum(earlier.map(scrap => scrap.pages))
-    part = source.pages.map(pages => int(pages).div(length)) else int(1)
-    for scrap in earlier {
-      taken = scrap.pages.mul(part)
-      lost = taken.mul(exact(chapter.rewritten))
-      fresh = fresh.add(lost)
-      scraps.push(Scrap { ..scrap, pages: taken.sub(lost) })
-    }
+  for scrap in taken {
+    lost = scrap.pages.mul(exact(chapter.rewritten))
+    fresh = fresh.add(lost)
+    scraps.push(Scrap { ..scrap, pages: scrap.pages.sub(lost) })
   }
 
   for author, weight in chapter.writers {

@@ -1,4 +1,4 @@
-import random
+import random { Rng }
 import ./contracts { Contract }
 import ./entries { ChapterEntry, EditionEntry, SourceEntry }
 import ./helpers { fractions, ratio }
@@ -89,11 +89,41 @@ fn expect_ancestry(book: Book, stake: Stake, plain: Model, title: Text?) {
   }
 }
 
+// Picks a chapter of any edition, and an author. Checks that one page more than they have left
+// there is refused, and adds a chapter that brings back some of them, if they're free.
+fn bring_back_by_author(edit rng: Rng, book: Book, plain: Model, edit entry: EditionEntry) {
+  at = rng.below(book.chapters.size)
+  (edition, chapter) = place(book, at)
+  by = book.authors()[rng.below(book.authors().size)].contract.author
+  left = plain.whole_pages_left(by, (edition, chapter))
+  source = SourceEntry { chapter, edition, pages: left + 1, by }
+
+  var other = copy book
+  found = ChapterEntry { title: "Found", from: [source] }
+  too_many = EditionEntry { name: entry.name, royalty: entry.royalty, chapters: [found] }
+  other.add_edition(too_many) catch refused {
+    expect "{refused}".contains("by {by} from \"{chapter}\", which has {left} whole page")
+  }
+
+  expect other == book
+
+  latest = book.editions[book.editions.size - 1].name
+  is_in_use = entry.chapters
+    .flat_map(each => each.from)
+    .any(each => each.chapter == chapter and (each.edition else latest) == edition)
+  if left == 0 or is_in_use { return }
+  entry.chapters.push(ChapterEntry {
+    ..found,
+    from: [SourceEntry { ..source, pages: 1 + rng.below(left) }],
+  })
+}
+
 test "contributions, shares and ancestry agree with a plain model" (seed: u64) {
   set_time_limit(120s)
   var rng = random.new(seed), book = Book("Stet"), plain = Model()
   for edition in 0..5 {
-    entry = histories.revision(edit rng, book)
+    var entry = histories.revision(edit rng, book)
+    if edition > 0 { bring_back_by_author(edit rng, book, plain, edit entry) }
     plain.add_edition(entry)
     edition_shares = plain.edition_shares() else {
       expect book.add_edition(entry) fails Refusal { problem: :overpromised(_), .. }

@@ -2,39 +2,37 @@
 
 ## Open questions about the spec
 
-Each has the answer that the program takes today.
-
-- **Does a floor cover sales of single chapters?** No. It's a share of the whole book, and a chapter
-  may hold nothing of that author's. Step-downs do cover single chapters.
-- **Does a floor last after all of an author's material has gone?** Yes, until a later edition
-  replaces the contract.
-- **In what proportion do active writers share the difference?** By their contributions to the whole
-  edition, for a single chapter's sale too. If none of them has any material, they share it equally,
-  even one who has a contract but has never written.
-- **What if the contracts can't all be kept?** If the retired authors' shares and the active
-  authors' floors come to more than one, the edition is refused. No promise is quietly cut.
-- **Whose material goes when part of a chapter is moved, cut or rewritten?** Everyone's in that
-  chapter, in proportion. The program doesn't know who wrote which page. So if Ann's 30 pages and
-  Bo's 10 are merged and later split as they were, Ann gets 75% of the sales of Bo's chapter. Their
-  contributions to the edition stay, until one of the two is cut or rewritten. The alternative is
-  for an entry to say which of a merged chapter's sources it takes.
+None.
 
 ## Rules that must always hold
 
 1. The shares of each edition, and of each chapter, total exactly one.
 2. The payments equal the royalty to the cent, and nobody is a cent or more from their exact share
    of a product's royalty.
-3. Moving or splitting a chapter without rewriting it never changes anyone's contribution.
+3. Moving or splitting a chapter without rewriting it never changes anyone's contribution to the
+   edition, with or without `by`.
 4. A new edition never alters the shares of an older one.
 5. Nobody's share of an edition is below their floor.
 6. A retired author gets their stepped-down contribution or their floor, whichever is more, and
    never pays for someone else's floor.
 7. Every page is credited once, and the ancestry on a statement adds up to the contribution.
 8. After the first edition, a contract alone never makes a new author.
+9. No page of any author's is taken twice, and pages taken `by` one author never come from another's.
 
 ## Other rules
 
 - An edition needs at least one active author.
+- A floor doesn't cover sales of single chapters. It outlasts the author's material, until a later
+  edition replaces the contract.
+- Active authors share the difference by their contributions to the whole edition, for a single
+  chapter's sale too. If none of them has any, they share it equally, even one who has never written.
+- An edition is refused if the retired authors' shares and the active authors' floors come to more
+  than the whole.
+- If an author's pages in a chapter have several origins, each gives in proportion, with or without
+  `by`. Rewriting falls evenly on all that a chapter takes.
+- An ancestry lists only the chapters that those pages passed through.
+- A source without `pages` asks for the whole chapter, so it's refused if any of that is taken by
+  another. To take or bring back what's left, give its number of pages.
 - A new contract replaces the whole of the old one, and doesn't start a step-down again. An author
   who returns and retires again does start again.
 - A step-down can't rise from one step to the next.

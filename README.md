@@ -45,6 +45,19 @@ would do as well if the whole book counts in them. Fields in bold are required.
 | | `writers` | Who gets the rewritten and added pages, by weight, as in `{"Ann": 1, "Di": 2}`. |
 | a source | **`chapter`**, `pages` | A chapter of the previous edition, and how many of its pages if not all. A page can be taken only once. |
 | | `edition` | An older edition, to bring back pages that were cut. |
+| | `by` | An author, active or retired. The source takes that many `pages` of theirs, and nobody else's. |
+
+Sources without `by` take everyone's pages in proportion, from what's left after earlier editions'
+sources and all of this edition's that have `by`. Their order makes no difference. If Ann's 30 pages
+and Bo's 10 were merged into "Both", this splits them as they were:
+
+```json
+{"title": "A", "from": [{"chapter": "Both", "pages": 30}]},
+{"title": "B", "from": [{"chapter": "Both", "pages": 10, "by": "Bo"}]}
+```
+
+Pages are entered whole, so a fraction of an author's page goes with the rest. If Bo has 10.5 pages
+in a chapter, `by` can take 10 of them. Taking more than an author has left there is refused.
 
 Sales are a CSV file with the columns `edition`, `chapter` (blank for the whole book), `copies` and
 `receipts` (for all the copies in that row), as in example/sales.csv. They can be in any order, and

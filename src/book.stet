@@ -235,6 +235,16 @@ fn Book.make_chapters(
 
   if entry.chapters.is_empty() { fail Refusal { edition: entry.name, problem: :no_chapters } }
 
+  // The sources that name an author go first, so that the order of entry makes no difference.
+  var picked = List<List<Source>>()
+  for chapter in entry.chapters {
+    sources = @take_sources(chapter.sources_by_author(), authors, edit untaken) catch problem {
+      fail Refusal { edition: entry.name, chapter: chapter.title, problem }
+    }
+
+    picked.push(sources)
+  }
+
   var chapters = List<Chapter>(), titles = Set<Text>()
   for done, chapter in entry.chapters {
     invariant chapters.size == done and have_own_titles(chapters)
@@ -242,7 +252,7 @@ fn Book.make_chapters(
 
     {
       if not titles.add(names.appearance(chapter.title)) { fail Problem.two_chapters }
-      sources = @take_sources(chapter.from, edit untaken)
+      sources = picked[done] + @take_sources(chapter.other_sources(), authors, edit untaken)
       chapters.push(make_chapter(chapter, @editions.size, sources, authors))
     } catch problem {
       fail Refusal { edition: entry.name, chapter: chapter.title, problem }
@@ -252,18 +262,28 @@ fn Book.make_chapters(
   chapters
 }
 
-fn Book.take_sources(self, wanted: [SourceEntry], edit untaken: List<Stock>) -> List<Source> {
+fn Book.take_sources(
+  self,
+  wanted: [SourceEntry],
+  authors: [Author],
+  edit untaken: List<Stock>,
+) -> List<Source> {
   claim if succeeds { @are_meant_by(result, wanted) }
   claim if succeeds { is_left_by_sources(untaken, old untaken, result) }
 
   var sources = List<Source>()
-  for source in wanted { sources.push(@take_pages(source, edit untaken)) }
+  for source in wanted { sources.push(@take_pages(source, authors, edit untaken)) }
 
   sources
 }
 
 // A page can be taken only once, or its writer would be credited twice.
-fn Book.take_pages(self, source: SourceEntry, edit untaken: List<Stock>) -> Source {
+fn Book.take_pages(
+  self,
+  source: SourceEntry,
+  authors: [Author],
+  edit untaken: List<Stock>,
+) -> Source {
   claim if succeeds { @is_meant_by(result, source) }
 
   edition = match source.edition {
@@ -272,14 +292,23 @@ fn Book.take_pages(self, source: SourceEntry, edit untaken: List<Stock>) -> Sour
   }
 
   chapter = @find_chapter(edition, source.chapter)
-  pages = source.pages else @chapters[chapter].pages
-  stock = untaken[chapter]
-  if pages > stock.pages {
-    fail Problem.too_few_pages(source.chapter, pages, stock.pages)
+  if source.by is some(name) and source.pages is none {
+    fail Problem.no_page_count(source.chapter, name)
   }
 
-  part = Portion(Fraction.whole(pages).over(Fraction.whole(stock.pages)))
-  (extract, left) = stock.extract.split(none, part)
+  pages = source.pages else @chapters[chapter].pages
+  author = source.by.map(name => contracts.find_author(authors, name))
+  stock = untaken[chapter]
+  available = match author {
+    some(_) => lineage.count_pages(@chapters[..chapter + 1], stock.extract.by(author))
+    none => Fraction.whole(stock.pages)
+  }
+
+  (extract, left) = stock.extract.split(author, Fraction.whole(pages), available) else {
+    name = source.by else fail Problem.too_few_pages(source.chapter, pages, stock.pages)
+    fail Problem.too_few_pages_by(source.chapter, name, pages, available.whole_part())
+  }
+
   untaken[chapter] = Stock { pages: stock.pages - pages, extract: left }
   Source { chapter, pages, extract }
 }

@@ -56,6 +56,14 @@ pub data ChapterEntry {
   writers: Map<Name, Weight> = Map(),
 }
 
+pub fn ChapterEntry.sources_by_author(self) -> List<SourceEntry> {
+  @from.filter(source => source.by is not none)
+}
+
+pub fn ChapterEntry.other_sources(self) -> List<SourceEntry> {
+  @from.filter(source => source.by is none)
+}
+
 pub spec fn ChapterEntry.is_unwritten(self) -> Bool {
   @rewritten.numerator.value() == 0 and @added == 0
 }

@@ -1,6 +1,6 @@
 // Some of a chapter's material. An author's pages in a chapter aren't told apart, so an extract
 // just says what part of them it has.
-import ./fraction { Fraction, Portion }
+import ./fraction { Fraction }
 import ./rational { Rational }
 
 // Most extracts have the same part of everyone's pages, and then cost little more than a Fraction.
@@ -71,18 +71,21 @@ pub fn Extract.by(self, author: Size?) -> Extract {
   result
 }
 
-// Takes this part of the author's pages, or of everyone's if there's no author. Returns what's
-// taken, and what's left.
-pub fn Extract.split(self, author: Size?, part: Portion) -> (Extract, Extract) {
-  claim every each: Size {
-    result.0.value(each) == @by(author).value(each).times(part.value())
+// Takes `wanted` of the `available` pages that the extract has of the author's, or of everyone's if
+// there's no author. Returns what's taken and what's left, or none if there are too few.
+pub fn Extract.split(
+  self,
+  author: Size?,
+  wanted: Fraction,
+  available: Fraction,
+) -> (Extract, Extract)? {
+  claim if result is some((taken, left)) {
+    every each: Size { left.value(each).plus(taken.value(each)) == @value(each) }
   }
 
-  claim every each: Size {
-    result.1.value(each).plus(result.0.value(each)) == @value(each)
-  }
-
-  rest = Fraction.one().minus(part) else panic("a portion is at most one")
+  if available.is_zero() { return none }
+  part = wanted.over(available)
+  rest = try Fraction.one().minus(part)
   spec stays = rest.value()
   left = match author {
     some(only) => @times(Extract { common: Fraction.one(), own: Map.of_pairs([(only, rest)]) })

@@ -126,6 +126,12 @@ pub fn Fraction.over(self, divisor: Fraction) -> Fraction {
   Fraction(@numerator.mul(divisor.denominator), @denominator.mul(divisor.numerator))
 }
 
+// Rounds down. The answer has to fit in an Int.
+pub fn Fraction.whole_part(self) -> Int {
+  quotient = @numerator.div_rem(@denominator)?.quotient.to_integer().to_int()
+  quotient else panic("the whole part fits in an Int")
+}
+
 pub fn total(fractions: [Fraction]) -> Fraction {
   claim result.value() == sum_of(fractions)
 

@@ -23,7 +23,9 @@ pub fn rearrangement(edit rng: Rng, book: Book) -> EditionEntry {
       rest = book.chapters[at].pages - sources.sum(source => source.pages else 0)
       split = rng.below(rest + 1)
       for pages in [split, rest - split] {
-        if pages > 0 { sources.push(SourceEntry { chapter: book.chapters[at].title, pages }) }
+        if pages > 0 {
+          sources.push(SourceEntry { chapter: book.chapters[at].title, pages })
+        }
       }
 
       rng.shuffle(edit sources)
@@ -40,9 +42,8 @@ fn sources_by_writers(edit rng: Rng, book: Book, at: Size) -> List<SourceEntry> 
   chapter = book.chapters[at]
   var sources = List<SourceEntry>()
   for stake in products.stakes(book, Product { edition: chapter.edition, chapter: at }) {
-    own = stake.pages()
-    most = own.numerator.div_rem(own.denominator)?.quotient.to_u64() else panic("it's short")
-    pages = pick(edit rng, [0, rng.below(Int(most) + 1), Int(most)])
+    most = stake.pages().whole_part()
+    pages = pick(edit rng, [0, rng.below(most + 1), most])
     if pages == 0 { continue }
     sources.push(SourceEntry { chapter: chapter.title, pages, by: stake.author.contract.author })
   }

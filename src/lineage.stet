@@ -65,7 +65,19 @@ pub fn trace_credits(chapters: [Chapter], first: Size) -> List<Credit> {
   spec is_sound = every chapter in chapters { chapter.is_accounted_for() }
   claim if is_sound { pages_credited(result) == length_of(chapters[first..]) }
 
-  var walk = Walk.start(chapters, first)
+  credit_extract(chapters, first, Extract.everything())
+}
+
+// Returns the number of pages in an extract of the last chapter.
+pub fn count_pages(chapters: [Chapter], extract: Extract) -> Fraction {
+  fraction.total(
+    credit_extract(chapters, chapters.size - 1, extract).map(credit => credit.surviving)
+  )
+}
+
+// Credits this extract of each of `chapters[first..]`.
+fn credit_extract(chapters: [Chapter], first: Size, extract: Extract) -> List<Credit> {
+  var walk = Walk.start(chapters, first, extract)
   for chapter in reverse chapters { walk = walk.step(chapter) }
   walk.credits
 }
@@ -135,14 +147,14 @@ type Walk {
   credits: List<Credit> = [],
 }
 
-fn Walk.start(chapters: [Chapter], first: Size) -> Walk {
-  surviving = List.filled_by(chapters.size, at => if at < first {
-    Extract.nothing()
-  } else {
-    Extract.everything()
-  })
-
-  Walk { surviving }
+fn Walk.start(chapters: [Chapter], first: Size, extract: Extract) -> Walk {
+  Walk {
+    surviving: List.filled_by(chapters.size, at => if at < first {
+      Extract.nothing()
+    } else {
+      extract
+    }),
+  }
 }
 
 // Visits the last chapter that's left.
@@ -235,9 +247,20 @@ fn pages_by_author(credits: [Credit], author_count: Size) -> List<Fraction> {
   pages
 }
 
-// For each chapter, returns the later ones through which its material reaches `chapters[first..]`,
-// oldest first.
-pub fn routes(chapters: [Chapter], first: Size) -> List<List<Size>> {
+// Returns the authors of whose pages some source takes a different part than of everyone else's.
+// All the others have the same routes.
+pub fn singled_out(chapters: [Chapter]) -> Set<Size> {
+  var authors = Set<Size>()
+  for chapter in chapters {
+    for source in chapter.sources { authors.extend(source.extract.exceptions()) }
+  }
+
+  authors
+}
+
+// For each chapter, returns the later ones through which the author's pages in it reach
+// `chapters[first..]`, oldest first.
+pub fn routes(chapters: [Chapter], first: Size, author: Size) -> List<List<Size>> {
   var found = List.filled(chapters.size, List<Size>())
   for at, chapter in reverse chapters {
     is_reached = at >= first or not found[at].is_empty()
@@ -245,6 +268,7 @@ pub fn routes(chapters: [Chapter], first: Size) -> List<List<Size>> {
 
     onward = [at] + found[at]
     for source in chapter.sources {
+      if source.extract.part_of(author).is_zero() { continue }
       edit route = found[source.chapter]
       route.extend(onward)
       route.sort()

@@ -65,12 +65,12 @@ test "a split, and a merge back, leave the credits as they were" {
   before = trace_credits(chapters[..2], 1)
   expect trace_credits(chapters[..4], 2) == before
   expect trace_credits(chapters, 4) == before
-  expect routes(chapters, 4) == [[1, 2, 3, 4], [2, 3, 4], [4], [4], []]
+  expect routes(chapters, 4, ann) == [[1, 2, 3, 4], [2, 3, 4], [4], [4], []]
 }
 
 test "nothing comes through a chapter that's wholly rewritten" {
   chapters = [written_by(ann, 8), made_from([(0, 4, 8)], 100), made_from([(0, 4, 8)])]
   expect contributions_to(chapters, 1) == fractions("1/2 0 1/2")
-  expect routes(chapters, 1)[0] == [2]
+  expect routes(chapters, 1, ann)[0] == [2]
   expect trace_credits(chapters[..2], 1).map(credit => credit.author) == [cy]
 }

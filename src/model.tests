@@ -99,7 +99,11 @@ fn pages_by(author: Text?, scraps: [Scrap]) -> Ratio {
   sum(scraps.filter(scrap => author is none or scrap.author == author).map(scrap => scrap.pages))
 }
 
-fn Model.take_scraps(edit self, source: SourceEntry, before: Map<(Text, Text), List<Scrap>>) -> List<Scrap> {
+fn Model.take_scraps(
+  edit self,
+  source: SourceEntry,
+  before: Map<(Text, Text), List<Scrap>>,
+) -> List<Scrap> {
   place: (Text, Text) = (source.edition else @editions[@editions.size - 1], source.chapter)
   wanted = source.pages.map(pages => int(pages)) else pages_by(none, @chapters[place])
   part = wanted.div(pages_by(source.by, before[place]))

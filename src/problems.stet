@@ -19,6 +19,8 @@ pub type Problem =
   | unknown_edition(Name)
   | unknown_chapter(edition: Name, title: Name)
   | too_few_pages(title: Name, wanted: Int, left: Int)
+  | too_few_pages_by(title: Name, author: Name, wanted: Int, left: Int)
+  | no_page_count(title: Name, author: Name)
   | no_pages
   | too_long
   | nothing_to_rewrite
@@ -51,6 +53,11 @@ pub Problem is Shown {
       :unknown_chapter(edition, title) => "edition \"{edition}\" has no chapter \"{title}\""
       :too_few_pages(title, wanted, left) =>
         "it takes {wanted.with_noun("page", "pages")} from \"{title}\", which has {left} left"
+      :too_few_pages_by(title, author, wanted, left) =>
+        "it takes {wanted.with_noun("page", "pages")} by {author} from \"{title}\", "
+          + "which has {left.with_noun("whole page", "whole pages")} of theirs left"
+      :no_page_count(title, author) =>
+        "it takes pages by {author} from \"{title}\", but doesn't say how many"
       :no_pages => "it neither takes nor adds any pages"
       :too_long => "it has too many pages to count"
       :nothing_to_rewrite => "it's rewritten, but takes no pages from an earlier chapter"

@@ -135,7 +135,6 @@ pub fn stakes(book: Book, product: Product) -> List<Stake> {
   edition = book.editions[product.edition]
   (first, end) = product.chapter.map(at => (at, at + 1)) else (edition.first, edition.end)
   credits = lineage.trace_credits(book.chapters[..end], first)
-  routes = lineage.routes(book.chapters[..end], first)
   contributions = lineage.contributions(credits, edition.authors.size)
   product_shares = shares_of(book, product)
 
@@ -145,7 +144,7 @@ pub fn stakes(book: Book, product: Product) -> List<Stake> {
       == contracts.chapter_shares(edition.authors, contributions, edition.contributions)
   }
 
-  ancestries = ancestries_of(credits, routes, edition.authors.size)
+  ancestries = ancestries_of(credits, book.chapters[..end], first, edition.authors.size)
   found = List.filled_by(edition.authors.size, at => Stake {
     author: edition.authors[at],
     contribution: contributions[at],
@@ -173,13 +172,18 @@ pub fn stakes(book: Book, product: Product) -> List<Stake> {
 // Sorts the credits by author, with the oldest first.
 fn ancestries_of(
   credits: [Credit],
-  routes: [List<Size>],
+  chapters: [Chapter],
+  first: Size,
   author_count: Size,
 ) -> List<List<Origin>> {
   claim result.size == author_count
   claim every author, ancestry in result {
     pages_in(ancestry) == lineage.pages_credited_to(author, credits)
   }
+
+  // Routes are found once for each author who is singled out, and once for all the rest.
+  singled_out = lineage.singled_out(chapters)
+  var known_routes = Map<Size?, List<List<Size>>>()
 
   var ancestries = List.filled(author_count, List<Origin>())
   for left, credit in reverse credits {
@@ -188,6 +192,10 @@ fn ancestries_of(
         == lineage.pages_credited_to(author, credits)
     }
 
+    routes = known_routes.get_or_insert_by(
+      if singled_out.has(credit.author) { credit.author } else { none },
+      () => lineage.routes(chapters, first, credit.author),
+    )
     origin = Origin { credit, route: routes[credit.chapter] }
     proof if credit.author < author_count {
       own = ancestries[credit.author]

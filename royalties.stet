@@ -17,6 +17,9 @@ import ./src/rational
 import ./src/report
 import ./src/sales
 import ./src/shares
+import ./src/scraps
+
+pub type Scrap = scraps.Scrap
 
 pub type Name = names.Name
 pub type Money = money.Money

@@ -1,12 +1,13 @@
 // Traces the pages of a book or a chapter back to the people who wrote them. A list of chapters
 // here holds those of every edition so far, oldest first, and a chapter is known by its position in
 // it.
-part proofs/lineage, proofs/pages
+part proofs/lineage, proofs/pages, proofs/walk
 
 import ./extracts { Extract }
 import ./fraction { Fraction }
 import ./names { Name }
 import ./rational { Rational }
+import ./scraps { Scrap, Whose }
 
 pub type Pages = Int where it >= 1
 
@@ -43,6 +44,40 @@ pub spec fn length_of(chapters: [Chapter]) -> Rational {
   rational.whole(chapters.sum(chapter => chapter.pages))
 }
 
+// Returns what each chapter is made of. This is the rule for whose pages survive.
+pub spec fn contents_of(chapters: [Chapter]) -> [[Scrap]] {
+  claim result.size == chapters.size
+
+  last = chapters.last() else return []
+  earlier = contents_of(chapters[..chapters.size - 1])
+  earlier + [last.contents(earlier)]
+}
+
+// Rewriting falls evenly on all that a chapter takes.
+pub spec fn Chapter.contents(self, earlier: [[Scrap]]) -> [Scrap] {
+  scraps.scaled(scraps_taken(@sources, earlier), @kept.value())
+    + scraps_written(@writings, earlier.size)
+}
+
+pub spec fn scraps_taken(sources: [Source], contents: [[Scrap]]) -> [Scrap] {
+  last = sources.last() else return []
+  scraps_taken(sources[..sources.size - 1], contents)
+    + scraps.extracted(last.extract, contents.get(last.chapter) else [])
+}
+
+spec fn scraps_written(writings: [Writing], chapter: Int) -> [Scrap] {
+  last = writings.last() else return []
+  scraps_written(writings[..writings.size - 1], chapter)
+    + [Scrap { author: last.author, chapter, pages: last.pages.value() }]
+}
+
+// Says that what each chapter is made of comes to its length.
+pub spec fn have_all_pages(chapters: [Chapter]) -> Bool {
+  every at, chapter in chapters {
+    scraps.count(contents_of(chapters)[at], Whose {}) == rational.whole(chapter.pages)
+  }
+}
+
 // What survives of the pages that an author wrote for a chapter.
 pub data Credit { author: Size, chapter: Size, written: Fraction, surviving: Fraction }
 
@@ -56,29 +91,93 @@ pub spec fn pages_credited_to(author: Int, credits: [Credit]) -> Rational {
   if last.author == author { earlier.plus(last.surviving.value()) } else { earlier }
 }
 
+pub spec fn count_credited(credits: [Credit], whose: Whose) -> Rational {
+  last = credits.last() else return rational.whole(0)
+  scrap = Scrap { author: last.author, chapter: last.chapter, pages: last.surviving.value() }
+  count_credited(credits[..credits.size - 1], whose).plus(whose.counted(scrap))
+}
+
 // Credits every page of `chapters[first..]`, which are all of one edition. The newest writing comes
 // first, and writing of which nothing survives is left out.
 pub fn trace_credits(chapters: [Chapter], first: Size) -> List<Credit> {
   require first <= chapters.size
 
-  // No page is lost or credited twice.
-  spec is_sound = every chapter in chapters { chapter.is_accounted_for() }
-  claim if is_sound { pages_credited(result) == length_of(chapters[first..]) }
+  // Each author is credited with just what the chapters hold of theirs, from each origin.
+  spec held = scraps.joined(contents_of(chapters)[first..])
+  claim every whose: Whose { count_credited(result, whose) == scraps.count(held, whose) }
 
-  credit_extract(chapters, first, Extract.everything())
+  // No page is lost or credited twice.
+  claim if have_all_pages(chapters) { pages_credited(result) == length_of(chapters[first..]) }
+
+  everything = Extract.everything()
+  credits = credit_extract(chapters, first, everything)
+  prove every whose: Whose { count_credited(credits, whose) == scraps.count(held, whose) } by {
+    scraps.counts_evenly(everything, rational.whole(1), held, whose)
+  }
+
+  proof counts_everyone(credits)
+  proof if have_all_pages(chapters) {
+    counts_length(contents_of(chapters)[first..], chapters[first..])
+  }
+
+  credits
 }
 
 // Returns the number of pages in an extract of the last chapter.
 pub fn count_pages(chapters: [Chapter], extract: Extract) -> Fraction {
-  fraction.total(
-    credit_extract(chapters, chapters.size - 1, extract).map(credit => credit.surviving)
-  )
+  require not chapters.is_empty()
+  claim result.value()
+    == scraps.count_in(extract, contents_of(chapters)[chapters.size - 1], Whose {})
+
+  credits = credit_extract(chapters, chapters.size - 1, extract)
+  pages = credits.map(credit => credit.surviving)
+  proof {
+    counts_everyone(credits)
+    rational.sum_scales(
+      credits,
+      pages,
+      rational.whole(1),
+      each => each.surviving.value(),
+      each => each.value(),
+    )
+  }
+
+  fraction.total(pages)
 }
 
 // Credits this extract of each of `chapters[first..]`.
 fn credit_extract(chapters: [Chapter], first: Size, extract: Extract) -> List<Credit> {
+  require first <= chapters.size
+
+  spec contents = contents_of(chapters)
+  spec held = scraps.joined(contents[first..])
+  claim every whose: Whose {
+    count_credited(result, whose) == scraps.count_in(extract, held, whose)
+  }
+
   var walk = Walk.start(chapters, first, extract)
-  for chapter in reverse chapters { walk = walk.step(chapter) }
+  prove every whose: Whose {
+    walk.count(contents, whose) == scraps.count_in(extract, held, whose)
+  } by {
+    starts_with_extract(walk.surviving, contents, first, extract, whose)
+  }
+
+  for left, chapter in reverse chapters {
+    invariant walk.surviving.size == left
+    invariant every whose: Whose {
+      walk.count(contents_of(chapters[..left]), whose) == scraps.count_in(extract, held, whose)
+    }
+
+    spec before = walk
+    walk = walk.step(chapter)
+    prove every whose: Whose {
+      walk.count(contents_of(chapters[..left]), whose)
+        == before.count(contents_of(chapters[..left + 1]), whose)
+    } by {
+      prove chapters[..left + 1][..left] == chapters[..left]
+    }
+  }
+
   walk.credits
 }
 
@@ -148,6 +247,9 @@ type Walk {
 }
 
 fn Walk.start(chapters: [Chapter], first: Size, extract: Extract) -> Walk {
+  claim result.credits.is_empty() and result.surviving.size == chapters.size
+  claim starts_at(result.surviving, first, extract)
+
   Walk {
     surviving: List.filled_by(chapters.size, at => if at < first {
       Extract.nothing()
@@ -159,11 +261,19 @@ fn Walk.start(chapters: [Chapter], first: Size, extract: Extract) -> Walk {
 
 // Visits the last chapter that's left.
 fn Walk.step(take self, chapter: Chapter) -> Walk {
-  extract = @surviving.pop() else panic("there's an extract for each chapter")
-  if extract.is_nothing() { return self }
+  claim result.surviving.size == (old @surviving).size - 1
+  claim keeps_counts(old self, result, chapter)
 
-  pass_back(chapter.sources, extract.scaled(chapter.kept), edit @surviving)
+  extract = @surviving.pop() else panic("there's an extract for each chapter")
+  if extract.is_nothing() {
+    proof skips_chapter(old self, self, chapter)
+    return self
+  }
+
+  kept = extract.scaled(chapter.kept)
+  pass_back(chapter.sources, kept, edit @surviving)
   credit_writers(chapter.writings, @surviving.size, extract, edit @credits)
+  proof step_balances(old self, self, chapter, kept)
   self
 }
 
@@ -174,17 +284,32 @@ fn credit_writers(
   extract: Extract,
   edit credits: List<Credit>,
 ) {
-  for writing in writings {
+  claim credits_gain(old credits, credits, extract, scraps_written(writings, chapter))
+
+  for done, writing in writings {
+    invariant credits_gain(old credits, credits, extract, scraps_written(writings[..done], chapter))
+
+    spec before = credits
     surviving = writing.pages.times(extract.part_of(writing.author))
-    if surviving.is_zero() { continue }
-    credits.push(Credit { author: writing.author, chapter, written: writing.pages, surviving })
+    if not surviving.is_zero() {
+      credits.push(Credit { author: writing.author, chapter, written: writing.pages, surviving })
+    }
+
+    proof credits_next(old credits, before, credits, extract, writings[..done + 1], chapter)
   }
 }
 
 // Adds this extract of each source to what survives of the chapter that it came from.
 fn pass_back(sources: [Source], extract: Extract, edit surviving: List<Extract>) {
-  for source in sources {
-    surviving[source.chapter] = surviving[source.chapter].plus(extract.times(source.extract))
+  claim extracts_gain(old surviving, surviving, extract, sources)
+
+  for done, source in sources {
+    invariant extracts_gain(old surviving, surviving, extract, sources[..done])
+
+    spec before = surviving
+    gain = extract.times(source.extract)
+    surviving[source.chapter] = surviving[source.chapter].plus(gain)
+    proof passes_next(old surviving, before, surviving, extract, sources[..done + 1], gain)
   }
 }
 

@@ -166,6 +166,31 @@ pub proof fn plus_swaps(a: Rational, b: Rational, c: Rational) {
   plus_associates(a, c, b)
 }
 
+pub proof fn plus_regroups(a: Rational, b: Rational, c: Rational, d: Rational) {
+  claim a.plus(b).plus(c.plus(d)) == a.plus(c).plus(b.plus(d))
+
+  plus_associates(a.plus(b), c, d)
+  plus_swaps(a, b, c)
+  plus_associates(a.plus(c), b, d)
+}
+
+pub proof fn distribute_over(factor: Rational, a: Rational, b: Rational) {
+  claim factor.times(a.plus(b)) == factor.times(a).plus(factor.times(b))
+
+  distribute(a, b, factor)
+  commute(factor, a.plus(b))
+  commute(factor, a)
+  commute(factor, b)
+}
+
+pub proof fn only_zeros_make_zero(a: Rational, b: Rational) {
+  require a.plus(b) == whole(0)
+  claim a == whole(0) and b == whole(0)
+
+  plus_never_lowers(a, b)
+  order_has_no_ties(a, whole(0))
+}
+
 pub proof fn times_cancels(a: Rational, b: Rational, factor: Rational) {
   require factor != whole(0), a.times(factor) == b.times(factor)
   claim a == b

@@ -1,5 +1,5 @@
 // A book and its editions. This is where a user of the library starts.
-part proofs/book
+part proofs/book, proofs/stocks
 
 import json
 import ./contracts { Author }
@@ -9,7 +9,8 @@ import ./fraction { Count, Fraction, Portion }
 import ./lineage { Chapter, Pages, Source, Writing }
 import ./names { Name }
 import ./problems { Problem, Refusal }
-import ./rational
+import ./rational { Rational }
+import ./scraps { Scrap, Whose }
 import ./shares { Shares }
 
 pub type Book {
@@ -27,11 +28,14 @@ pub type Book {
   claim every edition in @editions { have_own_titles(@chapters[edition.first..edition.end]) }
   // Every page was either kept from an earlier chapter or written by someone.
   claim every chapter in @chapters { chapter.is_accounted_for() }
+  claim lineage.have_all_pages(@chapters)
   // No page is taken twice, even by different editions.
   claim takes_only_before(@chapters, @chapters.size) and @untaken.size == @chapters.size
   claim every at, chapter in @chapters {
     lineage.taken_by(@chapters, at) + @untaken[at].pages == chapter.pages
   }
+  // Nor is any page of any one author's.
+  claim hold_their_pages(@untaken, @chapters) and are_taken_once(@chapters, @untaken)
   // The contributions that an edition holds are always those that its chapters give.
   claim every edition in @editions {
     lineage.are_contributions(edition.contributions, @chapters[..edition.end], edition.first)
@@ -39,6 +43,26 @@ pub type Book {
 
 // The pages of a chapter that are still there to be taken, and whose they are.
 type Stock { pages: Count, extract: Extract }
+
+spec fn hold_their_pages(stocks: [Stock], chapters: [Chapter]) -> Bool {
+  stocks.size == chapters.size and every at, stock in stocks {
+    scraps.count_in(stock.extract, lineage.contents_of(chapters)[at], Whose {})
+      == rational.whole(stock.pages)
+  }
+}
+
+// Says that what's left of anyone's pages in a chapter, and what was taken, make up what it had.
+spec fn are_taken_once(chapters: [Chapter], untaken: [Stock]) -> Bool {
+  untaken.size == chapters.size and every at in 0..chapters.size, whose: Whose {
+    own = lineage.contents_of(chapters)[at]
+    taken = lineage.count_taken(lineage.sources_of(chapters), at, own, whose)
+    scraps.count_in(untaken[at].extract, own, whose).plus(taken) == scraps.count(own, whose)
+  }
+}
+
+spec fn hold_pages_of(sources: [Source], chapters: [Chapter]) -> Bool {
+  every source in sources { source.holds_its_pages(lineage.contents_of(chapters)) }
+}
 
 spec fn have_own_titles(chapters: [Chapter]) -> Bool {
   every at, chapter in chapters {
@@ -110,6 +134,15 @@ pub fn Book.add_edition(edit self, entry: EditionEntry) fails Refusal {
       and every at, chapter in made { entry.chapters[at].describes(chapter, @authors()) }
   }
 
+  // A source takes as many pages as it says, and with `by` they're all that author's.
+  claim if succeeds {
+    made = @chapters[(old @chapters).size..]
+    made.size == entry.chapters.size and every at, chapter in made {
+      entries.describe_sources(entry.chapters[at].ordered_sources(), chapter.sources, @authors())
+        and hold_pages_of(chapter.sources, old @chapters)
+    }
+  }
+
   // Everyone keeps their position, which is how contributions, shares and payments know them. Their
   // contract and their retirement change only as the entry says.
   claim if succeeds {
@@ -157,7 +190,9 @@ pub fn Book.add_edition(edit self, entry: EditionEntry) fails Refusal {
     fail Refusal { edition: entry.name, problem }
   }
 
-  prove chapters[..@chapters.size] == @chapters and chapters[@chapters.size..] == added
+  prove identical(chapters[..@chapters.size], @chapters)
+    and identical(chapters[@chapters.size..], added)
+  proof lineage.later_have_all_pages(chapters, @chapters.size)
   proof if @editions.last() is some(previous)
       and entry.only_rearranges(previous.name, @chapters[previous.first..]) {
     makes_rearrangement(self, previous, entry, chapters)
@@ -185,11 +220,15 @@ pub fn Book.add_edition(edit self, entry: EditionEntry) fails Refusal {
     lineage.taken_by(chapters, at) == lineage.taken_by(@chapters, at) + lineage.taken_by(added, at)
   }
 
-  for chapter in added {
-    untaken.push(Stock { pages: chapter.pages, extract: Extract.everything() })
+  prove every at in 0..@chapters.size {
+    untaken[at].pages + lineage.taken_by(added, at) == @untaken[at].pages
+  } by {
+    lineage.taken_by_sources(added, at)
   }
 
-  @untaken = untaken
+  fresh = added.map(chapter => Stock { pages: chapter.pages, extract: Extract.everything() })
+  proof restocks(@chapters, added, @untaken, untaken, fresh)
+  @untaken = untaken + fresh
   @chapters = chapters
 }
 
@@ -215,12 +254,22 @@ fn Book.make_chapters(
   authors: [Author],
   edit untaken: List<Stock>,
 ) -> List<Chapter> {
+  proved require hold_their_pages(untaken, @chapters)
   claim if succeeds { result.size == entry.chapters.size and result.size > 0 }
   claim if succeeds {
     have_own_titles(result) and takes_only_before(result, @chapters.size)
   }
 
-  claim if succeeds { is_left_by_chapters(untaken, old untaken, result) }
+  claim if succeeds {
+    is_left(untaken, old untaken, lineage.sources_of(result), @chapters)
+  }
+
+  claim if succeeds {
+    every at, chapter in result {
+      @are_taken_as(chapter.sources, entry.chapters[at].ordered_sources(), authors)
+    }
+  }
+
   claim if succeeds {
     every at, chapter in result { @is_made_from(chapter, entry.chapters[at]) }
   }
@@ -237,11 +286,18 @@ fn Book.make_chapters(
 
   // The sources that name an author go first, so that the order of entry makes no difference.
   var picked = List<List<Source>>()
-  for chapter in entry.chapters {
+  for done, chapter in entry.chapters {
+    invariant picked.size == done and is_left(untaken, old untaken, flattened(picked), @chapters)
+    invariant every at, each in picked {
+      @are_taken_as(each, entry.chapters[at].sources_by_author(), authors)
+    }
+
+    spec before = untaken
     sources = @take_sources(chapter.sources_by_author(), authors, edit untaken) catch problem {
       fail Refusal { edition: entry.name, chapter: chapter.title, problem }
     }
 
+    proof takes_between(old untaken, before, untaken, flattened(picked), sources, [], @chapters)
     picked.push(sources)
   }
 
@@ -249,11 +305,33 @@ fn Book.make_chapters(
   for done, chapter in entry.chapters {
     invariant chapters.size == done and have_own_titles(chapters)
     invariant every made in chapters { titles.has(names.appearance(made.title)) }
+    invariant is_left(
+      untaken,
+      old untaken,
+      lineage.sources_of(chapters) + flattened(picked[done..]),
+      @chapters,
+    )
+    invariant every at, made in chapters {
+      @are_taken_as(made.sources, entry.chapters[at].ordered_sources(), authors)
+    }
 
     {
       if not titles.add(names.appearance(chapter.title)) { fail Problem.two_chapters }
-      sources = picked[done] + @take_sources(chapter.other_sources(), authors, edit untaken)
-      chapters.push(make_chapter(chapter, @editions.size, sources, authors))
+      spec before = untaken
+      others = @take_sources(chapter.other_sources(), authors, edit untaken)
+      spec more = others
+      made = make_chapter(chapter, @editions.size, picked[done] + others, authors)
+      proof takes_others(
+        old untaken,
+        before,
+        untaken,
+        chapters,
+        made,
+        picked[done..],
+        more,
+        @chapters,
+      )
+      chapters.push(made)
     } catch problem {
       fail Refusal { edition: entry.name, chapter: chapter.title, problem }
     }
@@ -268,11 +346,20 @@ fn Book.take_sources(
   authors: [Author],
   edit untaken: List<Stock>,
 ) -> List<Source> {
-  claim if succeeds { @are_meant_by(result, wanted) }
-  claim if succeeds { is_left_by_sources(untaken, old untaken, result) }
+  proved require hold_their_pages(untaken, @chapters)
+  claim if succeeds { @are_taken_as(result, wanted, authors) }
+  claim if succeeds { is_left(untaken, old untaken, result, @chapters) }
 
   var sources = List<Source>()
-  for source in wanted { sources.push(@take_pages(source, authors, edit untaken)) }
+  for done, entry in wanted {
+    invariant @are_taken_as(sources, wanted[..done], authors)
+    invariant is_left(untaken, old untaken, sources, @chapters)
+
+    spec before = untaken
+    source = @take_pages(entry, authors, edit untaken)
+    proof takes_between(old untaken, before, untaken, sources, [source], [], @chapters)
+    sources.push(source)
+  }
 
   sources
 }
@@ -284,7 +371,13 @@ fn Book.take_pages(
   authors: [Author],
   edit untaken: List<Stock>,
 ) -> Source {
-  claim if succeeds { @is_meant_by(result, source) }
+  proved require hold_their_pages(untaken, @chapters)
+  claim if succeeds {
+    @is_meant_by(result, source) and source.describes(result, authors)
+  }
+
+  claim if succeeds { result.holds_its_pages(lineage.contents_of(@chapters)) }
+  claim if succeeds { is_left(untaken, old untaken, [result], @chapters) }
 
   edition = match source.edition {
     some(name) => @find_edition(name)
@@ -299,9 +392,11 @@ fn Book.take_pages(
   pages = source.pages else @chapters[chapter].pages
   author = source.by.map(name => contracts.find_author(authors, name))
   stock = untaken[chapter]
-  available = match author {
-    some(_) => lineage.count_pages(@chapters[..chapter + 1], stock.extract.by(author))
-    none => Fraction.whole(stock.pages)
+  pool = stock.extract.by(author)
+  available = if author is none {
+    Fraction.whole(stock.pages)
+  } else {
+    lineage.count_pages(@chapters[..chapter + 1], pool)
   }
 
   (extract, left) = stock.extract.split(author, Fraction.whole(pages), available) else {
@@ -309,8 +404,20 @@ fn Book.take_pages(
     fail Problem.too_few_pages_by(source.chapter, name, pages, available.whole_part())
   }
 
+  proof {
+    own = lineage.contents_of(@chapters)[chapter]
+    lineage.contents_stay(@chapters, chapter + 1)
+    if author is none {
+      scraps.extracts_scale(stock.extract, rational.whole(1), pool, own, Whose {})
+    }
+
+    takes_wanted(extract, pool, own, rational.whole(pages))
+  }
+
   untaken[chapter] = Stock { pages: stock.pages - pages, extract: left }
-  Source { chapter, pages, extract }
+  taken = Source { chapter, pages, extract }
+  proof takes_one(old untaken, untaken, taken, @chapters)
+  taken
 }
 
 fn make_chapter(
@@ -319,7 +426,10 @@ fn make_chapter(
   take sources: List<Source>,
   authors: [Author],
 ) -> Chapter {
-  claim if succeeds { result.is_accounted_for() and result.sources == old sources }
+  claim if succeeds {
+    result.is_accounted_for() and identical(result.sources, old sources)
+  }
+
   claim if succeeds { entry.describes(result, authors) }
   claim if succeeds and entry.is_unwritten() { result.is_untouched() }
 

@@ -2,7 +2,7 @@
 import json { Json }
 import ./contracts { Author, Contract }
 import ./fraction { Count, Fraction, Portion }
-import ./lineage { Chapter, Pages, Writing }
+import ./lineage { Chapter, Pages, Source, Writing }
 import ./names { Name }
 import ./rational { Rational }
 
@@ -81,6 +81,11 @@ pub spec fn ChapterEntry.describes(self, chapter: Chapter, authors: [Author]) ->
     and @has_writers_of(chapter.writings, authors)
 }
 
+// The sources, in the order in which they're taken.
+pub spec fn ChapterEntry.ordered_sources(self) -> [SourceEntry] {
+  @sources_by_author() + @other_sources()
+}
+
 // Says that each writer has one writing, and that their pages go by their weights.
 pub spec fn ChapterEntry.has_writers_of(self, writings: [Writing], authors: [Author]) -> Bool {
   (people, weights) = (@writers.keys(), @writers.values())
@@ -101,6 +106,22 @@ pub data SourceEntry {
   edition: Name? = none,  // the previous one, unless cut material is being brought back
   pages: Pages? = none,   // the whole chapter, unless it's split or shortened
   by: Name? = none,       // the author whose pages these are, unless they're a mix of what's left
+}
+
+// Says that each source has the number of pages that was entered, and that one which is by an
+// author has nothing of anyone else's.
+pub spec fn describe_sources(wanted: [SourceEntry], sources: [Source], authors: [Author]) -> Bool {
+  sources.size == wanted.size
+    and every at, source in sources { wanted[at].describes(source, authors) }
+}
+
+pub spec fn SourceEntry.describes(self, source: Source, authors: [Author]) -> Bool {
+  has_pages = @pages is none or @pages == source.pages
+  name = @by else return has_pages
+  has_pages and every author: Size {
+    authors.get(author)?.contract.author == name
+      or source.extract.value(author) == rational.whole(0)
+  }
 }
 
 pub spec fn SourceEntry.is_from(self, previous: Name) -> Bool {

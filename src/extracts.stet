@@ -83,6 +83,12 @@ pub fn Extract.split(
     every each: Size { left.value(each).plus(taken.value(each)) == @value(each) }
   }
 
+  claim if result is some((taken, _)) {
+    any part: Rational {
+      part.times(available.value()) == wanted.value() and taken.is_part_of(self, author, part)
+    }
+  }
+
   if available.is_zero() { return none }
   part = wanted.over(available)
   rest = try Fraction.one().minus(part)
@@ -99,7 +105,20 @@ pub fn Extract.split(
     rational.commute(part.value(), @value(each))
   }
 
+  prove taken.is_part_of(self, author, part.value())
   (taken, left)
+}
+
+// Says that this is that part of the author's pages in `whole`, and has nobody else's.
+pub spec fn Extract.is_part_of(self, whole: Extract, author: Size?, part: Rational) -> Bool {
+  every each: Size {
+    @value(each)
+      == if author is none or author == each {
+        whole.value(each).times(part)
+      } else {
+        rational.whole(0)
+      }
+  }
 }
 
 type Operation = plus | times

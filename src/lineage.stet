@@ -71,6 +71,27 @@ spec fn scraps_written(writings: [Writing], chapter: Int) -> [Scrap] {
     + [Scrap { author: last.author, chapter, pages: last.pages.value() }]
 }
 
+// Says that the source's extract comes to its number of pages.
+pub spec fn Source.holds_its_pages(self, contents: [[Scrap]]) -> Bool {
+  @chapter < contents.size
+    and scraps.count_in(@extract, contents[@chapter], Whose {}) == rational.whole(@pages)
+}
+
+// Counts what the sources take from a chapter, which is made of `own`.
+pub spec fn count_taken(sources: [Source], chapter: Int, own: [Scrap], whose: Whose) -> Rational {
+  last = sources.last() else return rational.whole(0)
+  earlier = count_taken(sources[..sources.size - 1], chapter, own, whose)
+  if last.chapter == chapter {
+    earlier.plus(scraps.count_in(last.extract, own, whose))
+  } else {
+    earlier
+  }
+}
+
+pub spec fn sources_of(chapters: [Chapter]) -> [Source] {
+  chapters.flat_map(chapter => chapter.sources)
+}
+
 // Says that what each chapter is made of comes to its length.
 pub spec fn have_all_pages(chapters: [Chapter]) -> Bool {
   every at, chapter in chapters {

@@ -135,6 +135,7 @@ pub fn stakes(book: Book, product: Product) -> List<Stake> {
   edition = book.editions[product.edition]
   (first, end) = product.chapter.map(at => (at, at + 1)) else (edition.first, edition.end)
   credits = lineage.trace_credits(book.chapters[..end], first)
+  proof lineage.earlier_have_all_pages(book.chapters, end)
   contributions = lineage.contributions(credits, edition.authors.size)
   product_shares = shares_of(book, product)
 

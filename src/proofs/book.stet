@@ -16,8 +16,20 @@ spec fn Book.are_meant_by(self, sources: [Source], wanted: [SourceEntry]) -> Boo
   sources.size == wanted.size and every at, source in sources { @is_meant_by(source, wanted[at]) }
 }
 
+spec fn Book.are_taken_as(
+  self,
+  sources: [Source],
+  wanted: [SourceEntry],
+  authors: [Author],
+) -> Bool {
+  @are_meant_by(sources, wanted)
+    and entries.describe_sources(wanted, sources, authors)
+    and hold_pages_of(sources, @chapters)
+}
+
 spec fn Book.is_made_from(self, chapter: Chapter, entry: ChapterEntry) -> Bool {
-  @are_meant_by(chapter.sources, entry.from) and if entry.is_unwritten() { chapter.is_untouched() }
+  @are_meant_by(chapter.sources, entry.ordered_sources())
+    and if entry.is_unwritten() { chapter.is_untouched() }
 }
 
 proof fn sources_agree(
@@ -45,6 +57,15 @@ proof fn sources_agree(
   }
 }
 
+proof fn order_changes_no_total(from: [SourceEntry], chapter: Chapter) {
+  spec ordered =
+    from.filter(source => source.by is not none) + from.filter(source => source.by is none)
+  claim ordered.sum(source => source.pages_of(chapter))
+    == from.sum(source => source.pages_of(chapter))
+
+  if from.size > 0 { order_changes_no_total(from[..from.size - 1], chapter) }
+}
+
 proof fn chapters_agree(
   book: Book,
   latest: Edition,
@@ -61,7 +82,8 @@ proof fn chapters_agree(
   if added.size > 0 {
     last = added.size - 1
     chapters_agree(book, latest, added[..last], wanted[..last], at)
-    sources_agree(book, latest, added[last].sources, wanted[last].from, at)
+    sources_agree(book, latest, added[last].sources, wanted[last].ordered_sources(), at)
+    order_changes_no_total(wanted[last].from, book.chapters[at])
   }
 }
 
@@ -86,28 +108,4 @@ proof fn makes_rearrangement(
   } by {
     chapters_agree(book, latest, chapters[first..], entry.chapters, at)
   }
-}
-
-// The rest is about the pages that are still there to be taken.
-spec fn is_left_by_sources(after: [Stock], before: [Stock], sources: [Source]) -> Bool {
-  after.size == before.size and every at, left in after {
-    left.pages + lineage.taken_from(at, sources) == before[at].pages
-  }
-}
-
-spec fn is_left_by_chapters(after: [Stock], before: [Stock], chapters: [Chapter]) -> Bool {
-  after.size == before.size and every at, left in after {
-    left.pages + lineage.taken_by(chapters, at) == before[at].pages
-  }
-}
-
-spec fn takes_only_before(chapters: [Chapter], end: Int) -> Bool {
-  every chapter in chapters {
-    every source in chapter.sources { source.chapter < end }
-  }
-}
-
-proof fn takes_nothing_later(chapters: [Chapter], end: Int, at: Int) {
-  require takes_only_before(chapters, end), at >= end
-  claim lineage.taken_by(chapters, at) == 0
 }

@@ -191,6 +191,29 @@ pub proof fn only_zeros_make_zero(a: Rational, b: Rational) {
   order_has_no_ties(a, whole(0))
 }
 
+pub proof fn plus_cancels(a: Rational, b: Rational, extra: Rational) {
+  require a.plus(extra) == b.plus(extra)
+  claim a == b
+
+  unfold a.plus(extra)
+  unfold b.plus(extra)
+  (top, bottom) = (extra.top, extra.bottom)
+  ratios_compare(
+    a.top * bottom + top * a.bottom,
+    a.bottom * bottom,
+    b.top * bottom + top * b.bottom,
+    b.bottom * bottom,
+  )
+  ratios_compare(
+    b.top * bottom + top * b.bottom,
+    b.bottom * bottom,
+    a.top * bottom + top * a.bottom,
+    a.bottom * bottom,
+  )
+  prove (a.top * b.bottom - b.top * a.bottom) * (bottom * bottom) == 0
+  same_terms(a.top, a.bottom, b.top, b.bottom)
+}
+
 pub proof fn times_cancels(a: Rational, b: Rational, factor: Rational) {
   require factor != whole(0), a.times(factor) == b.times(factor)
   claim a == b

@@ -195,7 +195,7 @@ pub fn Book.add_edition(edit self, entry: EditionEntry) fails Refusal {
   proof lineage.later_have_all_pages(chapters, @chapters.size)
   proof if @editions.last() is some(previous)
       and entry.only_rearranges(previous.name, @chapters[previous.first..]) {
-    makes_rearrangement(self, previous, entry, chapters)
+    makes_rearrangement(self, previous, entry, chapters, untaken)
     lineage.moving_changes_no_contribution(
       chapters, previous.first, @chapters.size, previous.contributions, contributions,
     )

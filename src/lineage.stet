@@ -202,12 +202,23 @@ fn credit_extract(chapters: [Chapter], first: Size, extract: Extract) -> List<Cr
   walk.credits
 }
 
-// Moving, splitting or merging chapters without rewriting them changes nobody's credits.
-pub proof fn moving_changes_no_credit(chapters: [Chapter], previous: Size, first: Size) {
+// Moving, splitting or merging chapters without rewriting them changes nobody's credits, from any
+// origin.
+pub proof fn moving_changes_no_credit(
+  chapters: [Chapter],
+  previous: Size,
+  first: Size,
+  whose: Whose,
+) {
   require only_rearranges(chapters, previous, first)
   claim if trace_credits(chapters, first) returns after {
-    if trace_credits(chapters[..first], previous) returns before { after == before }
+    if trace_credits(chapters[..first], previous) returns before {
+      count_credited(after, whose) == count_credited(before, whose)
+    }
   }
+
+  holds_what_it_takes(chapters, first, whose)
+  takes_all_from(sources_of(chapters[first..]), contents_of(chapters[..first]), previous, whose)
 }
 
 // Nor does it change anyone's contribution.
@@ -219,13 +230,20 @@ pub proof fn moving_changes_no_contribution(
   after: [Fraction],
 ) {
   require only_rearranges(chapters, previous, first), previous < first
-  require every chapter in chapters { chapter.is_accounted_for() }
+  require have_all_pages(chapters[..first])
   require are_contributions(before, chapters[..first], previous)
   require are_contributions(after, chapters, first), before.size <= after.size
   claim are_unchanged(before, after)
 
-  moving_changes_no_credit(chapters, previous, first)
-  same_parts(before, after, trace_credits(chapters[..first], previous))
+  (old_credits, credits) =
+    (trace_credits(chapters[..first], previous), trace_credits(chapters, first))
+  prove every whose: Whose {
+    count_credited(credits, whose) == count_credited(old_credits, whose)
+  } by {
+    moving_changes_no_credit(chapters, previous, first, whose)
+  }
+
+  same_parts(before, after, old_credits, credits)
 }
 
 // Says that everyone has the contribution that they had, and that a newcomer has none.
@@ -235,8 +253,8 @@ pub spec fn are_unchanged(before: [Fraction], after: [Fraction]) -> Bool {
   }
 }
 
-// Says that the edition `chapters[first..]` has no writing of its own, and takes exactly the pages
-// of the edition `chapters[previous..first]`.
+// Says that the edition `chapters[first..]` has no writing of its own, and takes exactly each
+// author's pages of the edition `chapters[previous..first]`.
 pub spec fn only_rearranges(chapters: [Chapter], previous: Int, first: Int) -> Bool {
   if not (0 <= previous <= first <= chapters.size) { return false }
 
@@ -244,8 +262,10 @@ pub spec fn only_rearranges(chapters: [Chapter], previous: Int, first: Int) -> B
     chapters[at].is_untouched() and every source in chapters[at].sources { source.chapter < first }
   }
 
-  is_unwritten and every at in 0..first {
-    taken_by(chapters[first..], at) == if at < previous { 0 } else { chapters[at].pages }
+  is_unwritten and every at in 0..first, whose: Whose {
+    own = contents_of(chapters[..first])[at]
+    count_taken(sources_of(chapters[first..]), at, own, whose)
+      == if at < previous { rational.whole(0) } else { scraps.count(own, whose) }
   }
 }
 

@@ -161,6 +161,9 @@ test "rearranging changes no contribution, and no edition changes an older one" 
 
     if is_rearranged {
       expect book.editions[edition].contributions == book.editions[edition - 1].contributions
+      (previous, first) = (book.editions[edition - 1].first, book.editions[edition].first)
+      expect lineage.trace_credits(book.chapters, first)
+        == lineage.trace_credits(book.chapters[..first], previous)
     }
 
     for product in products_of(book, edition) { seen.push((product, stakes(book, product))) }

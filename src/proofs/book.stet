@@ -92,6 +92,7 @@ proof fn makes_rearrangement(
   latest: Edition,
   entry: EditionEntry,
   chapters: [Chapter],
+  untaken: [Stock],
 ) {
   spec first = book.chapters.size
 
@@ -99,13 +100,35 @@ proof fn makes_rearrangement(
   require entry.only_rearranges(latest.name, book.chapters[latest.first..])
   require chapters.size == first + entry.chapters.size
   require every at, chapter in chapters[first..] { book.is_made_from(chapter, entry.chapters[at]) }
+  require is_left(untaken, book.untaken, lineage.sources_of(chapters[first..]), book.chapters)
 
   claim lineage.only_rearranges(chapters, latest.first, first)
 
-  prove every at in 0..first {
-    lineage.taken_by(chapters[first..], at)
-      == if at < latest.first { 0 } else { chapters[at].pages }
+  (sources, contents) = (lineage.sources_of(chapters[first..]), lineage.contents_of(book.chapters))
+  prove every at in 0..first, whose: Whose {
+    lineage.count_taken(sources, at, contents[at], whose)
+      == if at < latest.first { rational.whole(0) } else { scraps.count(contents[at], whose) }
   } by {
     chapters_agree(book, latest, chapters[first..], entry.chapters, at)
+    lineage.taken_by_sources(chapters[first..], at)
+    if at < latest.first {
+      lineage.takes_nobodys(sources, at, contents[at], whose)
+    } else {
+      takes_everyones(book, untaken, sources, at, whose)
+    }
   }
+}
+
+// Sources that take as many pages as a chapter has, take all of each author's.
+proof fn takes_everyones(book: Book, untaken: [Stock], sources: [Source], at: Size, whose: Whose) {
+  require at < book.chapters.size, is_left(untaken, book.untaken, sources, book.chapters)
+  require lineage.taken_from(at, sources) == book.chapters[at].pages
+
+  spec own = lineage.contents_of(book.chapters)[at]
+  claim lineage.count_taken(sources, at, own, whose) == scraps.count(own, whose)
+
+  lineage.taken_by_sources(book.chapters, at)
+  lineage.takes_nobodys(lineage.sources_of(book.chapters), at, own, whose)
+  scraps.nobody_has_any(untaken[at].extract, own, whose)
+  prove adds_up(untaken[at], book.untaken[at], sources, at, own, whose)
 }

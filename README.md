@@ -97,9 +97,10 @@ fn main() {
 }
 ```
 
-In src/, `entries` and `book` take the editions in, `lineage` traces pages, `contracts` and `shares`
-turn them into shares, `products` and `sales` give the answers, and `report` lays them out.
-`rational` and proofs/ are only for the claims, and aren't compiled. The command is in royalties/.
+In src/, `entries` and `book` take the editions in, `extracts` says whose pages a source takes,
+`lineage` traces pages, `contracts` and `shares` turn them into shares, `products` and `sales` give
+the answers, and `report` lays them out. `rational`, `scraps` and proofs/ are only for the claims,
+and aren't compiled. The command is in royalties/.
 
 ## What's proved, and what's tested
 
@@ -116,13 +117,16 @@ Proved, for every call that returns:
   cent, and each payment is less than a cent from that author's share of it. No sale is settled
   whose copies and receipts have opposite signs.
 - **Moving and splitting.** If an entry only moves, splits or merges the previous edition's
-  chapters, and is accepted, everyone has the contribution to the edition that they had, even if the
-  contracts change. That it's accepted is only tested, and so is a move in an edition that also
-  writes, cuts or restores.
-- **Every page is credited once.** No chapter gives more pages than it has. A product's credits add
-  up to its length, its contributions total one, and the pages in an author's ancestry are their
-  contribution's part of that length. Tracing *whose* pages survive a rewrite or a cut is only
-  tested.
+  chapters, with or without `by`, and is accepted, everyone has the contribution to the edition that
+  they had, even if the contracts change. That it's accepted is only tested, and so is a move in an
+  edition that also writes, cuts or restores.
+- **Taking pages.** No chapter gives more pages than it has, in all or of any one author's. A source
+  takes the number of `pages` that it gives, and with `by` none of them is anyone else's. That the
+  sources without `by` take in proportion from what's left, in any order, is only tested.
+- **Every page is credited once.** A trace credits each author, from each origin, with just what
+  the sources took of theirs and rewriting left, and what they wrote. A product's credits add up to
+  its length, its contributions total one, and the pages in an author's ancestry are their
+  contribution's part of that length. Which chapters they passed through is only tested.
 - **Contracts.** A contract carries on until it's replaced, and time in retirement counts from the
   edition in which the author retired. Nobody's share of an edition is below their floor. A retired
   author's is their floor or their contribution at that edition's step, whichever is more. The
@@ -139,17 +143,21 @@ No proof says that a valid book or sale is accepted, or that a call never panics
 Only tested:
 
 - Against an independent model, on generated histories: each author's pages, share and ancestry,
-  with the chapters that it passed through, that valid editions are accepted, and which contracts
-  are refused as promising too much.
+  with the chapters that it passed through, that valid editions are accepted, which contracts are
+  refused as promising too much, and that taking more than an author has left is refused.
 - All of the printed text. Statements are compared whole with examples, and those of generated books
   are read back, to check that they list the right products and that their figures add up. Generated
   books also check the list of cuts, and that later editions don't change a statement.
 - On generated spellings: that names which look the same are refused.
+- On generated files: that a row with opposite signs is refused with its line, and any fifth column
+  with its name.
 - By examples: reading the files, the other refusals and the exit codes. Who gets a spare cent is
   also compared with the standard library.
 - A script adds the library to a new project, and runs the example above.
 - A script runs 20 editions of 100 chapters, 40 authors and a million sales through the command,
-  which takes about two seconds and 110 MB for the statements.
+  which takes about two seconds and 110 MB for the statements. It runs them again with 190 sources
+  that have `by`. Those make the exact fractions much longer: the statements then take about six
+  seconds, or 40 if every chapter has one.
 
 Checked at run time: that reducing a fraction divides it exactly, that a portion is at most 100%,
 that a step-down doesn't rise, and that a name is well formed.

@@ -351,10 +351,7 @@ fn Book.take_sources(
   claim if succeeds { is_left(untaken, old untaken, result, @chapters) }
 
   var sources = List<Source>()
-  for done, entry in wanted {
-    invariant @are_taken_as(sources, wanted[..done], authors)
-    invariant is_left(untaken, old untaken, sources, @chapters)
-
+  for entry in wanted {
     spec before = untaken
     source = @take_pages(entry, authors, edit untaken)
     proof takes_between(old untaken, before, untaken, sources, [source], [], @chapters)

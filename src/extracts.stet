@@ -141,7 +141,6 @@ fn Extract.combine(self, other: Extract, operation: Operation) -> Extract {
   var combined = Extract { common: operation.apply(@common, other.common) }
   authors = @exceptions() + other.exceptions()
   for done, author in authors {
-    invariant combined.common.value() == operation.value(@common.value(), other.common.value())
     invariant every each: Size {
       if combined.own.has(each) or authors[..done].has(each) {
         combined.value(each) == operation.value(@value(each), other.value(each))

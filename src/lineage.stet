@@ -185,18 +185,13 @@ fn credit_extract(chapters: [Chapter], first: Size, extract: Extract) -> List<Cr
 
   for left, chapter in reverse chapters {
     invariant walk.surviving.size == left
+
+    // Each page is either credited already, or waiting in a chapter that's still to be visited.
     invariant every whose: Whose {
       walk.count(contents_of(chapters[..left]), whose) == scraps.count_in(extract, held, whose)
     }
 
-    spec before = walk
     walk = walk.step(chapter)
-    prove every whose: Whose {
-      walk.count(contents_of(chapters[..left]), whose)
-        == before.count(contents_of(chapters[..left + 1]), whose)
-    } by {
-      prove chapters[..left + 1][..left] == chapters[..left]
-    }
   }
 
   walk.credits
@@ -328,8 +323,6 @@ fn credit_writers(
   claim credits_gain(old credits, credits, extract, scraps_written(writings, chapter))
 
   for done, writing in writings {
-    invariant credits_gain(old credits, credits, extract, scraps_written(writings[..done], chapter))
-
     spec before = credits
     surviving = writing.pages.times(extract.part_of(writing.author))
     if not surviving.is_zero() {
@@ -345,8 +338,6 @@ fn pass_back(sources: [Source], extract: Extract, edit surviving: List<Extract>)
   claim extracts_gain(old surviving, surviving, extract, sources)
 
   for done, source in sources {
-    invariant extracts_gain(old surviving, surviving, extract, sources[..done])
-
     spec before = surviving
     gain = extract.times(source.extract)
     surviving[source.chapter] = surviving[source.chapter].plus(gain)

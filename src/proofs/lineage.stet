@@ -16,7 +16,6 @@ proof fn holds_what_it_takes(chapters: [Chapter], first: Int, whose: Whose) {
     (earlier, last) = (chapters[..chapters.size - 1], chapters[chapters.size - 1])
     (contents, sources) = (contents_of(earlier), sources_of(earlier[first..]))
     (taken, own) = (scraps_taken(last.sources, old_contents), last.contents(contents))
-    prove identical(earlier[..first], chapters[..first])
     holds_what_it_takes(earlier, first, whose)
 
     contents_stay(earlier, first)
@@ -25,10 +24,7 @@ proof fn holds_what_it_takes(chapters: [Chapter], first: Int, whose: Whose) {
     scraps.counts_scaled(taken, last.kept.value(), whose)
     prove scraps.count(own, whose) == scraps.count(taken, whose)
 
-    prove contents_of(chapters)[first..] == contents[first..] + [own]
     scraps.counts_join(scraps.joined(contents[first..]), own, whose)
-    prove identical(chapters[first..], earlier[first..] + [last])
-    prove identical(sources_of(chapters[first..]), sources + last.sources)
     sources_join(sources, last.sources, old_contents)
     scraps.counts_join(scraps_taken(sources, old_contents), taken, whose)
   }
@@ -49,7 +45,6 @@ proof fn sources_join(first: [Source], second: [Source], contents: [[Scrap]]) {
 
   if second.size > 0 {
     earlier = second[..second.size - 1]
-    prove identical((first + second)[..first.size + earlier.size], first + earlier)
     sources_join(first, earlier, contents)
   }
 }
@@ -68,7 +63,6 @@ proof fn takes_all_from(sources: [Source], contents: [[Scrap]], previous: Size, 
     takes_all_from(sources, earlier, previous, whose)
     takes_from_last(sources, contents, whose)
     if previous <= earlier.size {
-      prove contents[previous..] == earlier[previous..] + [own]
       scraps.counts_join(scraps.joined(earlier[previous..]), own, whose)
     }
   } else {
@@ -107,7 +101,6 @@ proof fn takes_from_last(sources: [Source], contents: [[Scrap]], whose: Whose) {
         scraps.count(taken, whose),
       )
     } else {
-      scraps.counts_join(from_rest, taken, whose)
       rational.plus_swaps(scraps.count(from_rest, whose), from_last, scraps.count(taken, whose))
     }
   }
@@ -128,12 +121,10 @@ proof fn same_parts(
   claim are_unchanged(before, after)
 
   counts_everyone(old_credits)
-  counts_everyone(credits)
   prove every author in 0..after.size {
     pages_credited_to(author, credits) == pages_credited_to(author, old_credits)
   } by {
     counts_author(old_credits, author)
-    counts_author(credits, author)
   }
 
   prove every author, part in before { after[author].value() == part.value() } by {

@@ -58,17 +58,12 @@ pub proof fn contents_stay(chapters: [Chapter], end: Int) {
   require 0 <= end <= chapters.size
   claim contents_of(chapters)[..end] == contents_of(chapters[..end])
 
-  if end < chapters.size {
-    prove chapters[..chapters.size - 1][..end] == chapters[..end]
-    contents_stay(chapters[..chapters.size - 1], end)
-  }
+  if end < chapters.size { contents_stay(chapters[..chapters.size - 1], end) }
 }
 
 pub proof fn earlier_have_all_pages(chapters: [Chapter], end: Int) {
   require 0 <= end <= chapters.size, have_all_pages(chapters)
   claim have_all_pages(chapters[..end])
-
-  contents_stay(chapters, end)
 }
 
 proof fn counts_sources(sources: [Source], contents: [[Scrap]]) {
@@ -121,7 +116,6 @@ pub proof fn later_have_all_pages(chapters: [Chapter], first: Int) {
 
   if first < chapters.size {
     (earlier, last) = (chapters[..chapters.size - 1], chapters[chapters.size - 1])
-    prove earlier[..first] == chapters[..first]
     later_have_all_pages(earlier, first)
     contents_stay(earlier, first)
     counts_chapter(last, contents_of(earlier))
@@ -140,7 +134,6 @@ pub proof fn takings_join(
 
   if second.last() is some(last) {
     earlier = second[..second.size - 1]
-    prove (first + second)[..first.size + earlier.size] == first + earlier
     takings_join(first, earlier, chapter, own, whose)
     rational.plus_associates(
       count_taken(first, chapter, own, whose),

@@ -171,23 +171,18 @@ pub proof fn plus_regroups(a: Rational, b: Rational, c: Rational, d: Rational) {
 
   plus_associates(a.plus(b), c, d)
   plus_swaps(a, b, c)
-  plus_associates(a.plus(c), b, d)
 }
 
 pub proof fn distribute_over(factor: Rational, a: Rational, b: Rational) {
   claim factor.times(a.plus(b)) == factor.times(a).plus(factor.times(b))
 
   distribute(a, b, factor)
-  commute(factor, a.plus(b))
-  commute(factor, a)
-  commute(factor, b)
 }
 
 pub proof fn only_zeros_make_zero(a: Rational, b: Rational) {
   require a.plus(b) == whole(0)
   claim a == whole(0) and b == whole(0)
 
-  plus_never_lowers(a, b)
   order_has_no_ties(a, whole(0))
 }
 
@@ -195,8 +190,6 @@ pub proof fn plus_cancels(a: Rational, b: Rational, extra: Rational) {
   require a.plus(extra) == b.plus(extra)
   claim a == b
 
-  unfold a.plus(extra)
-  unfold b.plus(extra)
   (top, bottom) = (extra.top, extra.bottom)
   ratios_compare(
     a.top * bottom + top * a.bottom,
@@ -210,7 +203,6 @@ pub proof fn plus_cancels(a: Rational, b: Rational, extra: Rational) {
     a.top * bottom + top * a.bottom,
     a.bottom * bottom,
   )
-  prove (a.top * b.bottom - b.top * a.bottom) * (bottom * bottom) == 0
   same_terms(a.top, a.bottom, b.top, b.bottom)
 }
 

@@ -6,7 +6,6 @@ pub proof fn counts_join(first: [Scrap], second: [Scrap], whose: Whose) {
 
   if second.last() is some(last) {
     earlier = second[..second.size - 1]
-    prove (first + second)[..first.size + earlier.size] == first + earlier
     counts_join(first, earlier, whose)
     rational.plus_associates(count(first, whose), count(earlier, whose), whose.counted(last))
   }
@@ -18,7 +17,6 @@ pub proof fn extracts_join(extract: Extract, first: [Scrap], second: [Scrap], wh
 
   if second.last() is some(last) {
     earlier = second[..second.size - 1]
-    prove (first + second)[..first.size + earlier.size] == first + earlier
     extracts_join(extract, first, earlier, whose)
     rational.plus_associates(
       count_in(extract, first, whose),
@@ -92,7 +90,6 @@ pub proof fn extracts_multiply(
 
   if scraps.last() is some(last) {
     extracts_multiply(outer, inner, product, scraps[..scraps.size - 1], whose)
-    rational.commute(outer.value(last.author), inner.value(last.author))
     rational.times_associates(
       whose.counted(last),
       inner.value(last.author),
@@ -129,7 +126,6 @@ pub proof fn extracts_scaled(
 
   if scraps.last() is some(last) {
     extracts_scaled(extract, factor, part, scraps[..scraps.size - 1], whose)
-    rational.commute(extract.value(last.author), factor)
     rational.times_associates(whose.counted(last), factor, extract.value(last.author))
   }
 }

@@ -42,7 +42,6 @@ proof fn takes_wanted(taken: Extract, pool: Extract, own: [Scrap], wanted: Ratio
     }
   } by {
     scraps.extracts_scale(pool, part, taken, own, Whose {})
-    rational.commute(part, available)
   }
 }
 
@@ -94,17 +93,12 @@ proof fn takes_between(
     adds_up(after[at], start[at], front + more + back, at, contents[at], whose)
   } by {
     own = contents[at]
-    prove adds_up(before[at], start[at], front + back, at, own, whose)
-    prove adds_up(after[at], before[at], more, at, own, whose)
-    lineage.takings_join(front, back, at, own, whose)
     lineage.takings_join(front, more, at, own, whose)
-    lineage.takings_join(front + more, back, at, own, whose)
 
     (in_front, in_back) =
       (lineage.count_taken(front, at, own, whose), lineage.count_taken(back, at, own, whose))
     added = lineage.count_taken(more, at, own, whose)
     rational.plus_swaps(in_front, added, in_back)
-    rational.commute(in_front.plus(in_back), added)
     rational.plus_associates(
       scraps.count_in(after[at].extract, own, whose),
       added,
@@ -130,9 +124,6 @@ proof fn takes_others(
   claim is_left(after, start, lineage.sources_of(done + [made]) + flattened(picked[1..]), chapters)
 
   (front, back) = (lineage.sources_of(done) + picked[0], flattened(picked[1..]))
-  prove identical(picked, [picked[0]] + picked[1..])
-  prove identical(lineage.sources_of(done) + flattened(picked), front + back)
-  prove identical(lineage.sources_of(done + [made]), front + others)
   takes_between(start, before, after, front, others, back, chapters)
 }
 
@@ -179,14 +170,11 @@ proof fn restocks(
       == scraps.count(contents[at], whose)
   } by {
     own = contents[at]
-    prove own == lineage.contents_of(earlier)[at]
-    prove adds_up(after[at], before[at], new_sources, at, own, whose)
     (old_taken, new_taken) = (
       lineage.count_taken(old_sources, at, own, whose),
       lineage.count_taken(new_sources, at, own, whose),
     )
     lineage.takings_join(old_sources, new_sources, at, own, whose)
-    rational.commute(old_taken, new_taken)
     rational.plus_associates(scraps.count_in(after[at].extract, own, whose), new_taken, old_taken)
   }
 }

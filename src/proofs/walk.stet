@@ -50,7 +50,6 @@ proof fn starts_with_extract(
     if last < first {
       scraps.counts_evenly(extracts[last], rational.whole(0), contents[last], whose)
     } else {
-      prove contents[first..last + 1][..last - first] == contents[first..last]
       scraps.extracts_scale(extract, rational.whole(1), extracts[last], contents[last], whose)
       scraps.extracts_join(extract, scraps.joined(contents[first..last]), contents[last], whose)
     }
@@ -146,7 +145,6 @@ proof fn waiting_gains(
   last = before.size - 1
   (earlier, own) = (count_waiting(before[..last], contents, whose), contents.get(last) else [])
   if changed == last {
-    prove identical(after[..last], before[..last])
     scraps.extracts_add(before[last], gain, after[last], own, whose)
     rational.plus_associates(earlier, scraps.count_in(before[last], own, whose), gained)
   } else {
@@ -262,11 +260,6 @@ proof fn step_balances(before: Walk, after: Walk, chapter: Chapter, kept: Extrac
       (count_waiting(waiting, earlier, whose), count_credited(before.credits, whose))
     (passed_back, fresh) =
       (scraps.count_in(kept, taken, whose), scraps.count_in(extract, written, whose))
-    prove count_waiting(after.surviving, earlier, whose) == was_waiting.plus(passed_back)
-    prove count_credited(after.credits, whose) == credited.plus(fresh)
-    prove scraps.count_in(extract, chapter.contents(earlier), whose) == passed_back.plus(fresh)
-    prove count_waiting(before.surviving, earlier + [chapter.contents(earlier)], whose)
-      == was_waiting.plus(passed_back.plus(fresh))
     rational.plus_regroups(was_waiting, passed_back, credited, fresh)
     rational.plus_swaps(was_waiting, credited, passed_back.plus(fresh))
   }

@@ -19,12 +19,16 @@ pub Sale is csv.Csv
 
 fn Sale.has_opposite_signs(self) -> Bool { @copies.sign() * @receipts.units.sign() < 0 }
 
-// A file's sales are checked as they're read, so that a refusal can give the line.
 type Row = Sale where not it.has_opposite_signs(), "copies and receipts can't have opposite signs"
 
 pub fn from_csv(text: Str) -> List<Sale> {
   refuse_other_columns(text)
-  csv.decode<Row>(text, ',', csv.RecordOptions { trim_cells: true })
+  options = csv.RecordOptions { trim_cells: true }
+  sales = csv.decode<Sale>(text, ',', options)
+
+  // Reading Rows fails with the line. It isn't done first, as a list of them is copied to be Sales.
+  if sales.any(sale => sale.has_opposite_signs()) { _ = csv.decode<Row>(text, ',', options) }
+  sales
 }
 
 // `decode` would ignore another column, even one that changes what the receipts mean.

@@ -17,7 +17,8 @@ None.
    never pays for someone else's floor.
 7. Every page is credited once, and the ancestry on a statement adds up to the contribution.
 8. After the first edition, a contract alone never makes a new author.
-9. No page of any author's is taken twice, and pages taken `by` one author never come from another's.
+9. No page of any author's is taken twice, and pages taken `by` one author never come from
+   another's.
 
 ## Other rules
 
@@ -25,7 +26,8 @@ None.
 - A floor doesn't cover sales of single chapters. It outlasts the author's material, until a later
   edition replaces the contract.
 - Active authors share the difference by their contributions to the whole edition, for a single
-  chapter's sale too. If none of them has any, they share it equally, even one who has never written.
+  chapter's sale too. If none of them has any, they share it equally, even one who has never
+  written.
 - An edition is refused if the retired authors' shares and the active authors' floors come to more
   than the whole.
 - If an author's pages in a chapter have several origins, each gives in proportion, with or without

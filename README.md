@@ -156,7 +156,7 @@ Only tested:
 - A script adds the library to a new project, and runs the example above.
 - A script runs 20 editions of 100 chapters, 40 authors and a million sales through the command,
   which takes about two seconds and 110 MB for the statements. It runs them again with 190 sources
-  that have `by`. Those make the exact fractions much longer: the statements then take about six
+  that have `by`. Those make the exact fractions much longer: the statements then take about seven
   seconds, or 40 if every chapter has one.
 
 Checked at run time: that reducing a fraction divides it exactly, that a portion is at most 100%,

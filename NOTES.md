@@ -19,6 +19,10 @@ None.
 8. After the first edition, a contract alone never makes a new author.
 9. No page of any author's is taken twice, and pages taken `by` one author never come from
    another's.
+10. After every period, each author's earnings so far equal, to the cent, all that's been paid and
+    recouped, plus what's now held and carried. No payment in the accounts is negative.
+11. An advance is recouped only from that author's earnings on that edition.
+12. Adding a period or an edition never alters an earlier period's accounts.
 
 ## Other rules
 
@@ -52,9 +56,19 @@ None.
   number.
 - Signs are checked for each sale, so a product's total copies and receipts may still differ in
   sign.
-- If returns exceed sales, the payments are negative. Nothing is carried from one run to the next.
+- If returns exceed sales, a statement's payment is negative. Only `accounts` carries a debt.
 - A statement leaves out a product in which the author has neither a contribution nor a share. Its
   pages and percentages are rounded for showing, and payments come from the exact shares.
 - If an author's share of an edition is just their floor, the statement calls the whole step to it
   an adjustment to the floor if it's a gain, and a redistribution limited by their floor if it's a
   loss.
+- A ledger's amounts are read as receipts are, so "1.500" is 1.50. One without quotes is refused.
+- A `sales` path may be absolute, or lead out of the ledger's folder. Two spellings of one path
+  count as two files.
+- Any sales row ends its edition's advances after that period, even one for a chapter or for 0.00.
+  A retired author still has a contract, so they can be given an advance.
+- An author is listed once they earn on any one product, even if their products cancel out.
+- `--author` takes anyone in the book, and shows zeros for periods before they joined. It has no
+  Total row.
+- A total is too large if it doesn't fit in 64 bits of cents. That goes for figures that `--period`
+  or `--author` leaves out, and for an author's earnings so far on an edition.

@@ -85,6 +85,15 @@ fn shares_of_last(chapters: [Chapter], edition: Edition) -> Shares {
   contracts.chapter_shares(edition.authors, contributions, edition.contributions)
 }
 
+// The shares of the products that have been met so far. Tracing a chapter's is slow.
+pub type KnownShares = Map<Product, Shares>
+
+pub spec fn are_shares_of(book: Book, known: KnownShares) -> Bool {
+  every product, found in known {
+    shares_of(book, product) returns _ and found == shares_of(book, product)
+  }
+}
+
 // A new edition never alters the shares of an older one, or of its chapters.
 pub proof fn older_shares_stay(earlier: Book, later: Book, product: Product) {
   require later.continues(earlier), product.edition < earlier.editions.size

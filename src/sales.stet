@@ -5,7 +5,7 @@ import ./book { Book }
 import ./money { Money }
 import ./names { Name }
 import ./problems { Problem }
-import ./products { Product }
+import ./products { KnownShares, Product }
 
 // A return has negative copies and receipts.
 pub data Sale {
@@ -127,36 +127,42 @@ spec fn Line.is_for(self, product: Product, tally: Tally) -> Bool {
   @product == product and @copies == tally.copies and @receipts == tally.receipts
 }
 
-// Fails with a Problem if a sale has opposite signs or isn't of this book, or if a total is too
-// large to hold.
-pub fn settle(book: Book, sales: [Sale]) -> Settlement {
+pub spec fn Settlement.is_of(self, book: Book, sales: [Sale]) -> Bool {
   // Nobody is paid for a return, or charged for a sale.
-  claim if succeeds {
-    every sale in sales { sale.copies * sale.receipts.units >= 0 }
-  }
+  have_one_sign = every sale in sales { sale.copies * sale.receipts.units >= 0 }
 
   // Each product that was sold has exactly one line.
-  claim if succeeds {
-    every sale in sales {
-      any line in result.lines { sale.is_of(book, line.product) }
-    }
+  have_lines = every sale in sales {
+    any line in @lines { sale.is_of(book, line.product) }
   }
 
-  claim if succeeds {
-    every at, line in result.lines {
-      every other in 0..at { result.lines[other].product != line.product }
-    }
+  are_distinct = every at, line in @lines {
+    every other in 0..at { @lines[other].product != line.product }
   }
 
   // A line is paid by its own product's sales, rate and shares.
-  claim if succeeds {
-    every line in result.lines {
-      line.copies == copies_of(book, line.product, sales)
-        and line.receipts.units == receipts_of(book, line.product, sales)
-        and line.has_own_rate(book)
-        and line.has_own_shares(book)
-    }
+  have_one_sign and have_lines and are_distinct and every line in @lines {
+    line.copies == copies_of(book, line.product, sales)
+      and line.receipts.units == receipts_of(book, line.product, sales)
+      and line.has_own_rate(book)
+      and line.has_own_shares(book)
   }
+}
+
+// Fails with a Problem if a sale has opposite signs or isn't of this book, or if a total is too
+// large to hold.
+pub fn settle(book: Book, sales: [Sale]) -> Settlement {
+  claim if succeeds { result.is_of(book, sales) }
+
+  var known = KnownShares()
+  settle_with(book, sales, edit known)
+}
+
+// The same, for a caller who settles the same products again and again.
+pub fn settle_with(book: Book, sales: [Sale], edit known: KnownShares) -> Settlement {
+  proved require products.are_shares_of(book, known)
+  claim products.are_shares_of(book, known)
+  claim if succeeds { result.is_of(book, sales) }
 
   if sales.find_where(sale => sale.has_opposite_signs()) is some(at) {
     fail Problem.opposite_signs(at)
@@ -166,12 +172,12 @@ pub fn settle(book: Book, sales: [Sale]) -> Settlement {
   var payments = List<Money>.filled(book.authors().size, 0)
   tallies = tally_by_product(book, sales)
   for done, (product, tally) in tallies {
-    invariant lines.size == done
+    invariant lines.size == done and products.are_shares_of(book, known)
 
     // Each line stands for the tally at its own position, which ties it to the sales.
     invariant every at, line in lines { line.is_for(tallies[at].0, tallies[at].1) }
 
-    line = settle_product(book, product, tally)
+    line = settle_product(book, product, tally, edit known)
     royalty = add(royalty, line.royalty)
     add_each(edit payments, line.payments)
     lines.push(line)
@@ -221,11 +227,14 @@ fn tally_by_product(book: Book, sales: [Sale]) -> List<(Product, Tally)> {
     .sorted_by(((product, _)) => (product.edition, product.chapter else -1))
 }
 
-fn settle_product(book: Book, product: Product, tally: Tally) -> Line {
+fn settle_product(book: Book, product: Product, tally: Tally, edit known: KnownShares) -> Line {
+  proved require products.are_shares_of(book, known)
+  claim products.are_shares_of(book, known)
   claim result.is_for(product, tally) and result.has_own_rate(book) and result.has_own_shares(book)
 
   royalty = money.royalty(tally.receipts, products.royalty_rate(book, product))
-  payments = money.pay(royalty, products.shares_of(book, product))
+  shares = known.get_or_insert_by(product, () => products.shares_of(book, product))
+  payments = money.pay(royalty, shares)
   Line { product, copies: tally.copies, receipts: tally.receipts, royalty, payments }
 }
 

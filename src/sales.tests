@@ -48,6 +48,17 @@ test "a sale is accepted unless its signs are opposite" (copies: Int, cents: Int
   }
 }
 
+test "shares that are known from other sales give the same payments" {
+  book = Book.from_json(example_book)
+  var known = KnownShares()
+  for rows in ["4,Tools,1,153.60", "3,Tools,2,80\n4,,1,9.99\n4,Tools,-1,-20", "4,,5,50"] {
+    sold = from_csv("edition,chapter,copies,receipts\n{rows}")
+    expect settle_with(book, sold, edit known) == settle(book, sold)
+  }
+
+  expect known.size == 3
+}
+
 test "with no sales, nobody is paid" { expect settled("").payments == [0, 0, 0, 0] }
 
 test "a sale of something that doesn't exist is refused" {

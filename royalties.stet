@@ -3,6 +3,7 @@
 pub module
 
 import csv
+import ./src/accounts
 import ./src/book as books
 import ./src/contracts
 import ./src/entries
@@ -37,6 +38,7 @@ pub type Weight = entries.Weight
 pub type Contract = contracts.Contract
 pub type StepDown = contracts.StepDown
 pub type Sale = sales.Sale
+pub type PeriodEntry = accounts.PeriodEntry
 
 // A book, which is made by `Book.from_json`, or by `Book(title)` and `add_edition`.
 pub type Book = books.Book
@@ -49,6 +51,12 @@ pub type Extract = extracts.Extract
 pub type Cut = books.Cut
 pub type Writing = lineage.Writing
 
+// The authors' accounts, which are made by `Accounts(book)` and `add_period`.
+pub type Accounts = accounts.Accounts
+pub type Period = accounts.Period
+pub type Account = accounts.Account
+pub type Row = accounts.Row
+
 // The answers, and the refusals.
 pub type Product = products.Product
 pub type Stake = products.Stake
@@ -58,6 +66,7 @@ pub type Settlement = sales.Settlement
 pub type Line = sales.Line
 pub type Problem = problems.Problem
 pub type Refusal = problems.Refusal
+pub type PeriodRefusal = problems.PeriodRefusal
 
 // Finds a whole edition, or one of its chapters.
 pub fn find_product(book: Book, edition: Name, chapter: Name? = none) -> Product fails Problem {

@@ -29,6 +29,10 @@ pub type Problem =
   | retired_writer(Name)
   | opposite_signs(sale: Size)
   | sales_too_large
+  | two_periods
+  | unknown_period(Name)
+  | negative_least_payment
+  | total_too_large
 
 pub Problem is Shown {
   fn text(self) -> Text {
@@ -66,6 +70,10 @@ pub Problem is Shown {
       :retired_writer(author) => "{author} has retired, and can't be one of its writers"
       :opposite_signs(sale) => "the copies and receipts of sale {sale + 1} have opposite signs"
       :sales_too_large => "the sales add up to more than can be counted"
+      :two_periods => "an earlier period has this name"
+      :unknown_period(name) => "there's no period \"{name}\""
+      :negative_least_payment => "the least payment can't be negative"
+      :total_too_large => "a total is too large to hold"
     }
   }
 }
@@ -78,4 +86,11 @@ pub Refusal is Shown {
     chapter = @chapter.map(title => ", chapter \"{title}\"") else ""
     "edition \"{@edition}\"{chapter}: {@problem}"
   }
+}
+
+// A problem with a period's entry.
+pub data PeriodRefusal { period: Name, problem: Problem }
+
+pub PeriodRefusal is Shown {
+  fn text(self) -> Text { "period \"{@period}\": {@problem}" }
 }

@@ -59,6 +59,9 @@ pub type Line {
 }
   claim @payments.sum(payment => payment.units) == @royalty.units
 
+// An author who joined in a later edition has no part in it.
+pub fn Line.payment_to(self, author: Size) -> Money { @payments.get(author) else 0 }
+
 pub type Settlement {
   pub readonly lines: List<Line>,  // in the book's order, with an edition before its chapters
   pub readonly royalty: Money,

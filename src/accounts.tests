@@ -1,0 +1,94 @@
+const example_book: [u8] = embed "../example/book.json"
+
+// The second edition keeps Ann's 30 pages and Bo's 10 as they are.
+fn small_book(royalty: Str = "10%") -> Book {
+  Book.from_json("""
+    \{"title": "Stet", "editions": [
+      \{"name": "1", "royalty": "{royalty}", "contracts": [\{"author": "Ann"}, \{"author": "Bo"}],
+       "chapters": [\{"title": "A", "added": 30, "writers": \{"Ann": 1}},
+                    \{"title": "B", "added": 10, "writers": \{"Bo": 1}}]},
+      \{"name": "2", "royalty": "{royalty}",
+       "chapters": [\{"title": "A", "from": [\{"chapter": "A"}]},
+                    \{"title": "B", "from": [\{"chapter": "B"}]}]}]}
+    """)
+}
+
+const ann = 0
+const bo = 1
+
+fn selling(name: Name, rows: Str) -> PeriodEntry {
+  PeriodEntry { name, sales: sales.from_csv("edition,chapter,copies,receipts\n{rows}") }
+}
+
+fn periods_of(book: Book, entries: [PeriodEntry]) -> List<Period> {
+  var accounts = Accounts(book)
+  for entry in entries { accounts.add_period(entry) }
+  accounts.periods
+}
+
+fn rows_of(author: Size, periods: [Period]) -> List<Row> {
+  periods.map(period => period.accounts[author].row)
+}
+
+fn refusal_of(book: Book, entries: [PeriodEntry]) -> Text {
+  _ = periods_of(book, entries) catch refusal { return "{refusal}" }
+  "accepted"
+}
+
+test "a debt comes out of later earnings, from any edition" {
+  periods = periods_of(Book.from_json(example_book), [
+    selling("H1", "3,,-300,-8997.00\n4,,200,7998.00\n4,Basics,10,49.90"),
+    selling("H2", "4,,1000,39990.00"),
+  ])
+
+  expect periods[0].accounts.map(account => account.row.paid) == [95.55, 0, 0, 271.40]
+  expect periods[0].accounts.map(account => account.row.carried) == [0, -77.96, -156.45, 0]
+  expect periods[1].accounts[bo].row == Row { brought: -77.96, earned: 487.38, paid: 409.42 }
+  expect periods[1].accounts.map(account => account.row.paid) == [2483.46, 409.42, 143.47, 2727.74]
+  expect periods[1].total == Row { brought: -234.41, earned: 5998.50, paid: 5764.09 }
+}
+
+test "a balance is carried until it reaches the least payment" {
+  periods = periods_of(small_book(), [
+    PeriodEntry { ..selling("1", "1,B,1,499.90"), least_payment: 50.00 },
+    PeriodEntry { ..selling("2", "1,B,1,0.10"), least_payment: 50.00 },
+  ])
+
+  expect rows_of(bo, periods)
+    == [Row { earned: 49.99, carried: 49.99 }, Row { brought: 49.99, earned: 0.01, paid: 50.00 }]
+  expect periods.all(period => period.accounts[bo].is_open and not period.accounts[ann].is_open)
+}
+
+test "an account opens with earnings on any product, even if they cancel out, and stays open" {
+  periods = periods_of(small_book(), [
+    selling("1", "1,A,1,0.04\n1,B,1,5\n1,B,-1,-5"),
+    selling("2", "1,,1,4\n1,B,-1,-1"),
+    PeriodEntry { name: "3" },
+  ])
+
+  expect periods.map(period => period.accounts[bo].is_open) == [false, true, true]
+  expect rows_of(bo, periods) == [Row {}, Row {}, Row {}]
+}
+
+test "a mistake is refused with its period" {
+  first = PeriodEntry { name: "Jan-Jun" }
+  expect refusal_of(small_book(), [first, PeriodEntry { name: each("Jan-Jun", "Jan\u{2013}Jun") }])
+    .ends_with(`Jun": an earlier period has this name`)
+  expect refusal_of(small_book(), [first, PeriodEntry { name: "JAN-JUN" }]) == "accepted"
+  expect refusal_of(small_book(), [first, PeriodEntry { name: "H2", least_payment: -0.01 }])
+    == `period "H2": the least payment can't be negative`
+  expect refusal_of(small_book(), [first, selling("H2", "9,,1,1.00")])
+    == `period "H2": there's no edition "9"`
+}
+
+const most = "92233720368547758.07"
+
+test "a total that's too large to hold is refused" {
+  book = small_book("100%")
+  debt = selling("1", "1,A,-1,-{most}")
+  expect refusal_of(book, [debt, selling("2", "2,A,1,{most}")]) == "accepted"
+
+  // The first is too much for Ann's row, and the second for the Total.
+  expect refusal_of(book, [debt, selling("2", each("2,A,-1,-0.02", "2,B,-1,-0.02"))])
+    == `period "2": a total is too large to hold`
+}

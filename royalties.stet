@@ -56,6 +56,7 @@ pub type Accounts = accounts.Accounts
 pub type Period = accounts.Period
 pub type Account = accounts.Account
 pub type Row = accounts.Row
+pub type Standing = accounts.Standing
 
 // The answers, and the refusals.
 pub type Product = products.Product

@@ -1,16 +1,18 @@
 // Keeps each author's account from one period to the next.
 import ./book { Book }
+import ./fraction { Fraction, Portion }
 import ./money { Money }
 import ./names { Name }
 import ./problems { PeriodRefusal, Problem }
 import ./products { KnownShares }
-import ./sales { Sale, Settlement }
+import ./sales { Line, Sale, Settlement }
 
 // What's entered for a period. None of it carries on to the next.
 pub data PeriodEntry {
   name: Name,
   sales: List<Sale> = [],
-  least_payment: Money = 0,  // A smaller balance is carried.
+  reserve: Portion = Fraction.zero(),  // the part of the earnings that's held against returns
+  least_payment: Money = 0,            // A smaller balance is carried.
 }
 
 pub type Accounts {
@@ -31,11 +33,17 @@ pub data Period {
 pub data Account {
   is_open: Bool = false,  // whether they've earned anything yet
   row: Row = Row {},
+  editions: List<Standing>,  // one for each of the book's editions
 }
+
+// An author's figures on one edition, which include its chapters'.
+pub data Standing { earned: Money = 0, held: Money = 0 }
 
 pub data Row {
   brought: Money = 0,  // what the last period carried
   earned: Money = 0,
+  released: Money = 0,  // what the last period held
+  held: Money = 0,
   paid: Money = 0,
   carried: Money = 0,  // a debt, or too little to pay
 }
@@ -66,7 +74,10 @@ fn next_period(
   if entry.least_payment < 0 { fail Problem.negative_least_payment }
 
   settlement = sales.settle_with(book, entry.sales, edit known_shares)
-  previous = earlier.last()?.accounts else List.filled(book.authors().size, Account {})
+  previous = earlier.last()?.accounts else List.filled(book.authors().size, Account {
+    editions: List.filled(book.editions.size, Standing {}),
+  })
+
   accounts =
     List.filled_by(previous.size, author => previous[author].next(author, entry, settlement))
   total = total_of(accounts.map(account => account.row))
@@ -74,20 +85,40 @@ fn next_period(
 }
 
 fn Account.next(self, author: Size, entry: PeriodEntry, settlement: Settlement) -> Account {
-  brought = @row.carried
-  earned = settlement.payment_to(author)
-  balance = total(cents(brought) + cents(earned))
-  paid: Money = if balance >= entry.least_payment { balance } else { 0 }
+  editions = List.filled_by(@editions.size, edition => {
+    earned = earnings(settlement.lines, author, edition)
+    Standing { earned, held: money.reserve(earned, entry.reserve) }
+  })
+
   Account {
     is_open: @is_open or settlement.lines.any(line => line.payment_to(author) != 0),
-    row: Row { brought, earned, paid, carried: balance - paid },
+    row: @next_row(settlement.payment_to(author), editions, entry.least_payment),
+    editions,
   }
+}
+
+fn earnings(lines: [Line], author: Size, edition: Size) -> Money {
+  total(lines.sum(line => if line.product.edition == edition {
+    cents(line.payment_to(author))
+  } else {
+    0
+  }))
+}
+
+fn Account.next_row(self, earned: Money, editions: [Standing], least_payment: Money) -> Row {
+  (brought, released) = (@row.carried, @row.held)
+  held = total(editions.sum(standing => cents(standing.held)))
+  balance = total(cents(brought) + cents(earned) + cents(released) - cents(held))
+  paid: Money = if balance >= least_payment { balance } else { 0 }
+  Row { brought, earned, released, held, paid, carried: balance - paid }
 }
 
 fn total_of(rows: [Row]) -> Row {
   Row {
     brought: total(rows.sum(row => cents(row.brought))),
     earned: total(rows.sum(row => cents(row.earned))),
+    released: total(rows.sum(row => cents(row.released))),
+    held: total(rows.sum(row => cents(row.held))),
     paid: total(rows.sum(row => cents(row.paid))),
     carried: total(rows.sum(row => cents(row.carried))),
   }

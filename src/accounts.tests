@@ -1,3 +1,5 @@
+import ./helpers { ratio }
+
 const example_book: [u8] = embed "../example/book.json"
 
 // The second edition keeps Ann's 30 pages and Bo's 10 as they are.
@@ -57,6 +59,24 @@ test "a balance is carried until it reaches the least payment" {
   expect rows_of(bo, periods)
     == [Row { earned: 49.99, carried: 49.99 }, Row { brought: 49.99, earned: 0.01, paid: 50.00 }]
   expect periods.all(period => period.accounts[bo].is_open and not period.accounts[ann].is_open)
+}
+
+test "a reserve is held on each edition that earned, and released in the next period" {
+  sold = selling("1", "1,B,1,2.00\n2,B,1,2.00\n1,A,-1,-3.00\n2,A,1,9.00")
+  periods = periods_of(small_book(), [
+    PeriodEntry { ..sold, reserve: ratio(1, 3) },
+    PeriodEntry { name: "2" },
+  ])
+  expect rows_of(ann, periods)
+    == [Row { earned: 0.60, held: 0.30, paid: 0.30 }, Row { released: 0.30, paid: 0.30 }]
+  expect rows_of(bo, periods)
+    == [Row { earned: 0.40, held: 0.12, paid: 0.28 }, Row { released: 0.12, paid: 0.12 }]
+}
+
+test "an edition's chapters are netted with it before anything is held" {
+  sold = selling("1", "1,,1,40.00\n1,B,-1,-4.00")
+  expect rows_of(bo, periods_of(small_book(), [PeriodEntry { ..sold, reserve: ratio(1, 2) }]))
+    == [Row { earned: 0.60, held: 0.30, paid: 0.30 }]
 }
 
 test "an account opens with earnings on any product, even if they cancel out, and stays open" {

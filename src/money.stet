@@ -1,4 +1,4 @@
-// The only two places where anything is rounded: a royalty, and its division into payments.
+// The only places where anything is rounded: a royalty, its division into payments, and a reserve.
 import big { Nat }
 import ./fraction { Portion }
 import ./shares { Shares }
@@ -17,6 +17,14 @@ pub fn royalty(receipts: Money, rate: Portion) -> Money {
   exact = rate.numerator.to_integer().mul_int(receipts.units)
   cents = exact.div_rounded(rate.denominator.to_integer(), :half_up)?.to_int()
   Money.units(cents else panic("a royalty is no more than the receipts"))
+}
+
+// What's held against returns. It's rounded down to the cent, and nothing is held of a loss.
+pub fn reserve(earned: Money, part: Portion) -> Money {
+  if earned <= 0 { return 0 }
+  exact = part.numerator.to_integer().mul_int(earned.units)
+  cents = exact.div_rounded(part.denominator.to_integer(), :down)?.to_int()
+  Money.units(cents else panic("a reserve is no more than the earnings"))
 }
 
 // Says that `cents` is less than a cent away from `part / whole` of `amount`.

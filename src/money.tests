@@ -13,6 +13,12 @@ test "a royalty is rounded to the nearest cent" {
   expect royalty(0.03, ratio(1, 8)) == 0
 }
 
+test "a reserve is rounded down, and nothing is held of a loss" {
+  expect reserve(0.20, ratio(1, 3)) == 0.06
+  expect reserve(-0.20, ratio(1, 3)) == 0
+  expect reserve(Money.units(Int.max_value()), ratio(1, 1)).units == Int.max_value()
+}
+
 test "spare cents go to the largest remainders, and then to the earliest" {
   expect pay(1.00, by_weights(fractions("1 1 1"))) == [0.34, 0.33, 0.33]
   expect pay(1.00, by_weights(fractions("1 2"))) == [0.33, 0.67]

@@ -39,6 +39,7 @@ pub type Contract = contracts.Contract
 pub type StepDown = contracts.StepDown
 pub type Sale = sales.Sale
 pub type PeriodEntry = accounts.PeriodEntry
+pub type Advance = accounts.Advance
 
 // A book, which is made by `Book.from_json`, or by `Book(title)` and `add_edition`.
 pub type Book = books.Book

@@ -11,9 +11,13 @@ import ./sales { Line, Sale, Settlement }
 pub data PeriodEntry {
   name: Name,
   sales: List<Sale> = [],
+  advances: List<Advance> = [],
   reserve: Portion = Fraction.zero(),  // the part of the earnings that's held against returns
   least_payment: Money = 0,            // A smaller balance is carried.
 }
+
+// It was paid outside the accounts, and is earned back on this edition alone.
+pub data Advance { author: Name, edition: Name, amount: Money }
 
 pub type Accounts {
   pub readonly book: Book,
@@ -31,32 +35,66 @@ pub data Period {
 
 // One author's part of a period.
 pub data Account {
-  is_open: Bool = false,  // whether they've earned anything yet
+  is_open: Bool = false,  // whether they've had an advance or any earnings yet
   row: Row = Row {},
   editions: List<Standing>,  // one for each of the book's editions
 }
 
 // An author's figures on one edition, which include its chapters'.
-pub data Standing { earned: Money = 0, held: Money = 0 }
+pub data Standing {
+  earned: Money = 0,
+  held: Money = 0,
+  earned_so_far: Money = 0,
+  advanced: Money = 0,     // so far
+  earned_back: Money = 0,  // of those advances
+}
+
+pub fn Standing.unearned(self) -> Money { @advanced - @earned_back }
 
 pub data Row {
   brought: Money = 0,  // what the last period carried
   earned: Money = 0,
   released: Money = 0,  // what the last period held
   held: Money = 0,
+  recouped: Money = 0,  // negative if returns undo what was earned back
   paid: Money = 0,
   carried: Money = 0,  // a debt, or too little to pay
+  unearned: Money = 0,
 }
 
 pub fn Accounts.new(take book: Book) -> Accounts { Accounts { book } }
 
 // Fails if the entry doesn't fit the book or the earlier periods.
 pub fn Accounts.add_period(edit self, entry: PeriodEntry) fails PeriodRefusal {
+  for at, advance in entry.advances {
+    @check_advance(advance) catch problem {
+      fail PeriodRefusal { period: entry.name, advance: at, problem }
+    }
+  }
+
   period = next_period(@book, @periods, entry, edit @known_shares) catch problem {
     fail PeriodRefusal { period: entry.name, problem }
   }
 
   @periods.push(period)
+}
+
+fn Accounts.check_advance(self, advance: Advance) {
+  if advance.amount <= 0 { fail Problem.not_above_zero }
+  edition = @book.find_edition(advance.edition)
+  if not @book.editions[edition].authors.any(author => author.name() == advance.author) {
+    fail Problem.no_contract_in(advance.author, advance.edition)
+  }
+
+  // A late advance would be recouped from earnings that were paid already, and so make a debt that
+  // other editions would have to pay.
+  if @periods.first_where(period => period.has_sales_of(edition)) is some(period) {
+    fail Problem.already_sold(advance.edition, period.name)
+  }
+}
+
+fn Period.has_sales_of(self, edition: Size) -> Bool {
+  @settlement.lines.any(line => line.product.edition == edition)
 }
 
 pub fn Accounts.find_period(self, name: Name) -> Size fails Problem {
@@ -79,19 +117,33 @@ fn next_period(
   })
 
   accounts =
-    List.filled_by(previous.size, author => previous[author].next(author, entry, settlement))
+    List.filled_by(previous.size, author => previous[author].next(book, author, entry, settlement))
   total = total_of(accounts.map(account => account.row))
   Period { name: entry.name, settlement, accounts, total }
 }
 
-fn Account.next(self, author: Size, entry: PeriodEntry, settlement: Settlement) -> Account {
-  editions = List.filled_by(@editions.size, edition => {
-    earned = earnings(settlement.lines, author, edition)
-    Standing { earned, held: money.reserve(earned, entry.reserve) }
-  })
+fn Account.next(
+  self,
+  book: Book,
+  author: Size,
+  entry: PeriodEntry,
+  settlement: Settlement,
+) -> Account {
+  name = book.authors()[author].contract.author
+  advances = entry.advances.filter(advance => advance.author == name)
+  editions = List.filled_by(
+    @editions.size,
+    edition => @editions[edition].next(
+      earnings(settlement.lines, author, edition),
+      advances_for(advances, book.editions[edition].name),
+      entry.reserve,
+    ),
+  )
 
   Account {
-    is_open: @is_open or settlement.lines.any(line => line.payment_to(author) != 0),
+    is_open: @is_open
+      or not advances.is_empty()
+      or settlement.lines.any(line => line.payment_to(author) != 0),
     row: @next_row(settlement.payment_to(author), editions, entry.least_payment),
     editions,
   }
@@ -105,12 +157,30 @@ fn earnings(lines: [Line], author: Size, edition: Size) -> Money {
   }))
 }
 
+fn advances_for(advances: [Advance], edition: Name) -> Money {
+  total(advances.sum(advance => if advance.edition == edition { cents(advance.amount) } else { 0 }))
+}
+
+fn Standing.next(self, earned: Money, new_advances: Money, reserve: Portion) -> Standing {
+  held = money.reserve(earned, reserve)
+  earned_so_far = total(cents(@earned_so_far) + cents(earned))
+  advanced = total(cents(@advanced) + cents(new_advances))
+  earned_back = (earned_so_far - held).clamp(0, advanced)
+  Standing { earned, held, earned_so_far, advanced, earned_back }
+}
+
 fn Account.next_row(self, earned: Money, editions: [Standing], least_payment: Money) -> Row {
   (brought, released) = (@row.carried, @row.held)
   held = total(editions.sum(standing => cents(standing.held)))
-  balance = total(cents(brought) + cents(earned) + cents(released) - cents(held))
+  recouped = total(all_earned_back(editions) - all_earned_back(@editions))
+  balance = total(cents(brought) + cents(earned) + cents(released) - cents(held) - cents(recouped))
   paid: Money = if balance >= least_payment { balance } else { 0 }
-  Row { brought, earned, released, held, paid, carried: balance - paid }
+  unearned = total(editions.sum(standing => cents(standing.unearned())))
+  Row { brought, earned, released, held, recouped, paid, carried: balance - paid, unearned }
+}
+
+fn all_earned_back(editions: [Standing]) -> i128 {
+  editions.sum(standing => cents(standing.earned_back))
 }
 
 fn total_of(rows: [Row]) -> Row {
@@ -119,8 +189,10 @@ fn total_of(rows: [Row]) -> Row {
     earned: total(rows.sum(row => cents(row.earned))),
     released: total(rows.sum(row => cents(row.released))),
     held: total(rows.sum(row => cents(row.held))),
+    recouped: total(rows.sum(row => cents(row.recouped))),
     paid: total(rows.sum(row => cents(row.paid))),
     carried: total(rows.sum(row => cents(row.carried))),
+    unearned: total(rows.sum(row => cents(row.unearned))),
   }
 }
 

@@ -79,6 +79,67 @@ test "an edition's chapters are netted with it before anything is held" {
     == [Row { earned: 0.60, held: 0.30, paid: 0.30 }]
 }
 
+fn advancing(take entry: PeriodEntry, author: Name, edition: Name, amount: Money) -> PeriodEntry {
+  entry.advances.push(Advance { author, edition, amount })
+  entry
+}
+
+test "advances add up, and are earned back on their own edition alone" {
+  periods = periods_of(small_book(), [
+    advancing(advancing(selling("1", "1,,40,400.00"), "Bo", "2", 60.00), "Bo", "2", 40.00),
+    selling("2", "2,B,60,600.00"),
+    selling("3", "2,B,-10,-100.00"),
+    selling("4", "2,B,70,700.00"),
+    selling("5", "2,B,-30,-300.00\n1,B,5,50.00"),
+  ])
+
+  expect rows_of(bo, periods) == [
+    Row { earned: 10.00, paid: 10.00, unearned: 100.00 },
+    Row { earned: 60.00, recouped: 60.00, unearned: 40.00 },
+    Row { earned: -10.00, recouped: -10.00, unearned: 50.00 },
+    Row { earned: 70.00, recouped: 50.00, paid: 20.00 },
+    Row { earned: -25.00, recouped: -10.00, carried: -15.00, unearned: 10.00 },
+  ]
+  expect rows_of(ann, periods)
+    == [Row { earned: 30.00, paid: 30.00 }, Row {}, Row {}, Row {}, Row {}]
+  expect periods.all(period => period.accounts[ann].is_open)
+}
+
+test "what's held isn't earned back until it's released" {
+  first = PeriodEntry { ..selling("1", "1,B,1,100"), reserve: ratio(1, 5) }
+  periods = periods_of(small_book(), [advancing(first, "Bo", "1", 9.00), PeriodEntry { name: "2" }])
+  expect rows_of(bo, periods) == [
+    Row { earned: 10.00, held: 2.00, recouped: 8.00, unearned: 1.00 },
+    Row { released: 2.00, recouped: 1.00, paid: 1.00 },
+  ]
+}
+
+test "an advance opens an account, even a retired author's" {
+  entry = advancing(PeriodEntry { name: "H1" }, "Bo", "4", 0.01)
+  expect periods_of(Book.from_json(example_book), [entry])[0].accounts
+      .map(account => account.is_open)
+    == [false, true, false, false]
+}
+
+fn refusal_of_advance(author: Name, edition: Name, amount: Money) -> Text {
+  second = advancing(advancing(selling("H2", "4,,1,5"), "Ann", "4", 1.00), author, edition, amount)
+  refusal_of(Book.from_json(example_book), [
+    selling("H1", "3,Tools,0,0"),
+    second,
+    selling("H3", ""),
+  ]).trim_prefix(`period "H2", advance 2: `)
+}
+
+test "an advance has to be above zero, under a contract, and no later than the first sales" {
+  expect refusal_of_advance("Di", "4", 0.01) == "accepted"
+  expect refusal_of_advance("Di", "4", each(0, -0.01)) == "the amount has to be above zero"
+  expect refusal_of_advance("Di", "2", 1.00) == `Di has no contract in edition "2"`
+  expect refusal_of_advance("Ed", "4", 1.00) == `Ed has no contract in edition "4"`
+  expect refusal_of_advance("Di", "9", 1.00) == `there's no edition "9"`
+  expect refusal_of_advance("Di", "3", 1.00)
+    == `it's too late, as edition "3" had sales in period "H1"`
+}
+
 test "an account opens with earnings on any product, even if they cancel out, and stays open" {
   periods = periods_of(small_book(), [
     selling("1", "1,A,1,0.04\n1,B,1,5\n1,B,-1,-5"),
@@ -111,4 +172,10 @@ test "a total that's too large to hold is refused" {
   // The first is too much for Ann's row, and the second for the Total.
   expect refusal_of(book, [debt, selling("2", each("2,A,-1,-0.02", "2,B,-1,-0.02"))])
     == `period "2": a total is too large to hold`
+}
+
+test "advances that are too large to hold are refused" {
+  first = advancing(PeriodEntry { name: "1" }, "Ann", "1", Money.units(Int.max_value()))
+  second = advancing(PeriodEntry { name: "2" }, each("Ann", "Bo"), each("1", "2"), 0.01)
+  expect refusal_of(small_book(), [first, second]) == `period "2": a total is too large to hold`
 }

@@ -32,6 +32,9 @@ pub type Problem =
   | two_periods
   | unknown_period(Name)
   | negative_least_payment
+  | not_above_zero
+  | no_contract_in(author: Name, edition: Name)
+  | already_sold(edition: Name, period: Name)
   | total_too_large
 
 pub Problem is Shown {
@@ -73,6 +76,10 @@ pub Problem is Shown {
       :two_periods => "an earlier period has this name"
       :unknown_period(name) => "there's no period \"{name}\""
       :negative_least_payment => "the least payment can't be negative"
+      :not_above_zero => "the amount has to be above zero"
+      :no_contract_in(author, edition) => "{author} has no contract in edition \"{edition}\""
+      :already_sold(edition, period) =>
+        "it's too late, as edition \"{edition}\" had sales in period \"{period}\""
       :total_too_large => "a total is too large to hold"
     }
   }
@@ -88,9 +95,12 @@ pub Refusal is Shown {
   }
 }
 
-// A problem with a period's entry.
-pub data PeriodRefusal { period: Name, problem: Problem }
+// A problem with a period's entry, and the position of the advance that has it, if one does.
+pub data PeriodRefusal { period: Name, advance: Size? = none, problem: Problem }
 
 pub PeriodRefusal is Shown {
-  fn text(self) -> Text { "period \"{@period}\": {@problem}" }
+  fn text(self) -> Text {
+    advance = @advance.map(at => ", advance {at + 1}") else ""
+    "period \"{@period}\"{advance}: {@problem}"
+  }
 }

@@ -1,4 +1,6 @@
+import random
 import ./helpers { ratio }
+import ./histories
 
 const example_book: [u8] = embed "../example/book.json"
 
@@ -178,4 +180,100 @@ test "advances that are too large to hold are refused" {
   first = advancing(PeriodEntry { name: "1" }, "Ann", "1", Money.units(Int.max_value()))
   second = advancing(PeriodEntry { name: "2" }, each("Ann", "Bo"), each("1", "2"), 0.01)
   expect refusal_of(small_book(), [first, second]) == `period "2": a total is too large to hold`
+}
+
+// A plain version of the rules, for one author and in cents. It keeps no running totals, and
+// settles each edition's sales by themselves. A period is the last of the `entries` that it's
+// given.
+data Model { book: Book, author: Size }
+
+fn Model.earned(self, entry: PeriodEntry, edition: Name) -> Int {
+  sold = entry.sales.filter(sale => sale.edition == edition)
+  sales.settle(@book, sold).payments[@author].units
+}
+
+fn Model.held(self, entries: [PeriodEntry], edition: Name) -> Int {
+  entry = entries.last() else return 0
+  entry.reserve.times(Fraction.whole(max(@earned(entry, edition), 0))).whole_part()
+}
+
+fn Model.advanced(self, entries: [PeriodEntry], edition: Name) -> Int {
+  entries
+    .flat_map(entry => entry.advances)
+    .filter(
+      advance => advance.edition == edition and advance.author == @book.authors()[@author].name()
+    )
+    .sum(advance => advance.amount.units)
+}
+
+fn Model.earned_back(self, entries: [PeriodEntry], edition: Name) -> Int {
+  available = entries.sum(entry => @earned(entry, edition)) - @held(entries, edition)
+  min(max(available, 0), @advanced(entries, edition))
+}
+
+fn Model.overall(self, figure: fn(Name) -> Int) -> Money {
+  Money.units(@book.editions.sum(edition => figure(edition.name)))
+}
+
+fn Model.row(self, entries: [PeriodEntry], brought: Money) -> Row {
+  (before, entry) = (entries[..entries.size - 1], entries[entries.size - 1])
+  earned = @overall(edition => @earned(entry, edition))
+  released = @overall(edition => @held(before, edition))
+  held = @overall(edition => @held(entries, edition))
+  back = @overall(edition => @earned_back(entries, edition))
+  recouped = back - @overall(edition => @earned_back(before, edition))
+  balance = brought + earned + released - held - recouped
+  (paid, carried): (Money, Money) = if balance < entry.least_payment {
+    (0, balance)
+  } else {
+    (balance, 0)
+  }
+
+  unearned = @overall(edition => @advanced(entries, edition)) - back
+  Row { brought, earned, released, held, recouped, paid, carried, unearned }
+}
+
+test "every row agrees with the plain version" (seed: u64) {
+  set_time_limit(120s)
+  var rng = random.new(seed), book = Book("Stet")
+  histories.revise(edit rng, edit book, 3)
+  entries = histories.periods(edit rng, book, 5)
+  periods = periods_of(book, entries)
+  for author in 0..book.authors().size {
+    var brought: Money = 0
+    for at, row in rows_of(author, periods) {
+      expect row == Model { book, author }.row(entries[..at + 1], brought)
+      brought = row.carried
+    }
+  }
+}
+
+test "an author's advances change nobody else's account, and cost them nothing on other editions" (
+  seed: u64,
+) {
+  set_time_limit(120s)
+  var rng = random.new(seed), book = Book("Stet")
+  histories.revise(edit rng, edit book, 3)
+  var entries = histories.periods(edit rng, book, 5)
+  periods = periods_of(book, entries)
+  author = rng.below(book.authors().size)
+  edition = rng.below(book.editions.size)
+  for edit entry in entries {
+    entry.advances.retain(
+      advance => advance.author != book.authors()[author].name()
+        or advance.edition != book.editions[edition].name
+    )
+  }
+
+  for at, without in periods_of(book, entries) {
+    for other, account in periods[at].accounts {
+      if other != author { expect account == without.accounts[other] }
+    }
+
+    // The advances only take from what their edition brings in.
+    (account, free) = (periods[at].accounts[author], without.accounts[author])
+    own = account.editions[edition]
+    released: Money = periods.get(at - 1)?.accounts[author].editions[edition].held else 0
+    expect account.row.recouped - free.row.recouped <= max(own.earned + released - own.held, 0)
+  }
 }

@@ -1,12 +1,17 @@
-// Makes up editions that can follow a book's, to test the rules on many histories.
+// Makes up editions that can follow a book's, and periods of its sales, to test the rules on many
+// histories.
 import random { Rng }
+import ./accounts { Advance, PeriodEntry }
 import ./book { Book }
 import ./contracts { Contract }
 import ./entries { ChapterEntry, EditionEntry, SourceEntry }
 import ./fraction { Portion }
 import ./helpers { fractions, ratio }
+import ./money { Money }
 import ./names { Name }
+import ./problems { Refusal }
 import ./products { Product }
+import ./sales { Sale }
 
 const people: List<Name> = ["Ann", "Bo", "Cy", "Di"]
 const step_downs: List<Text> = ["", "0", "1/2", "1 2/3 10%"]
@@ -114,4 +119,55 @@ fn change_authors(edit rng: Rng, book: Book, edit entry: EditionEntry) -> List<N
   }
 
   active
+}
+
+// Adds up to `count` revisions, and at least one.
+pub fn revise(edit rng: Rng, edit book: Book, count: Size) {
+  var tried = 0
+  before = book.editions.size
+  while tried < count or book.editions.size == before {
+    tried += 1
+    book.add_edition(revision(edit rng, book)) catch Refusal { problem: :overpromised(_), .. } {}
+  }
+}
+
+// Valid periods. Some have amounts of a few cents, so that ties and zeros are common.
+pub fn periods(edit rng: Rng, book: Book, count: Size) -> List<PeriodEntry> {
+  scale = pick(edit rng, [4, 100_000])
+  var entries = List<PeriodEntry>(), unsold = copy book.editions
+  for at in 0..count {
+    var entry = PeriodEntry {
+      name: "Period {at + 1}",
+      reserve: pick(edit rng, fractions("0 0 1/3 20% 1")),
+      least_payment: Money.units(rng.below(2) * rng.below(scale)),
+    }
+
+    for edition in unsold {
+      for _ in 0..rng.below(4) {
+        entry.advances.push(Advance {
+          author: pick(edit rng, edition.authors).contract.author,
+          edition: edition.name,
+          amount: Money.units(1 + rng.below(scale)),
+        })
+      }
+    }
+
+    for _ in 0..rng.below(5) {
+      chapter = pick(edit rng, book.chapters)
+      edition = book.editions[chapter.edition].name
+      cents = rng.below(30 * scale) - 10 * scale
+      entry.sales.push(Sale {
+        edition,
+        chapter: if rng.below(2) == 0 { none } else { chapter.title },
+        copies: cents.sign(),
+        receipts: Money.units(cents),
+      })
+
+      unsold.retain(other => other.name != edition)
+    }
+
+    entries.push(entry)
+  }
+
+  entries
 }

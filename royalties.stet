@@ -101,3 +101,8 @@ pub fn statements(book: Book, settlement: Settlement) -> List<Text> {
 pub fn all_statements(book: Book, settlement: Settlement) -> Text {
   report.all_statements(book, settlement)
 }
+
+// Returns a table for each period, or for the one at a position that `Accounts.find_period` gave.
+pub fn accounts_tables(kept: Accounts, period: Size? = none) -> Text {
+  report.accounts_tables(kept, period)
+}

@@ -1,5 +1,6 @@
 // Lays out the library's answers as plain text.
 import unicode
+import ./accounts { Accounts, Period, Row }
 import ./book { Book }
 import ./contracts { Author }
 import ./fraction { Fraction }
@@ -78,6 +79,56 @@ pub fn statements(book: Book, settlement: Settlement) -> List<Text> {
   }
 
   texts
+}
+
+// A table for each period, or for the one that's given.
+pub fn accounts_tables(kept: Accounts, only: Size? = none) -> Text {
+  chosen(kept, only)
+    .map(period => {
+      var rows = List<(Text, Row)>()
+      for at, account in period.accounts {
+        if account.is_open { rows.push((kept.book.authors()[at].name(), account.row)) }
+      }
+
+      rows.push(("Total", period.total))
+      period_table(kept.book, period, rows)
+    })
+    .join("\n")
+}
+
+fn chosen(kept: Accounts, only: Size?) -> [Period] {
+  at = only else return kept.periods
+  kept.periods[at..at + 1]
+}
+
+fn period_table(book: Book, period: Period, named_rows: [(Text, Row)]) -> Text {
+  var rows: List<List<Text>> = [
+    ["Author", "Brought", "Earned", "Released", "Held", "Recouped", "Paid", "Carried", "Unearned"],
+  ]
+  for (name, row) in named_rows {
+    rows.push(figures_row(name, [
+      row.brought,
+      row.earned,
+      row.released,
+      row.held,
+      row.recouped,
+      row.paid,
+      row.carried,
+      row.unearned,
+    ]))
+  }
+
+  "{book.title}: accounts for {period.name}\n{figures_table(rows)}"
+}
+
+fn figures_row(label: Str, sums: [Money]) -> List<Text> { [label] + sums.map(sum => amount(sum)) }
+
+fn figures_table(rows: [List<Text>]) -> Text {
+  unicode.format_table(rows, List.filled_by(rows[0].size, at => if at == 0 {
+    unicode.Align.left
+  } else {
+    :right
+  }))
 }
 
 fn statement_entry(book: Book, line: Line, stake: Stake, payment: Money) -> Text {

@@ -1,4 +1,5 @@
 import random { Rng }
+import ./accounts { Advance, PeriodEntry }
 import ./contracts { Contract }
 import ./entries { ChapterEntry, EditionEntry, SourceEntry }
 import ./helpers { fractions, ratio }
@@ -434,4 +435,51 @@ test "a source can't take pages that its author doesn't have, or that are taken 
   first = each(0, 1)
   expect refusal_after_merge(["{chapters[first]}, {chapters[1 - first]}"])
     == `it takes 40 pages from "Both", which has 39 left`
+}
+
+fn accounts_of(book: Book, entries: [PeriodEntry]) -> Accounts {
+  var kept = Accounts(book)
+  for entry in entries { kept.add_period(entry) }
+  kept
+}
+
+fn three_periods() -> Accounts {
+  accounts_of(Book.from_json(departures), [
+    PeriodEntry { name: "Quiet" },
+    PeriodEntry {
+      name: "Signing",
+      advances: [Advance { author: "Di", edition: "2", amount: 1500.00 }],
+    },
+    PeriodEntry {
+      name: "Launch",
+      sales: [
+        Sale { edition: "2", chapter: "Records", copies: 10, receipts: 50.00 },
+        Sale { edition: "1", chapter: "Types", copies: -1, receipts: -10.00 },
+      ],
+      reserve: ratio(1, 4),
+    },
+  ])
+}
+
+test "each period has a table, which lists authors from their first advance or earnings" {
+  expect accounts_tables(three_periods()) == """
+    Stet: accounts for Quiet
+    Author  Brought  Earned  Released  Held  Recouped  Paid  Carried  Unearned
+    Total      0.00    0.00      0.00  0.00      0.00  0.00     0.00      0.00
+
+    Stet: accounts for Signing
+    Author  Brought  Earned  Released  Held  Recouped  Paid  Carried  Unearned
+    Di         0.00    0.00      0.00  0.00      0.00  0.00     0.00  1,500.00
+    Total      0.00    0.00      0.00  0.00      0.00  0.00     0.00  1,500.00
+
+    Stet: accounts for Launch
+    Author  Brought  Earned  Released  Held  Recouped   Paid  Carried  Unearned
+    Ann        0.00   16.00      0.00  4.00      0.00  12.00     0.00      0.00
+    Bo         0.00   -0.60      0.00  0.00      0.00   0.00    -0.60      0.00
+    Di         0.00    3.60      0.00  1.00      3.00   0.00    -0.40  1,497.00
+    Total      0.00   19.00      0.00  5.00      3.00  12.00    -1.00  1,497.00
+
+    """
+  expect accounts_tables(three_periods())
+    == [0, 1, 2].map(at => accounts_tables(three_periods(), at)).join("\n")
 }

@@ -106,3 +106,8 @@ pub fn all_statements(book: Book, settlement: Settlement) -> Text {
 pub fn accounts_tables(kept: Accounts, period: Size? = none) -> Text {
   report.accounts_tables(kept, period)
 }
+
+// Returns one author's own accounts, for the same periods.
+pub fn author_accounts(kept: Accounts, author: Size, period: Size? = none) -> Text {
+  report.author_accounts(kept, author, period)
+}

@@ -1,6 +1,6 @@
 // Lays out the library's answers as plain text.
 import unicode
-import ./accounts { Accounts, Period, Row }
+import ./accounts { Accounts, Period, Row, Standing }
 import ./book { Book }
 import ./contracts { Author }
 import ./fraction { Fraction }
@@ -73,8 +73,7 @@ pub fn statements(book: Book, settlement: Settlement) -> List<Text> {
 
   for line in settlement.lines {
     for at, stake in products.stakes(book, line.product) {
-      if stake.share.is_zero() and stake.contribution.is_zero() { continue }
-      texts[at] += "\n" + indent(statement_entry(book, line, stake, line.payments[at]))
+      texts[at] += statement_entry(book, line, stake, "Payment", line.payments[at])
     }
   }
 
@@ -94,6 +93,42 @@ pub fn accounts_tables(kept: Accounts, only: Size? = none) -> Text {
       period_table(kept.book, period, rows)
     })
     .join("\n")
+}
+
+// One author's own accounts for the same periods, which show nobody else's figures.
+pub fn author_accounts(kept: Accounts, author: Size, only: Size? = none) -> Text {
+  book = kept.book
+  var stakes = Map<Product, Stake?>()  // Each is traced once, however many periods have it.
+  var texts = List<Text>()
+  for period in chosen(kept, only) {
+    account = period.accounts[author]
+    var text = period_table(book, period, [(book.authors()[author].name(), account.row)])
+    text += editions_table(book, account.editions)
+    for line in period.settlement.lines {
+      known =
+        stakes.get_or_insert_by(line.product, () => products.stakes(book, line.product).get(author))
+      if known is some(stake) {
+        text += statement_entry(book, line, stake, "Earned", line.payments[author])
+      }
+    }
+
+    texts.push(text)
+  }
+
+  texts.join("\n")
+}
+
+// Returns nothing if all of the figures are zero.
+fn editions_table(book: Book, editions: [Standing]) -> Text {
+  var rows: List<List<Text>> = [["On", "Earned", "Held", "Advanced", "Unearned"]]
+  for edition, standing in editions {
+    sums = [standing.earned, standing.held, standing.advanced, standing.unearned()]
+    if sums.any(sum => sum != 0) {
+      rows.push(figures_row(product_name(book, Product { edition }), sums))
+    }
+  }
+
+  if rows.size == 1 { "" } else { "\n" + indent(figures_table(rows)) }
 }
 
 fn chosen(kept: Accounts, only: Size?) -> [Period] {
@@ -131,17 +166,20 @@ fn figures_table(rows: [List<Text>]) -> Text {
   }))
 }
 
-fn statement_entry(book: Book, line: Line, stake: Stake, payment: Money) -> Text {
+// Returns nothing if the author has neither a contribution nor a share.
+fn statement_entry(book: Book, line: Line, stake: Stake, label: Str, payment: Money) -> Text {
+  if stake.share.is_zero() and stake.contribution.is_zero() { return "" }
   royalty_rate = rate(products.royalty_rate(book, line.product))
   var rows: List<List<Text>> = [
     ["Royalty, {royalty_rate} of {amount(line.receipts)}", amount(line.royalty)],
   ]
   rows.append(share_steps(stake, line.product))
-  rows.push(["Payment", amount(payment)])
+  rows.push([label, amount(payment)])
 
   var details = unicode.format_table(rows, [:left, :right])
   for origin in stake.ancestry { details += origin_lines(book, origin) }
-  "{product_name(book, line.product)} (copies: {line.copies.with_commas()})\n{indent(details)}"
+  heading = "{product_name(book, line.product)} (copies: {line.copies.with_commas()})\n"
+  "\n" + indent(heading + indent(details))
 }
 
 // The rows that lead from a contribution to a share.

@@ -483,3 +483,84 @@ test "each period has a table, which lists authors from their first advance or e
   expect accounts_tables(three_periods())
     == [0, 1, 2].map(at => accounts_tables(three_periods(), at)).join("\n")
 }
+
+test "an author's own accounts have their row, their editions and their statement's entries" {
+  expect author_accounts(three_periods(), 3) == """
+    Stet: accounts for Quiet
+    Author  Brought  Earned  Released  Held  Recouped  Paid  Carried  Unearned
+    Di         0.00    0.00      0.00  0.00      0.00  0.00     0.00      0.00
+
+    Stet: accounts for Signing
+    Author  Brought  Earned  Released  Held  Recouped  Paid  Carried  Unearned
+    Di         0.00    0.00      0.00  0.00      0.00  0.00     0.00  1,500.00
+
+      On         Earned  Held  Advanced  Unearned
+      edition 2    0.00  0.00  1,500.00  1,500.00
+
+    Stet: accounts for Launch
+    Author  Brought  Earned  Released  Held  Recouped  Paid  Carried  Unearned
+    Di         0.00    3.60      0.00  1.00      3.00  0.00    -0.40  1,497.00
+
+      On         Earned  Held  Advanced  Unearned
+      edition 1   -0.40  0.00      0.00      0.00
+      edition 2    4.00  1.00  1,500.00  1,497.00
+
+      edition 1, chapter "Types" (copies: -1)
+        Royalty, 10% of -10.00       -1.00
+        Contribution (pages: 20)  40.0000%
+        Share                     40.0000%
+        Earned                       -0.40
+        Surviving pages: 20 of the 20 that you wrote for edition 1, "Types"
+
+      edition 2, chapter "Records" (copies: 10)
+        Royalty, 40% of 50.00         20.00
+        Contribution (pages: 4)    40.0000%
+        Step-down to 50% of that  -20.0000%
+        Share                      20.0000%
+        Earned                         4.00
+        Surviving pages: 4 of the 20 that you wrote for edition 1, "Types"
+          then edition 2, "Records"
+
+    """
+}
+
+test "an author's accounts have the entries of each period's statement, and name nobody else" (
+  seed: u64,
+) {
+  set_time_limit(120s)
+  var rng = random.new(seed), book = Book("Stet")
+  histories.revise(edit rng, edit book, 3)
+  entries = histories.periods(edit rng, book, 4)
+  author = rng.below(book.authors().size)
+  shown = author_accounts(accounts_of(book, entries), author)
+  for other, person in book.authors() { expect shown.contains(person.name()) == (other == author) }
+
+  periods = shown.split_text("\nStet: accounts for ").list()
+  expect periods.size == entries.size
+  for at, entry in entries {
+    statement = statements(book, sales.settle(book, entry.sales))[author]
+    expect entries_in(periods[at]) == entries_in(statement.replace("Payment  ", "Earned   "))
+  }
+}
+
+fn entries_in(text: Str) -> List<Text> {
+  text.split_text("\n\n").filter(part => part.starts_with("  edition")).map(part => part.trim())
+}
+
+test "later periods and editions never change a period's accounts" (seed: u64) {
+  set_time_limit(120s)
+  var rng = random.new(seed), book = Book("Stet")
+  histories.revise(edit rng, edit book, 1)
+  var entries = histories.periods(edit rng, book, 4)
+  early = accounts_of(book, entries[..1 + rng.below(4)])
+
+  histories.revise(edit rng, edit book, 2)
+  entries.push(PeriodEntry { name: "Later", sales: generated_sales(edit rng, book) })
+  late = accounts_of(book, entries)
+  for at in 0..early.periods.size {
+    expect accounts_tables(late, at) == accounts_tables(early, at)
+    for author in 0..early.book.authors().size {
+      expect author_accounts(late, author, at) == author_accounts(early, author, at)
+    }
+  }
+}

@@ -9,6 +9,7 @@ import ./src/contracts
 import ./src/entries
 import ./src/extracts
 import ./src/fraction
+import ./src/ledger
 import ./src/lineage
 import ./src/money
 import ./src/names
@@ -19,6 +20,8 @@ import ./src/report
 import ./src/sales
 import ./src/shares
 import ./src/scraps
+
+pub type Periods = ledger.Periods
 
 pub type Scrap = scraps.Scrap
 
@@ -40,6 +43,8 @@ pub type StepDown = contracts.StepDown
 pub type Sale = sales.Sale
 pub type PeriodEntry = accounts.PeriodEntry
 pub type Advance = accounts.Advance
+pub type Ledger = ledger.Ledger
+pub type LedgerPeriod = ledger.LedgerPeriod
 
 // A book, which is made by `Book.from_json`, or by `Book(title)` and `add_edition`.
 pub type Book = books.Book
@@ -69,6 +74,7 @@ pub type Line = sales.Line
 pub type Problem = problems.Problem
 pub type Refusal = problems.Refusal
 pub type PeriodRefusal = problems.PeriodRefusal
+pub type LedgerError = ledger.LedgerError
 
 // Finds a whole edition, or one of its chapters.
 pub fn find_product(book: Book, edition: Name, chapter: Name? = none) -> Product fails Problem {

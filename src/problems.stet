@@ -31,6 +31,7 @@ pub type Problem =
   | sales_too_large
   | two_periods
   | unknown_period(Name)
+  | same_sales(period: Name)
   | negative_least_payment
   | not_above_zero
   | no_contract_in(author: Name, edition: Name)
@@ -75,6 +76,7 @@ pub Problem is Shown {
       :sales_too_large => "the sales add up to more than can be counted"
       :two_periods => "an earlier period has this name"
       :unknown_period(name) => "there's no period \"{name}\""
+      :same_sales(period) => "period \"{period}\" has the same sales file"
       :negative_least_payment => "the least payment can't be negative"
       :not_above_zero => "the amount has to be above zero"
       :no_contract_in(author, edition) => "{author} has no contract in edition \"{edition}\""

@@ -1,0 +1,64 @@
+import ./helpers { ratio }
+
+// Reads a ledger whose second period, "H2", has these other fields.
+fn with_fields(fields: Str) -> Ledger {
+  Ledger.from_json(
+    `{"periods": [{"name": "H1", "sales": "a.csv"}, {` + fields + `, "name": "H2"}]}`
+  )
+}
+
+fn refusal_of(fields: Str) -> Text {
+  _ = with_fields(fields) catch refusal { return "{refusal}" }
+  "accepted"
+}
+
+fn advance_of(amount: Str) -> Text {
+  `"advances": [{"author": "Di", "edition": "4", "amount": ` + amount + "}]"
+}
+
+test "a period has what was entered for it, and nothing of another's" {
+  fields = `"sales": "b.csv", "reserve": "1/3", "least_payment": "50", ` + advance_of(`"12.5"`)
+  periods = with_fields(fields).periods
+  sold = [Sale { edition: "4", copies: 1, receipts: 5.00 }]
+  expect periods.map(period => period.sales) == ["a.csv", "b.csv"]
+  expect periods[0].entry([]) == PeriodEntry { name: "H1" }
+  expect periods[1].entry(sold) == PeriodEntry {
+    name: "H2",
+    sales: sold,
+    advances: [Advance { author: "Di", edition: "4", amount: 12.50 }],
+    reserve: ratio(1, 3),
+    least_payment: 50.00,
+  }
+}
+
+test "a mistake in a period is refused with its name" {
+  expect refusal_of(`"reserves": "1"`)
+    == `period "H2": "periods[1]": line 1: reserves isn't allowed here. Did you mean reserve?`
+  expect refusal_of(`"reserve": "101%"`)
+    == `period "H2": "periods[1].reserve": can't be more than 100%`
+  expect refusal_of(advance_of("5"))
+    == `period "H2": "periods[1].advances[0].amount": must be a string`
+  expect refusal_of(advance_of(each(`"1.005"`, `"92233720368547758.08"`)))
+    == `period "H2": "periods[1].advances[0].amount": must be an amount `
+      + `with at most two decimals, such as "12.50"`
+  expect refusal_of(
+    each(`"least_payment": 5`, `"reserve": "0", "reserve": "1"`, advance_of(`"1", "paid": true`))
+  ).starts_with(`period "H2": `)
+}
+
+test "a sales path can't be given twice, as it's written" {
+  expect refusal_of(`"sales": "a.csv"`) == `period "H2": period "H1" has the same sales file`
+  expect refusal_of(`"sales": "./a.csv"`) == "accepted"
+}
+
+test "a mistake that's in no named period is refused too" {
+  text = each(
+    "",
+    "\{}",
+    `{"periods": []}`,
+    `{"periods": [{}]}`,
+    `{"periods": [{"name": " "}]}`,
+    `{"periods": [{"name": "H1"}], "reserve": "0"}`,
+  )
+  expect Ledger.from_json(text) fails LedgerError { period: none, .. }
+}

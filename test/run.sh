@@ -29,6 +29,18 @@ expect_text out '41.4014%  8479/20480'
 expect_exit 0 "$PROGRAM" statements "$example/book.json" "$example/sales.csv" --author Bo
 expect_text out 'Payment: 600.93'
 
+expect_exit 0 "$PROGRAM" accounts "$example/book.json" "$example/ledger.json" --period H3
+expect_text out '1,269.08  4,615.53'
+
+# A ledger's sales can be anywhere: above its folder, behind a link or at an absolute path.
+mkdir books
+cp "$example/sales.csv" above.csv
+ln -s "$example/returns.csv" books/returns.csv
+sed "s|sales.csv|../above.csv|; s|autumn.csv|$example/autumn.csv|" "$example/ledger.json" \
+  > books/ledger.json
+expect_exit 0 "$PROGRAM" accounts "$example/book.json" books/ledger.json --period H3
+expect_text out '1,269.08  4,615.53'
+
 expect_exit 1 "$PROGRAM" shares "$example/book.json" --edition 5
 expect_text err 'no edition "5"'
 

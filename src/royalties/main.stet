@@ -1,13 +1,15 @@
 // The command that drives the library. It's the only module that reads or prints.
 import cli
 import io
-import royalties { Book, Name, Product }
+import royalties { Accounts, Book, Ledger, Name, Product, Sale }
+import settings
 import system
 
 // Shares a book's royalties among its original writers and later revisers.
 type Command =
   | shares(book: cli.File, Selection)                       // show everyone's share of each edition
   | statements(book: cli.File, sales: cli.File, Recipient)  // turn sales into authors' statements
+  | accounts(book: cli.File, ledger: cli.File, Excerpt)     // keep accounts from period to period
 
 data Selection {
   edition: Name?,  // show only this edition
@@ -18,16 +20,23 @@ data Recipient {
   author: Name?,  // show only this author's statement
 }
 
+data Excerpt {
+  period: Name?,  // show only this period
+  author: Name?,  // show this author's own accounts
+}
+
 Command is cli.Cli
+Excerpt is cli.Cli { period as "--period NAME", author as "--author NAME" }
 Recipient is cli.Cli { author as "--author NAME" }
 Selection is cli.Cli { edition as "--edition NAME", chapter as "--chapter TITLE" }
 
 type Failure { exit_code: u8, message: Text }
 
 fn refused(message: Str) -> Failure { Failure { exit_code: 1, message } }
+fn unreadable(message: Str) -> Failure { Failure { exit_code: 2, message } }
 
 fn read_file(file: cli.File) -> List<u8> {
-  io.read(file.path()) catch e { fail Failure { exit_code: 2, message: "{e}" } }
+  io.read(file.path()) catch e { fail unreadable("{e}") }
 }
 
 fn read_book(file: cli.File) -> Book {
@@ -58,11 +67,58 @@ fn show_statements(book: Book, file: cli.File, recipient: Recipient) -> Text {
   royalties.statements(book, settlement)[author]
 }
 
+// Returns the ledger, and where each period's sales are. Reading it as a config lets the program
+// read just the files that it names, wherever they are.
+fn read_ledger() -> (Ledger, List<Path?>) {
+  settings.load(() => {
+    command = cli.given<Command>() catch _ { panic("the command line was read already") }
+    :accounts(_, file, _) = command else panic("only `accounts` has a ledger")
+    text = settings.read_file(file.path()) catch e { fail unreadable("{e}") }
+    ledger = Ledger.from_json(text) catch e { fail refused("{file}: {e}") }
+    folder = file.setting().parent_folder()
+    paths: List<Path?> = ledger.periods.map(period => {
+      written = try period.sales
+      Path.read(if written.starts_with("/") { written } else { "{folder}/{written}" })
+        else fail in_period(file, period.name, unreadable("its sales path can't name a file"))
+    })
+
+    (ledger, paths)
+  })
+}
+
+fn in_period(ledger: cli.File, period: Name, failure: Failure) -> Failure {
+  Failure { ..failure, message: "{ledger}: period \"{period}\": {failure.message}" }
+}
+
+fn read_sales(path: Path) -> List<Sale> {
+  contents = io.read(path) catch e { fail unreadable("{e}") }
+  text = contents.utf8() else fail refused("{path}: isn't UTF-8")
+  royalties.sales_from_csv(text) catch e { fail refused("{path}: {e}") }
+}
+
+fn show_accounts(book: Book, file: cli.File, excerpt: Excerpt) -> Text {
+  (ledger, paths) = read_ledger()
+  var accounts = Accounts(book)
+  for at, period in ledger.periods {
+    sold = (paths[at].map(path => read_sales(path)) else []) catch e {
+      fail in_period(file, period.name, e)
+    }
+
+    accounts.add_period(period.entry(sold)) catch e { fail refused("{file}: {e}") }
+  }
+
+  period = excerpt.period.map(name => accounts.find_period(name)) catch e { fail refused("{e}") }
+  name = excerpt.author else return royalties.accounts_tables(accounts, period)
+  author = royalties.find_author(book, name) catch e { fail refused("{e}") }
+  royalties.author_accounts(accounts, author, period)
+}
+
 fn run(command: Command) {
   output = match command {
     :shares(file, selection) => show_shares(read_book(file), selection)
     :statements(file, sales_file, recipient) =>
       show_statements(read_book(file), sales_file, recipient)
+    :accounts(file, ledger_file, excerpt) => show_accounts(read_book(file), ledger_file, excerpt)
   }
 
   io.with_stdout(print => print(output)) catch e {

@@ -1,0 +1,2 @@
+edition,chapter,copies,receipts
+4,,1000,39990.00

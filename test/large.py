@@ -1,5 +1,5 @@
 #!/usr/bin/env python3
-"""Runs the built program, $PROGRAM, on a book and a sales file far larger than any real ones."""
+"""Runs the built program, $PROGRAM, on a book, sales and a ledger far larger than any real ones."""
 import json
 import os
 import random
@@ -8,7 +8,7 @@ import tempfile
 from collections import Counter
 from fractions import Fraction
 
-EDITIONS, CHAPTERS, AUTHORS, SALES = 20, 100, 40, 1_000_000
+EDITIONS, CHAPTERS, AUTHORS, SALES, PERIODS = 20, 100, 40, 1_000_000, 40
 rng = random.Random(1)
 
 
@@ -79,18 +79,34 @@ def name_authors(book):
     return sum(held, Counter())
 
 
-def write_sales():
+def write_sales(path, count):
     """Sells every edition, and each chapter of the last. Returns the royalty in cents."""
     products = [f"{number}," for number in range(1, EDITIONS + 1)]
     products += [f"{EDITIONS},c{at}" for at in range(CHAPTERS)]
     receipts = dict.fromkeys(products, 0)
-    with open("sales.csv", "w") as file:
+    with open(path, "w") as file:
         file.write("edition,chapter,copies,receipts\n")
-        for product in rng.choices(products, k=SALES):
+        for product in rng.choices(products, k=count):
             cents = rng.randrange(10_000)
             receipts[product] += cents
             file.write(f"{product},1,{cents // 100}.{cents % 100:02}\n")
     return sum((cents + 4) // 8 for cents in receipts.values())
+
+
+def write_ledger():
+    """Gives everyone an advance on every edition. Returns each period's royalty in cents."""
+    periods = [
+        {"name": f"p{at}", "sales": f"p{at}.csv", "reserve": "1/7", "least_payment": "500"}
+        for at in range(PERIODS)
+    ]
+    periods[0]["advances"] = [
+        {"author": f"a{at}", "edition": str(number), "amount": f"{rng.randrange(1, 3000)}.50"}
+        for at in range(AUTHORS)
+        for number in range(1, EDITIONS + 1)
+    ]
+    with open("ledger.json", "w") as file:
+        json.dump({"periods": periods}, file)
+    return [write_sales(period["sales"], SALES // PERIODS) for period in periods]
 
 
 def run(*arguments):
@@ -116,13 +132,38 @@ def check(book, royalty):
     return rows
 
 
+def check_accounts(royalties):
+    """Checks that each period earns its royalty, and that no author's cent is ever lost."""
+    tables = run("accounts", "book.json", "ledger.json").split("\n\n")
+    assert len(tables) == PERIODS
+    owed, own_rows = Counter(), []
+    for table, royalty in zip(tables, royalties):
+        rows = {}
+        for name, *figures in (row.split() for row in table.splitlines()[2:]):
+            rows[name] = [int(figure.replace(",", "").replace(".", "")) for figure in figures]
+            _, earned, _, held, recouped, paid, carried, _ = rows[name]
+            owed[name] += earned - recouped - paid
+            assert owed[name] == held + carried and paid >= 0
+            if name == "a3":
+                own_rows.append([name, *figures])
+        total = rows.pop("Total")
+        assert len(rows) == AUTHORS and total == [sum(column) for column in zip(*rows.values())]
+        assert total[1] == royalty
+
+    lines = run("accounts", "book.json", "ledger.json", "--author", "a3").splitlines()
+    assert [line.split() for line in lines if line.startswith("a")] == own_rows
+
+
 scratch = tempfile.TemporaryDirectory()
 os.chdir(scratch.name)
 
 book = make_book()
-royalty = write_sales()
+royalty = write_sales("sales.csv", SALES)
 check(book, royalty)
 
 pages = name_authors(book)
 for row in check(book, royalty):
     assert abs(Fraction(row[-4]) - pages[row[0]]) <= Fraction(1, 200)
+
+# With `by`, tracing the chapters again for each period would take minutes.
+check_accounts(write_ledger())

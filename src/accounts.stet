@@ -1,4 +1,6 @@
 // Keeps each author's account from one period to the next.
+part proofs/accounts
+
 import ./book { Book }
 import ./fraction { Fraction, Portion }
 import ./money { Money }
@@ -25,6 +27,29 @@ pub type Accounts {
   known_shares: KnownShares = Map(),
 }
   claim products.are_shares_of(@book, @known_shares)
+  claim every period in @periods { period.accounts.size == @book.authors().size }
+  // Each author's earnings so far are all that's been paid and recouped, and is now held and
+  // carried.
+  claim every author in 0..@book.authors().size { is_balanced(@periods, author) }
+  // No payment is negative.
+  claim every period in @periods {
+    every account in period.accounts { account.row.paid >= 0 }
+  }
+
+spec fn is_balanced(periods: [Period], author: Int) -> Bool {
+  now = latest(periods, author).row
+  periods.sum(period => sales.cents_at(period.settlement.payments, author))
+    == periods.sum(period => period.of(author).row.paid.units)
+      + periods.sum(period => period.of(author).row.recouped.units)
+      + now.held.units
+      + now.carried.units
+}
+
+spec fn latest(periods: [Period], author: Int) -> Account {
+  periods.last()?.of(author) else Account {}
+}
+
+spec fn Period.of(self, author: Int) -> Account { @accounts.get(author) else Account {} }
 
 pub data Period {
   name: Name,
@@ -37,8 +62,11 @@ pub data Period {
 pub data Account {
   is_open: Bool = false,  // whether they've had an advance or any earnings yet
   row: Row = Row {},
-  editions: List<Standing>,  // one for each of the book's editions
+  editions: List<Standing> = [],  // one for each of the book's editions
 }
+
+// Before the first period, an account has no editions.
+fn Account.on(self, edition: Int) -> Standing { @editions.get(edition) else Standing {} }
 
 // An author's figures on one edition, which include its chapters'.
 pub data Standing {
@@ -66,6 +94,18 @@ pub fn Accounts.new(take book: Book) -> Accounts { Accounts { book } }
 
 // Fails if the entry doesn't fit the book or the earlier periods.
 pub fn Accounts.add_period(edit self, entry: PeriodEntry) fails PeriodRefusal {
+  // An earlier period's accounts never change.
+  claim identical(@book, old @book)
+  claim if fails { identical(@periods, old @periods) }
+  claim if succeeds {
+    @periods.size == (old @periods).size + 1
+      and identical(@periods[..@periods.size - 1], old @periods)
+  }
+
+  claim if succeeds {
+    @periods[@periods.size - 1].follows(old @periods, @book, entry)
+  }
+
   for at, advance in entry.advances {
     @check_advance(advance) catch problem {
       fail PeriodRefusal { period: entry.name, advance: at, problem }
@@ -107,17 +147,27 @@ fn next_period(
   entry: PeriodEntry,
   edit known_shares: KnownShares,
 ) -> Period {
+  proved require products.are_shares_of(book, known_shares)
+  claim products.are_shares_of(book, known_shares)
+  claim if succeeds { result.follows(earlier, book, entry) }
+
   appearance = names.appearance(entry.name)
   if earlier.any(period => names.appearance(period.name) == appearance) { fail Problem.two_periods }
   if entry.least_payment < 0 { fail Problem.negative_least_payment }
 
   settlement = sales.settle_with(book, entry.sales, edit known_shares)
-  previous = earlier.last()?.accounts else List.filled(book.authors().size, Account {
-    editions: List.filled(book.editions.size, Standing {}),
-  })
+  var accounts = List<Account>()
+  for author in 0..book.authors().size {
+    invariant accounts.size == author
+    invariant every at, account in accounts {
+      account.follows(latest(earlier, at), book, at, entry, settlement)
+    }
 
-  accounts =
-    List.filled_by(previous.size, author => previous[author].next(book, author, entry, settlement))
+    before = earlier.last()?.accounts[author] else Account {}
+    prove identical(before, latest(earlier, author))
+    accounts.push(before.next(book, author, entry, settlement))
+  }
+
   total = total_of(accounts.map(account => account.row))
   Period { name: entry.name, settlement, accounts, total }
 }
@@ -129,20 +179,21 @@ fn Account.next(
   entry: PeriodEntry,
   settlement: Settlement,
 ) -> Account {
+  claim if succeeds { result.follows(self, book, author, entry, settlement) }
+
   name = book.authors()[author].contract.author
-  advances = entry.advances.filter(advance => advance.author == name)
   editions = List.filled_by(
-    @editions.size,
-    edition => @editions[edition].next(
+    book.editions.size,
+    edition => @on(edition).next(
       earnings(settlement.lines, author, edition),
-      advances_for(advances, book.editions[edition].name),
+      advances_to(name, book.editions[edition].name, entry.advances),
       entry.reserve,
     ),
   )
 
   Account {
     is_open: @is_open
-      or not advances.is_empty()
+      or entry.advances.any(advance => advance.author == name)
       or settlement.lines.any(line => line.payment_to(author) != 0),
     row: @next_row(settlement.payment_to(author), editions, entry.least_payment),
     editions,
@@ -150,6 +201,8 @@ fn Account.next(
 }
 
 fn earnings(lines: [Line], author: Size, edition: Size) -> Money {
+  claim if succeeds { result.units == earned_on(edition, author, lines) }
+
   total(lines.sum(line => if line.product.edition == edition {
     cents(line.payment_to(author))
   } else {
@@ -157,11 +210,21 @@ fn earnings(lines: [Line], author: Size, edition: Size) -> Money {
   }))
 }
 
-fn advances_for(advances: [Advance], edition: Name) -> Money {
-  total(advances.sum(advance => if advance.edition == edition { cents(advance.amount) } else { 0 }))
+fn advances_to(author: Name, edition: Name, advances: [Advance]) -> Money {
+  claim if succeeds { result.units == advanced_to(author, edition, advances) }
+
+  total(advances.sum(advance => if advance.author == author and advance.edition == edition {
+    cents(advance.amount)
+  } else {
+    0
+  }))
 }
 
 fn Standing.next(self, earned: Money, new_advances: Money, reserve: Portion) -> Standing {
+  claim if succeeds {
+    result.follows(self, earned.units, new_advances.units, reserve)
+  }
+
   held = money.reserve(earned, reserve)
   earned_so_far = total(cents(@earned_so_far) + cents(earned))
   advanced = total(cents(@advanced) + cents(new_advances))
@@ -170,6 +233,10 @@ fn Standing.next(self, earned: Money, new_advances: Money, reserve: Portion) -> 
 }
 
 fn Account.next_row(self, earned: Money, editions: [Standing], least_payment: Money) -> Row {
+  claim if succeeds {
+    result.earned == earned and result.follows(self, editions, least_payment)
+  }
+
   (brought, released) = (@row.carried, @row.held)
   held = total(editions.sum(standing => cents(standing.held)))
   recouped = total(all_earned_back(editions) - all_earned_back(@editions))
@@ -184,6 +251,8 @@ fn all_earned_back(editions: [Standing]) -> i128 {
 }
 
 fn total_of(rows: [Row]) -> Row {
+  claim if succeeds { result.is_total_of(rows) }
+
   Row {
     brought: total(rows.sum(row => cents(row.brought))),
     earned: total(rows.sum(row => cents(row.earned))),

@@ -21,10 +21,22 @@ pub fn royalty(receipts: Money, rate: Portion) -> Money {
 
 // What's held against returns. It's rounded down to the cent, and nothing is held of a loss.
 pub fn reserve(earned: Money, part: Portion) -> Money {
+  claim is_reserve(result.units, earned.units, part)
+  claim 0 <= result.units <= max(earned.units, 0)
+
   if earned <= 0 { return 0 }
   exact = part.numerator.to_integer().mul_int(earned.units)
   cents = exact.div_rounded(part.denominator.to_integer(), :down)?.to_int()
   Money.units(cents else panic("a reserve is no more than the earnings"))
+}
+
+pub spec fn is_reserve(held: Int, earned: Int, part: Portion) -> Bool {
+  big.is_rounded_quotient(
+    held,
+    max(earned, 0) * part.numerator.value(),
+    part.denominator.value(),
+    :down,
+  )
 }
 
 // Says that `cents` is less than a cent away from `part / whole` of `amount`.

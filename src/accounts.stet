@@ -35,6 +35,14 @@ pub type Accounts {
   claim every period in @periods {
     every account in period.accounts { account.row.paid >= 0 }
   }
+  // All that's been recouped from an author is what they've earned back, edition by edition.
+  claim every author in 0..@book.authors().size {
+    @periods.sum(period => period.of(author).row.recouped.units)
+      == latest(@periods, author).editions.sum(standing => standing.earned_back.units)
+  }
+  claim every author in 0..@book.authors().size, edition in 0..@book.editions.size {
+    latest(@periods, author).on(edition).is_own(@periods, author, edition)
+  }
 
 spec fn is_balanced(periods: [Period], author: Int) -> Bool {
   now = latest(periods, author).row
@@ -107,6 +115,8 @@ pub fn Accounts.add_period(edit self, entry: PeriodEntry) fails PeriodRefusal {
   }
 
   for at, advance in entry.advances {
+    invariant every earlier in entry.advances[..at] { earlier.is_allowed(@book, @periods) }
+
     @check_advance(advance) catch problem {
       fail PeriodRefusal { period: entry.name, advance: at, problem }
     }
@@ -116,10 +126,20 @@ pub fn Accounts.add_period(edit self, entry: PeriodEntry) fails PeriodRefusal {
     fail PeriodRefusal { period: entry.name, problem }
   }
 
+  prove every author in 0..@book.authors().size, edition in 0..@book.editions.size {
+    now = period.of(author).on(edition)
+    now.is_own(@periods + [period], author, edition)
+      and now.takes_only_its_own(latest(@periods, author).on(edition))
+  } by {
+    recoups_its_own(@book, @periods, entry, period, author, edition)
+  }
+
   @periods.push(period)
 }
 
 fn Accounts.check_advance(self, advance: Advance) {
+  claim if succeeds { advance.is_allowed(@book, @periods) }
+
   if advance.amount <= 0 { fail Problem.not_above_zero }
   edition = @book.find_edition(advance.edition)
   if not @book.editions[edition].authors.any(author => author.name() == advance.author) {

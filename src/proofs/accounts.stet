@@ -88,3 +88,68 @@ spec fn Row.is_total_of(self, rows: [Row]) -> Bool {
     and @carried.units == rows.sum(row => row.carried.units)
     and @unearned.units == rows.sum(row => row.unearned.units)
 }
+
+spec fn is_unsold(edition: Int, periods: [Period]) -> Bool {
+  every period in periods {
+    every line in period.settlement.lines { line.product.edition != edition }
+  }
+}
+
+// Says that the advance is above zero, is under a contract, and is for an edition not yet sold.
+spec fn Advance.is_allowed(self, book: Book, earlier: [Period]) -> Bool {
+  @amount > 0 and any at, edition in book.editions {
+    edition.name == @edition
+      and is_unsold(at, earlier)
+      and any author in edition.authors { author.contract.author == @author }
+  }
+}
+
+// Says that what's earned back comes out of this author's earnings on this edition, and no other.
+spec fn Standing.is_own(self, periods: [Period], author: Int, edition: Int) -> Bool {
+  @earned_so_far.units == periods.sum(period => earned_on(edition, author, period.settlement.lines))
+    and @held >= 0
+    and @advanced >= 0
+    and @earned_back.units == min(max(@earned_so_far.units - @held.units, 0), @advanced.units)
+}
+
+spec fn Standing.takes_only_its_own(self, before: Standing) -> Bool {
+  @earned_back.units - before.earned_back.units
+    <= max(@earned.units + before.held.units - @held.units, 0)
+}
+
+// An edition's advances only grow while it has earned nothing, so there's never a backlog to
+// recoup.
+proof fn recoups_its_own(
+  book: Book,
+  earlier: [Period],
+  entry: PeriodEntry,
+  period: Period,
+  author: Int,
+  edition: Int,
+) {
+  require 0 <= author < book.authors().size, 0 <= edition < book.editions.size
+  require period.follows(earlier, book, entry)
+  require every advance in entry.advances { advance.is_allowed(book, earlier) }
+  require latest(earlier, author).on(edition).is_own(earlier, author, edition)
+  claim period.of(author).on(edition).is_own(earlier + [period], author, edition)
+  claim period.of(author).on(edition).takes_only_its_own(latest(earlier, author).on(edition))
+
+  (before, now) = (latest(earlier, author).on(edition), period.of(author).on(edition))
+  added =
+    advanced_to(book.authors()[author].contract.author, book.editions[edition].name, entry.advances)
+  prove period.of(author).follows(latest(earlier, author), book, author, entry, period.settlement)
+  prove now.follows(
+    before,
+    earned_on(edition, author, period.settlement.lines),
+    added,
+    entry.reserve,
+  )
+  prove added >= 0 and now.held >= 0
+  if is_unsold(edition, earlier) {
+    prove every each in earlier { earned_on(edition, author, each.settlement.lines) == 0 }
+    prove before.earned_so_far == 0
+  } else {
+    prove every advance in entry.advances { advance.edition != book.editions[edition].name }
+    prove added == 0
+  }
+}

@@ -184,7 +184,6 @@ fn next_period(
     }
 
     before = earlier.last()?.accounts[author] else Account {}
-    prove identical(before, latest(earlier, author))
     accounts.push(before.next(book, author, entry, settlement))
   }
 

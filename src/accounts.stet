@@ -114,6 +114,19 @@ pub fn Accounts.add_period(edit self, entry: PeriodEntry) fails PeriodRefusal {
     @periods[@periods.size - 1].follows(old @periods, @book, entry)
   }
 
+  claim if succeeds {
+    every advance in entry.advances { advance.is_allowed(@book, old @periods) }
+  }
+
+  // Recouping never reaches into an author's other money. It takes no more than their edition
+  // brings in this period, with what's released and less what's held.
+  claim if succeeds {
+    every author in 0..@book.authors().size, edition in 0..@book.editions.size {
+      before = latest(old @periods, author).on(edition)
+      latest(@periods, author).on(edition).takes_only_its_own(before)
+    }
+  }
+
   for at, advance in entry.advances {
     invariant every earlier in entry.advances[..at] { earlier.is_allowed(@book, @periods) }
 

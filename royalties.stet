@@ -21,8 +21,6 @@ import ./src/sales
 import ./src/shares
 import ./src/scraps
 
-pub type Periods = ledger.Periods
-
 pub type Scrap = scraps.Scrap
 
 pub type Name = names.Name
@@ -45,6 +43,7 @@ pub type PeriodEntry = accounts.PeriodEntry
 pub type Advance = accounts.Advance
 pub type Ledger = ledger.Ledger
 pub type LedgerPeriod = ledger.LedgerPeriod
+pub type Periods = ledger.Periods
 
 // A book, which is made by `Book.from_json`, or by `Book(title)` and `add_edition`.
 pub type Book = books.Book

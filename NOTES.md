@@ -8,7 +8,7 @@ None.
 
 1. The shares of each edition, and of each chapter, total exactly one.
 2. The payments equal the royalty to the cent, and nobody is a cent or more from their exact share
-   of a product's royalty.
+   of a product's royalty. In the accounts, those payments are what's Earned.
 3. Moving or splitting a chapter without rewriting it never changes anyone's contribution to the
    edition, with or without `by`.
 4. A new edition never alters the shares of an older one.

@@ -2,8 +2,9 @@
 
 A library, and a small command, that shares a book's royalties among its original writers and later
 revisers. It follows whose pages survive as chapters are rewritten, merged and split, applies
-step-downs and floors, and turns sales into statements that show each share's ancestry. Shares are
-exact fractions. NOTES.md has the choices that were made where the spec is silent.
+step-downs and floors, and turns sales into statements that show each share's ancestry. It also
+keeps each author's account from period to period. Shares are exact fractions. NOTES.md has the
+choices that were made where the spec is silent.
 
 ## Running it
 
@@ -12,6 +13,8 @@ exact fractions. NOTES.md has the choices that were made where the spec is silen
     tmp/royalties shares example/book.json --edition 4 --chapter Tools
     tmp/royalties statements example/book.json example/sales.csv
     tmp/royalties statements example/book.json example/sales.csv --author Bo
+    tmp/royalties accounts example/book.json example/ledger.json
+    tmp/royalties accounts example/book.json example/ledger.json --period H2 --author Di
 
 The first command after the build ends with:
 
@@ -22,8 +25,8 @@ The first command after the build ends with:
     Cy      retired, keeps 50%      6       3.7500%   5.0000%  1/20
     Di      active                 67      41.8750%  45.4736%  9313/20480
 
-It exits with 1 for a mistake in the book or the sales, or a name that isn't in the book, with 2 for
-a wrong option or a file that can't be read, and with 3 if output was lost.
+It exits with 1 for a mistake in the book, the sales or the ledger, or a name that isn't in them,
+with 2 for a wrong option or a file that can't be read, and with 3 if output was lost.
 
 ## Entering a book
 
@@ -76,13 +79,61 @@ what's paid.
 4. A single chapter has step-downs but no floors. What's given up goes to the edition's active
    authors.
 
+## Keeping accounts
+
+A ledger is a JSON file with a list of `periods`, oldest first. This is example/ledger.json:
+
+```json
+{"periods": [
+  {"name": "H1", "sales": "sales.csv", "reserve": "20%",
+   "advances": [{"author": "Di", "edition": "4", "amount": "5000.00"}]},
+  {"name": "H2", "sales": "returns.csv", "reserve": "20%"},
+  {"name": "H3", "sales": "autumn.csv"}
+]}
+```
+
+A period needs a `name`, unlike any other's. Its other fields are optional, and are for that period
+alone. An amount is a string with at most two decimals.
+
+| Field | Meaning |
+|-|-|
+| `sales` | A sales file, found from the ledger's folder. No two periods can give the same path. |
+| `advances` | Each has an `author`, an `edition` in which they have a contract, and an `amount` above zero. They add up, and were paid outside the ledger. Enter them no later than the first period with a sales row for that edition. |
+| `reserve` | The fraction to hold against returns, by default 0. |
+| `least_payment` | The smallest balance that's paid, by default 0. |
+
+`accounts` prints a table for each period, or for `--period` alone, but always checks the whole
+ledger. An author is listed from their first advance or earnings.
+
+    Practical Parsing: accounts for H2
+    Author  Brought   Earned  Released    Held  Recouped    Paid  Carried  Unearned
+    Ann        0.00    95.55    606.27  101.83      0.00  599.99     0.00      0.00
+    Bo         0.00   -77.96    120.17   19.49      0.00   22.72     0.00      0.00
+    Cy         0.00  -156.45     78.97   11.99      0.00    0.00   -89.47      0.00
+    Di         0.00   271.40    666.20  109.11  1,095.33    0.00  -266.84  1,269.08
+    Total      0.00   132.54  1,471.61  242.42  1,095.33  622.71  -356.31  1,269.08
+
+| Column | Meaning, where an edition's earnings include its chapters' |
+|-|-|
+| Brought | The last period's Carried. |
+| Earned | What `statements` gives them for this period's sales. |
+| Released | All of the last period's Held. |
+| Held | For each edition on which they earned more than zero, the reserve's part of that, rounded down to the cent. |
+| Recouped | The change in what's earned back of their advances. For each edition, that's their earnings on it so far less what's now held on it, but never below zero or above their advances for it. Returns can make Recouped negative. |
+| Paid | The balance, Brought + Earned + Released - Held - Recouped, if it reaches the least payment. Otherwise nothing. |
+| Carried | The rest of the balance. A debt comes out of later balances, from any edition. |
+| Unearned | Their advances so far, less what's earned back. |
+
+`--author` prints one author's own accounts, with nobody else's figures. Each period has their row,
+their figures on each edition, and their statement's entries.
+
 ## Using the library
 
 Run `stet add DIR press/royalties` in your project, where DIR is this folder and `press` is any
 scope that you like. royalties.stet lists all that you can then use.
 
 ```stet
-import press/royalties { Book, Sale }
+import press/royalties { Accounts, Advance, Book, PeriodEntry, Sale }
 
 const book_json: [u8] = embed "book.json"
 
@@ -92,15 +143,23 @@ fn main() {
     Console.print("{stake.author.name()}: {stake.share}, origins: {stake.ancestry.size}")
   }
 
-  settlement = royalties.settle(book, [Sale { edition: "4", copies: 50, receipts: 2000.00 }])
+  sale = Sale { edition: "4", copies: 50, receipts: 2000.00 }
+  settlement = royalties.settle(book, [sale])
   Console.print("{settlement.royalty} is paid as {settlement.payments}")
+
+  var accounts = Accounts(book)
+  advance = Advance { author: "Di", edition: "4", amount: 100.00 }
+  accounts.add_period(PeriodEntry { name: "H1", sales: [sale], advances: [advance] })
+  Console.print("after the advance, {accounts.periods[0].total.paid} is paid")
+  Console.print(royalties.accounts_tables(accounts).trim())  // Or use author_accounts.
 }
 ```
 
 In src/, `entries` and `book` take the editions in, `extracts` says whose pages a source takes,
 `lineage` traces pages, `contracts` and `shares` turn them into shares, `products` and `sales` give
-the answers, and `report` lays them out. `rational`, `scraps` and proofs/ are only for the claims,
-and aren't compiled. The command is in royalties/.
+the answers, `ledger` and `accounts` carry them from period to period, and `report` lays them out.
+`rational`, `scraps` and proofs/ are only for the claims, and aren't compiled. The command is in
+royalties/.
 
 ## What's proved, and what's tested
 
@@ -137,8 +196,17 @@ Proved, for every call that returns:
 - **Single chapters.** A retired author gets just their stepped-down contribution. An active one
   gets their own contribution, and a part of what was given up that goes by their contribution to
   the edition, or an equal part if no active author has any.
+- **Accounts.** Each period's sales are settled as under Payments, every row follows the table of
+  columns above, and the Total adds up all the authors' rows. After every period, an author's
+  earnings so far equal all that's been paid and recouped, plus what's now held and carried. No
+  payment is negative. Adding a period never alters an earlier one's figures, and one that's refused
+  alters none. That adding an edition doesn't is only tested, and so is who is listed in a table.
+- **Advances.** Each one that's accepted is above zero, is under a contract in its edition, and
+  comes no later than that edition's first sales. What's earned back of it comes from that author's
+  earnings on that edition alone. No period recoups more on an edition than the edition brings in
+  for them then, counting what's released and held.
 
-No proof says that a valid book or sale is accepted, or that a call never panics.
+No proof says that a valid book, sale or period is accepted, or that a call never panics.
 
 Only tested:
 
@@ -148,6 +216,9 @@ Only tested:
 - All of the printed text. Statements are compared whole with examples, and those of generated books
   are read back, to check that they list the right products and that their figures add up. Generated
   books also check the list of cuts, and that later editions don't change a statement.
+- On generated books and periods: that valid periods are accepted and agree with a plain version of
+  the rules, that later periods and editions don't change a period's printed accounts, and that an
+  author's own accounts have their statements' entries and name nobody else.
 - On generated spellings: that names which look the same are refused.
 - On generated files: that a row with opposite signs is refused with its line, and any fifth column
   with its name.
@@ -155,9 +226,11 @@ Only tested:
   also compared with the standard library.
 - A script adds the library to a new project, and runs the example above.
 - A script runs 20 editions of 100 chapters, 40 authors and a million sales through the command,
-  which takes about two seconds and 110 MB for the statements. It runs them again with 190 sources
+  which takes about two seconds and 120 MB for the statements. It runs them again with 190 sources
   that have `by`. Those make the exact fractions much longer: the statements then take about seven
   seconds, or 40 if every chapter has one.
+- It also runs a million sales over 40 periods through `accounts`, on the book with `by`. That takes
+  about two seconds, or seven with `--author`. Without `by` it's under one, or two.
 
 Checked at run time: that reducing a fraction divides it exactly, that a portion is at most 100%,
 that a step-down doesn't rise, and that a name is well formed.

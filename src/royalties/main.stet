@@ -71,8 +71,9 @@ fn show_statements(book: Book, file: cli.File, recipient: Recipient) -> Text {
 // read just the files that it names, wherever they are.
 fn read_ledger() -> (Ledger, List<Path?>) {
   settings.load(() => {
-    command = cli.given<Command>() catch _ { panic("the command line was read already") }
-    :accounts(_, file, _) = command else panic("only `accounts` has a ledger")
+    // This can't capture anything, so it has to read the command line for itself.
+    command = cli.given<Command>() catch e { fail unreadable("{e}") }
+    :accounts(_, file, _) = command else fail unreadable("the command line names no ledger")
     text = settings.read_file(file.path()) catch e { fail unreadable("{e}") }
     ledger = Ledger.from_json(text) catch e { fail refused("{file}: {e}") }
     folder = file.setting().parent_folder()

@@ -2,7 +2,11 @@
 
 ## Open questions about the spec
 
-None.
+- What should paying out do for an author whose balance is a debt? The ticket for `pay_out` says
+  that the whole balance is paid and 0.00 is carried. That would take a negative payment or a debt
+  that vanishes, and rule 10 forbids both. So nothing is held, nothing is paid, and the debt is
+  still carried. Cy, paid out in the example's H2, carries -77.48. Writing a debt off, or having it
+  repaid, would need a change to rule 10.
 
 ## Rules that must always hold
 
@@ -23,6 +27,8 @@ None.
     recouped, plus what's now held and carried. No payment in the accounts is negative.
 11. An advance is recouped only from that author's earnings on that edition.
 12. Adding a period or an edition never alters an earlier period's accounts.
+13. Paying one author out changes no other author's figures, in any period.
+14. A ledger without `pay_out` gives just the accounts that it gave before there was such a field.
 
 ## Other rules
 
@@ -67,6 +73,9 @@ None.
   count as two files.
 - Any sales row ends its edition's advances after that period, even one for a chapter or for 0.00.
   A retired author still has a contract, so they can be given an advance.
+- `pay_out` takes anyone in the book, even in a period before they joined. An ill-formed name in it,
+  such as a blank one, is refused by its period and its position in the list.
+- Paying an author out doesn't cancel what's unearned of their advances.
 - An author is listed once they earn on any one product, even if their products cancel out.
 - `--author` takes anyone in the book, and shows zeros for periods before they joined. It has no
   Total row.

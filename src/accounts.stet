@@ -16,6 +16,7 @@ pub data PeriodEntry {
   advances: List<Advance> = [],
   reserve: Portion = Fraction.zero(),  // the part of the earnings that's held against returns
   least_payment: Money = 0,            // A smaller balance is carried.
+  pay_out: List<Name> = [],            // the authors for whom there's no reserve or least payment
 }
 
 // It was paid outside the accounts, and is earned back on this edition alone.
@@ -214,12 +215,18 @@ fn Account.next(
   claim if succeeds { result.follows(self, book, author, entry, settlement) }
 
   name = book.authors()[author].contract.author
+
+  // A debt is below even a least payment of zero, so an author who's paid out still carries it.
+  is_paid_out = entry.pay_out.has(name)
+  reserve: Portion = if is_paid_out { Fraction.zero() } else { entry.reserve }
+  least_payment: Money = if is_paid_out { 0 } else { entry.least_payment }
+
   editions = List.filled_by(
     book.editions.size,
     edition => @on(edition).next(
       earnings(settlement.lines, author, edition),
       advances_to(name, book.editions[edition].name, entry.advances),
-      entry.reserve,
+      reserve,
     ),
   )
 
@@ -227,7 +234,7 @@ fn Account.next(
     is_open: @is_open
       or entry.advances.any(advance => advance.author == name)
       or settlement.lines.any(line => line.payment_to(author) != 0),
-    row: @next_row(settlement.payment_to(author), editions, entry.least_payment),
+    row: @next_row(settlement.payment_to(author), editions, least_payment),
     editions,
   }
 }

@@ -19,6 +19,7 @@ fn small_book(royalty: Str = "10%") -> Book {
 
 const ann = 0
 const bo = 1
+const cy = 2
 
 fn selling(name: Name, rows: Str) -> PeriodEntry {
   PeriodEntry { name, sales: sales.from_csv("edition,chapter,copies,receipts\n{rows}") }
@@ -151,6 +152,61 @@ test "an account opens with earnings on any product, even if they cancel out, an
 
   expect periods.map(period => period.accounts[bo].is_open) == [false, true, true]
   expect rows_of(bo, periods) == [Row {}, Row {}, Row {}]
+}
+
+test "authors are paid out whatever the least payment, for that period alone" {
+  sold = PeriodEntry { ..selling("Q1", "4,,10,400.00"), reserve: ratio(1, 5), least_payment: 50.00 }
+  periods = periods_of(Book.from_json(example_book), [
+    sold,
+    PeriodEntry { name: "Q2", least_payment: 50.00, pay_out: ["Cy", "Bo"] },
+    PeriodEntry { ..sold, name: "Q3" },
+  ])
+
+  expect periods[1].accounts.map(account => account.row) == [
+    Row { brought: 19.88, released: 4.96, carried: 24.84 },
+    Row { brought: 3.91, released: 0.97, paid: 4.88 },
+    Row { brought: 2.40, released: 0.60, paid: 3.00 },
+    Row { brought: 21.83, released: 5.45, carried: 27.28 },
+  ]
+  expect periods[1].total == Row { brought: 48.02, released: 11.98, paid: 7.88, carried: 52.12 }
+  expect rows_of(cy, periods)[each(0, 2)] == Row { earned: 3.00, held: 0.60, carried: 2.40 }
+}
+
+test "being paid out doesn't open an account" {
+  entry = PeriodEntry { ..selling("1", "4,Basics,10,40.00"), reserve: ratio(1, 5), pay_out: ["Bo"] }
+  accounts = periods_of(Book.from_json(example_book), [entry])[0].accounts
+  expect accounts[ann].row == Row { earned: 10.00, held: 2.00, paid: 8.00 }
+  expect not accounts[bo].is_open
+}
+
+fn paying_bo_out(entry: PeriodEntry) -> PeriodEntry {
+  PeriodEntry { ..entry, reserve: ratio(1, 2), least_payment: 50.00, pay_out: ["Bo"] }
+}
+
+test "an author who's paid out in debt has nothing held or paid, and still carries the debt" {
+  periods = periods_of(small_book(), [
+    paying_bo_out(selling("1", "1,B,-1,-100.00\n2,B,1,40.00")),
+    paying_bo_out(selling("2", "2,B,1,59.90")),
+    paying_bo_out(selling("3", "2,B,1,0.20")),
+  ])
+
+  expect rows_of(bo, periods) == [
+    Row { earned: -6.00, carried: -6.00 },
+    Row { brought: -6.00, earned: 5.99, carried: -0.01 },
+    Row { brought: -0.01, earned: 0.02, paid: 0.01 },
+  ]
+}
+
+test "an advance is earned back before an author is paid out, and the rest of it stands" {
+  periods = periods_of(small_book(), [
+    paying_bo_out(advancing(selling("1", "1,B,1,20.00\n2,B,1,60.00"), "Bo", "2", 9.00)),
+    selling("2", "2,B,1,40.00"),
+  ])
+
+  expect rows_of(bo, periods) == [
+    Row { earned: 8.00, recouped: 6.00, paid: 2.00, unearned: 3.00 },
+    Row { earned: 4.00, recouped: 3.00, paid: 1.00 },
+  ]
 }
 
 test "a mistake is refused with its period" {

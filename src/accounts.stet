@@ -188,6 +188,7 @@ fn next_period(
   appearance = names.appearance(entry.name)
   if earlier.any(period => names.appearance(period.name) == appearance) { fail Problem.two_periods }
   if entry.least_payment < 0 { fail Problem.negative_least_payment }
+  check_pay_out(book, entry.pay_out)
 
   settlement = sales.settle_with(book, entry.sales, edit known_shares)
   var accounts = List<Account>()
@@ -203,6 +204,13 @@ fn next_period(
 
   total = total_of(accounts.map(account => account.row))
   Period { name: entry.name, settlement, accounts, total }
+}
+
+fn check_pay_out(book: Book, pay_out: [Name]) {
+  for at, name in pay_out {
+    if not book.authors().any(author => author.name() == name) { fail Problem.unknown_payee(name) }
+    if pay_out[..at].has(name) { fail Problem.paid_out_twice(name) }
+  }
 }
 
 fn Account.next(

@@ -209,6 +209,17 @@ test "an advance is earned back before an author is paid out, and the rest of it
   ]
 }
 
+fn refusal_of_pay_out(pay_out: [Name]) -> Text {
+  refusal_of(Book.from_json(example_book), [PeriodEntry { name: "H1", pay_out }])
+}
+
+test "anyone in the book can be paid out, but only once in a period" {
+  expect refusal_of_pay_out(["Di", "Bo", "Ann", "Cy"]) == "accepted"
+  expect refusal_of_pay_out(["Bo", "Di", "Bo"]) == `period "H1": Bo is in "pay_out" twice`
+  expect refusal_of_pay_out(["Bo", "bo"])
+    == `period "H1": bo is in "pay_out", but isn't one of the book's authors`
+}
+
 test "a mistake is refused with its period" {
   first = PeriodEntry { name: "Jan-Jun" }
   expect refusal_of(small_book(), [first, PeriodEntry { name: each("Jan-Jun", "Jan\u{2013}Jun") }])

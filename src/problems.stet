@@ -36,6 +36,8 @@ pub type Problem =
   | not_above_zero
   | no_contract_in(author: Name, edition: Name)
   | already_sold(edition: Name, period: Name)
+  | unknown_payee(Name)
+  | paid_out_twice(Name)
   | total_too_large
 
 pub Problem is Shown {
@@ -82,6 +84,8 @@ pub Problem is Shown {
       :no_contract_in(author, edition) => "{author} has no contract in edition \"{edition}\""
       :already_sold(edition, period) =>
         "it's too late, as edition \"{edition}\" had sales in period \"{period}\""
+      :unknown_payee(name) => "{name} is in \"pay_out\", but isn't one of the book's authors"
+      :paid_out_twice(author) => "{author} is in \"pay_out\" twice"
       :total_too_large => "a total is too large to hold"
     }
   }

@@ -259,8 +259,13 @@ fn Model.earned(self, entry: PeriodEntry, edition: Name) -> Int {
   sales.settle(@book, sold).payments[@author].units
 }
 
+fn Model.is_paid_out(self, entry: PeriodEntry) -> Bool {
+  entry.pay_out.has(@book.authors()[@author].name())
+}
+
 fn Model.held(self, entries: [PeriodEntry], edition: Name) -> Int {
   entry = entries.last() else return 0
+  if @is_paid_out(entry) { return 0 }
   entry.reserve.times(Fraction.whole(max(@earned(entry, edition), 0))).whole_part()
 }
 
@@ -290,11 +295,8 @@ fn Model.row(self, entries: [PeriodEntry], brought: Money) -> Row {
   back = @overall(edition => @earned_back(entries, edition))
   recouped = back - @overall(edition => @earned_back(before, edition))
   balance = brought + earned + released - held - recouped
-  (paid, carried): (Money, Money) = if balance < entry.least_payment {
-    (0, balance)
-  } else {
-    (balance, 0)
-  }
+  is_carried = balance < 0 or (balance < entry.least_payment and not @is_paid_out(entry))
+  (paid, carried): (Money, Money) = if is_carried { (0, balance) } else { (balance, 0) }
 
   unearned = @overall(edition => @advanced(entries, edition)) - back
   Row { brought, earned, released, held, recouped, paid, carried, unearned }
@@ -342,5 +344,27 @@ test "an author's advances change nobody else's account, and cost them nothing o
     own = account.editions[edition]
     released: Money = periods.get(at - 1)?.accounts[author].editions[edition].held else 0
     expect account.row.recouped - free.row.recouped <= max(own.earned + released - own.held, 0)
+  }
+}
+
+test "paying an author out leaves them owed nothing, and changes nobody else's account" (
+  seed: u64,
+) {
+  set_time_limit(120s)
+  var rng = random.new(seed), book = Book("Stet")
+  histories.revise(edit rng, edit book, 3)
+  var entries = histories.periods(edit rng, book, 5)
+  without = periods_of(book, entries)
+  (author, chosen) = (rng.below(book.authors().size), rng.below(entries.size))
+  entries[chosen].pay_out.push_unique(book.authors()[author].name())
+  periods = periods_of(book, entries)
+
+  row = periods[chosen].accounts[author].row
+  expect row.held == 0 and row.carried <= 0 and row.paid >= 0
+  for at, period in periods {
+    for other, account in period.accounts {
+      expect account.is_open == without[at].accounts[other].is_open
+      if other != author { expect account == without[at].accounts[other] }
+    }
   }
 }

@@ -166,6 +166,14 @@ pub fn periods(edit rng: Rng, book: Book, count: Size) -> List<PeriodEntry> {
       unsold.retain(other => other.name != edition)
     }
 
+    if rng.below(3) == 0 {
+      for author in book.authors() {
+        if rng.below(2) == 0 { entry.pay_out.push(author.name()) }
+      }
+
+      rng.shuffle(edit entry.pay_out)
+    }
+
     entries.push(entry)
   }
 

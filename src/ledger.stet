@@ -18,6 +18,7 @@ pub type LedgerPeriod {
   advances: List<LedgerAdvance> = [],
   reserve: Portion = Fraction.zero(),
   least_payment: Amount = Amount { value: 0 },
+  pay_out: List<Name> = [],
 }
 
 LedgerPeriod is Json
@@ -84,5 +85,6 @@ pub fn LedgerPeriod.entry(self, take sold: List<Sale>) -> PeriodEntry {
     }),
     reserve: @reserve,
     least_payment: @least_payment.value,
+    pay_out: @pay_out,
   }
 }

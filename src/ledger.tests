@@ -18,7 +18,7 @@ fn advance_of(amount: Str) -> Text {
 
 test "a period has what was entered for it, and nothing of another's" {
   fields = `"sales": "b.csv", "reserve": "1/3", "least_payment": "50", ` + advance_of(`"12.5"`)
-  periods = with_fields(fields).periods
+  periods = with_fields(fields + `, "pay_out": ["Cy", "Bo"]`).periods
   sold = [Sale { edition: "4", copies: 1, receipts: 5.00 }]
   expect periods.map(period => period.sales) == ["a.csv", "b.csv"]
   expect periods[0].entry([]) == PeriodEntry { name: "H1" }
@@ -28,6 +28,7 @@ test "a period has what was entered for it, and nothing of another's" {
     advances: [Advance { author: "Di", edition: "4", amount: 12.50 }],
     reserve: ratio(1, 3),
     least_payment: 50.00,
+    pay_out: ["Cy", "Bo"],
   }
 }
 
@@ -36,6 +37,8 @@ test "a mistake in a period is refused with its name" {
     == `period "H2": "periods[1]": line 1: reserves isn't allowed here. Did you mean reserve?`
   expect refusal_of(`"reserve": "101%"`)
     == `period "H2": "periods[1].reserve": can't be more than 100%`
+  expect refusal_of(`"pay_out": ["Bo", ""]`)
+    .starts_with(`period "H2": "periods[1].pay_out[1]": can't be blank`)
   expect refusal_of(advance_of("5"))
     == `period "H2": "periods[1].advances[0].amount": must be a string`
   expect refusal_of(advance_of(each(`"1.005"`, `"92233720368547758.08"`)))

@@ -9,6 +9,7 @@ from collections import Counter
 from fractions import Fraction
 
 EDITIONS, CHAPTERS, AUTHORS, SALES, PERIODS = 20, 100, 40, 1_000_000, 40
+PAID_OUT = [[f"a{author}" for author in range(at % 3, at, 3)] for at in range(PERIODS)]
 rng = random.Random(1)
 
 
@@ -99,6 +100,8 @@ def write_ledger():
         {"name": f"p{at}", "sales": f"p{at}.csv", "reserve": "1/7", "least_payment": "500"}
         for at in range(PERIODS)
     ]
+    for period, names in zip(periods, PAID_OUT):
+        period["pay_out"] = names
     periods[0]["advances"] = [
         {"author": f"a{at}", "edition": str(number), "amount": f"{rng.randrange(1, 3000)}.50"}
         for at in range(AUTHORS)
@@ -137,13 +140,14 @@ def check_accounts(royalties):
     tables = run("accounts", "book.json", "ledger.json").split("\n\n")
     assert len(tables) == PERIODS
     owed, own_rows = Counter(), []
-    for table, royalty in zip(tables, royalties):
+    for table, royalty, paid_out in zip(tables, royalties, PAID_OUT):
         rows = {}
         for name, *figures in (row.split() for row in table.splitlines()[2:]):
             rows[name] = [int(figure.replace(",", "").replace(".", "")) for figure in figures]
             _, earned, _, held, recouped, paid, carried, _ = rows[name]
             owed[name] += earned - recouped - paid
             assert owed[name] == held + carried and paid >= 0
+            assert (held == carried == 0) == (name in paid_out)
             if name == "a3":
                 own_rows.append([name, *figures])
         total = rows.pop("Total")

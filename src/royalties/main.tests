@@ -332,6 +332,62 @@ test "a period's accounts don't depend on later periods or editions" with scenar
   })
 }
 
+// Writes the example ledger, with more fields in one of its periods.
+fn add_to_period(name: Str, fields: Str) {
+  write_file("books/ledger.json", example_ledger.replace("\"{name}\"", "\"{name}\", {fields}"))
+}
+
+// Returns the figures of each printed row that has this label.
+fn figures(label: Str, options: Str = "") -> List<Text> {
+  shown = accounts(options).stdout
+  shown.lines()
+    .filter_map(line => line.trim().strip_prefix("{label}  "))
+    .map(rest => rest.words().list().join(" "))
+}
+
+test "an author is paid out, and the others' rows stay as they were" with scenarios {
+  with_ledger(() => {
+    first = accounts("--period H1")
+    others = ["Ann", "Cy", "Di"].map(name => figures(name))
+
+    add_to_period("H2", `"least_payment": "50.00", "pay_out": ["Bo"]`)
+    expect figures("Bo")[1..] == [
+      "0.00 -77.96 120.17 0.00 0.00 42.21 0.00 0.00",
+      "0.00 487.38 0.00 0.00 0.00 487.38 0.00 0.00",
+    ]
+    expect figures("Total")[1] == "0.00 132.54 1,471.61 222.93 1,095.33 642.20 -356.31 1,269.08"
+    expect accounts("--period H1") == first
+    expect ["Ann", "Cy", "Di"].map(name => figures(name)) == others
+  })
+}
+
+test "an empty list pays nobody out" with scenarios {
+  with_ledger(() => {
+    add_to_period("H2", `"least_payment": "50.00", "pay_out": []`)
+    expect figures("Bo")[1] == "0.00 -77.96 120.17 19.49 0.00 0.00 22.72 0.00"
+  })
+}
+
+test "an author who's paid out earns their advance back with nothing held" with scenarios {
+  with_ledger(() => {
+    add_to_period("H1", `"pay_out": ["Di"]`)
+    own = "--period H1 --author Di"
+    expect figures("Di", own) == ["0.00 3,331.03 0.00 0.00 3,294.48 36.55 0.00 1,705.52"]
+    expect figures("edition 3", own) == ["36.55 0.00 0.00 0.00"]
+    expect figures("edition 4", own) == ["3,294.48 0.00 5,000.00 1,705.52"]
+  })
+}
+
+test "paying an author out neither collects their debt nor writes it off" with scenarios {
+  with_ledger(() => {
+    add_to_period("H2", `"pay_out": ["Cy"]`)
+    expect figures("Cy")[1..] == [
+      "0.00 -156.45 78.97 0.00 0.00 0.00 -77.48 0.00",
+      "-77.48 299.92 0.00 0.00 0.00 222.44 0.00 0.00",
+    ]
+  })
+}
+
 // Returns why the edited ledger is refused, even though only its first period is asked for.
 fn refusal_after_edit(old_text: Str, new_text: Str) -> Text {
   write_file("books/ledger.json", example_ledger.replace(old_text, new_text))
@@ -361,6 +417,10 @@ test "a mistake anywhere in the ledger is refused with its period" with scenario
       == `period "H3": "periods[2].reserve": can't be more than 100%`
     expect refusal_after_edit(`"H3"`, `"H3", "least_payment": "-1"`)
       == `period "H3": the least payment can't be negative`
+    expect refusal_after_edit(`"H3"`, `"H3", "pay_out": ["Bob"]`)
+      == `period "H3": Bob is in "pay_out", but isn't one of the book's authors`
+    expect refusal_after_edit(`"H3"`, `"H3", "pay_out": ["Bo", "Bo"]`)
+      == `period "H3": Bo is in "pay_out" twice`
   })
 }
 

@@ -128,6 +128,14 @@ pub fn Accounts.add_period(edit self, entry: PeriodEntry) fails PeriodRefusal {
     }
   }
 
+  // Nothing is kept back from an author who's paid out. All that they can still carry is a debt.
+  claim if succeeds {
+    every at, author in @book.authors() {
+      row = latest(@periods, at).row
+      if entry.pay_out.has(author.contract.author) { row.held == 0 and row.carried <= 0 }
+    }
+  }
+
   for at, advance in entry.advances {
     invariant every earlier in entry.advances[..at] { earlier.is_allowed(@book, @periods) }
 
@@ -146,6 +154,13 @@ pub fn Accounts.add_period(edit self, entry: PeriodEntry) fails PeriodRefusal {
       and now.takes_only_its_own(latest(@periods, author).on(edition))
   } by {
     recoups_its_own(@book, @periods, entry, period, author, edition)
+  }
+
+  prove every at, author in @book.authors() {
+    row = period.of(at).row
+    if entry.pay_out.has(author.contract.author) { row.held == 0 and row.carried <= 0 }
+  } by {
+    keeps_nothing_back(@book, @periods, entry, period, at)
   }
 
   @periods.push(period)
@@ -207,6 +222,8 @@ fn next_period(
 }
 
 fn check_pay_out(book: Book, pay_out: [Name]) {
+  claim if succeeds { are_distinct_authors(pay_out, book) }
+
   for at, name in pay_out {
     if not book.authors().any(author => author.name() == name) { fail Problem.unknown_payee(name) }
     if pay_out[..at].has(name) { fail Problem.paid_out_twice(name) }

@@ -5,6 +5,7 @@ part of accounts
 spec fn Period.follows(self, earlier: [Period], book: Book, entry: PeriodEntry) -> Bool {
   @name == entry.name
     and entry.least_payment >= 0
+    and are_distinct_authors(entry.pay_out, book)
     and @settlement.is_of(book, entry.sales)
     and @total.is_total_of(@accounts.map(account => account.row))
     and @accounts.size == book.authors().size
@@ -23,16 +24,30 @@ spec fn Account.follows(
 ) -> Bool {
   name = book.authors().get(author)?.contract.author else return false
   @row.earned.units == sales.cents_at(settlement.payments, author)
-    and @row.follows(before, @editions, entry.least_payment)
+    and @row.follows(before, @editions, entry.least_payment_for(name))
     and @editions.size == book.editions.size
     and every edition, standing in @editions {
       standing.follows(
         before.on(edition),
         earned_on(edition, author, settlement.lines),
         advanced_to(name, book.editions[edition].name, entry.advances),
-        entry.reserve,
+        entry.reserve_for(name),
       )
     }
+}
+
+spec fn PeriodEntry.reserve_for(self, author: Name) -> Portion {
+  if @pay_out.has(author) { Fraction.zero() } else { @reserve }
+}
+
+spec fn PeriodEntry.least_payment_for(self, author: Name) -> Money {
+  if @pay_out.has(author) { 0 } else { @least_payment }
+}
+
+spec fn are_distinct_authors(listed: [Name], book: Book) -> Bool {
+  every at, name in listed {
+    not listed[..at].has(name) and any author in book.authors() { author.contract.author == name }
+  }
 }
 
 spec fn earned_on(edition: Int, author: Int, lines: [Line]) -> Int {
@@ -135,14 +150,14 @@ proof fn recoups_its_own(
   claim period.of(author).on(edition).takes_only_its_own(latest(earlier, author).on(edition))
 
   (before, now) = (latest(earlier, author).on(edition), period.of(author).on(edition))
-  added =
-    advanced_to(book.authors()[author].contract.author, book.editions[edition].name, entry.advances)
+  name = book.authors()[author].contract.author
+  added = advanced_to(name, book.editions[edition].name, entry.advances)
   prove period.of(author).follows(latest(earlier, author), book, author, entry, period.settlement)
   prove now.follows(
     before,
     earned_on(edition, author, period.settlement.lines),
     added,
-    entry.reserve,
+    entry.reserve_for(name),
   )
   prove added >= 0 and now.held >= 0
   if is_unsold(edition, earlier) {
@@ -152,4 +167,62 @@ proof fn recoups_its_own(
     prove every advance in entry.advances { advance.edition != book.editions[edition].name }
     prove added == 0
   }
+}
+
+proof fn keeps_nothing_back(
+  book: Book,
+  earlier: [Period],
+  entry: PeriodEntry,
+  period: Period,
+  author: Int,
+) {
+  require 0 <= author < book.authors().size
+  require period.follows(earlier, book, entry)
+  require entry.pay_out.has(book.authors()[author].contract.author)
+  claim period.of(author).row.held == 0 and period.of(author).row.carried <= 0
+
+  prove period.of(author).follows(latest(earlier, author), book, author, entry, period.settlement)
+  prove every standing in period.of(author).editions { standing.held == 0 }
+}
+
+// Paying other authors out doesn't change this one's figures. If two ledgers have given them the
+// same figures so far, so does the next period, whoever else is in its list.
+pub proof fn ignores_others_paid_out(
+  book: Book,
+  author: Int,
+  entry: PeriodEntry,
+  earlier: [Period],
+  period: Period,
+  other_list: List<Name>,
+  other_earlier: [Period],
+  other_period: Period,
+) {
+  require 0 <= author < book.authors().size
+  require entry.pay_out.has(book.authors()[author].contract.author)
+    == other_list.has(book.authors()[author].contract.author)
+  require period.follows(earlier, book, entry)
+  require other_period.follows(other_earlier, book, PeriodEntry { ..entry, pay_out: other_list })
+  require identical(period.settlement, other_period.settlement)
+  require latest(earlier, author).has_figures_of(latest(other_earlier, author))
+  claim period.of(author).has_figures_of(other_period.of(author))
+
+  (one, other) = (period.of(author), other_period.of(author))
+  reserve = entry.reserve_for(book.authors()[author].contract.author)
+  prove one.follows(latest(earlier, author), book, author, entry, period.settlement)
+  prove other.follows(latest(other_earlier, author), book, author, entry, period.settlement)
+  prove every at in 0..book.editions.size { one.editions[at] == other.editions[at] } by {
+    (a, b) = (one.editions[at], other.editions[at])
+    has_one_reserve(a.held.units, b.held.units, a.earned.units, reserve)
+  }
+
+  prove one.editions == other.editions
+}
+
+spec fn Account.has_figures_of(self, other: Account) -> Bool {
+  @row == other.row and @editions == other.editions
+}
+
+proof fn has_one_reserve(held: Int, other: Int, earned: Int, reserve: Portion) {
+  require money.is_reserve(held, earned, reserve), money.is_reserve(other, earned, reserve)
+  claim held == other
 }

@@ -209,6 +209,8 @@ fn next_period(
   var accounts = List<Account>()
   for author in 0..book.authors().size {
     invariant accounts.size == author
+
+    // Each account so far follows from its own author's last one.
     invariant every at, account in accounts {
       account.follows(latest(earlier, at), book, at, entry, settlement)
     }

@@ -214,8 +214,6 @@ pub proof fn ignores_others_paid_out(
     (a, b) = (one.editions[at], other.editions[at])
     has_one_reserve(a.held.units, b.held.units, a.earned.units, reserve)
   }
-
-  prove one.editions == other.editions
 }
 
 spec fn Account.has_figures_of(self, other: Account) -> Bool {

@@ -101,6 +101,11 @@ alone. An amount is a string with at most two decimals.
 | `advances` | Each has an `author`, an `edition` in which they have a contract, and an `amount` above zero. They add up, and were paid outside the ledger. Enter them no later than the first period with a sales row for that edition. |
 | `reserve` | The fraction to hold against returns, by default 0. |
 | `least_payment` | The smallest balance that's paid, by default 0. |
+| `pay_out` | Authors to pay in full, as in `["Bo"]`. Anyone in the book can be named, active or retired. Any other name is refused, and so is one that's listed twice. |
+
+An author in `pay_out` has no reserve and no least payment in that period. Nothing is held, advances
+are earned back as usual, and their whole balance is paid. **If that balance is a debt, it's still
+carried,** since no payment is negative. Their account stays open for later earnings.
 
 `accounts` prints a table for each period, or for `--period` alone, but always checks the whole
 ledger. An author is listed from their first advance or earnings.
@@ -201,6 +206,10 @@ Proved, for every call that returns:
   earnings so far equal all that's been paid and recouped, plus what's now held and carried. No
   payment is negative. Adding a period never alters an earlier one's figures, and one that's refused
   alters none. That adding an edition doesn't is only tested, and so is who is listed in a table.
+- **Paying out.** A list that's accepted names only the book's authors, each once. They have nothing
+  held in that period, and carry nothing but a debt. Given an author's last figures and the period's
+  settled sales, their new figures are the same whoever else is paid out. That two whole ledgers
+  agree in this way is only tested.
 - **Advances.** Each one that's accepted is above zero, is under a contract in its edition, and
   comes no later than that edition's first sales. What's earned back of it comes from that author's
   earnings on that edition alone. No period recoups more on an edition than the edition brings in
@@ -217,8 +226,9 @@ Only tested:
   are read back, to check that they list the right products and that their figures add up. Generated
   books also check the list of cuts, and that later editions don't change a statement.
 - On generated books and periods: that valid periods are accepted and agree with a plain version of
-  the rules, that later periods and editions don't change a period's printed accounts, and that an
-  author's own accounts have their statements' entries and name nobody else.
+  the rules, that later periods and editions don't change a period's printed accounts, that paying
+  an author out changes nobody else's account in any period, and that an author's own accounts have
+  their statements' entries and name nobody else.
 - On generated spellings: that names which look the same are refused.
 - On generated files: that a row with opposite signs is refused with its line, and any fifth column
   with its name.

@@ -168,29 +168,31 @@ royalties/.
 
 ## What's proved, and what's tested
 
-Proved, for every call that returns:
+The proofs are about the library's figures. Reading the files and printing the answers are only
+tested. Proved, for every call that returns:
 
 - **Shares.** The shares of each edition and each chapter total exactly one. Adding an edition never
   alters those of an older one or of its chapters, and an edition that's refused changes nothing.
 - **Entries.** An edition has the rates that were entered. Each chapter keeps just the part of its
   sources that wasn't rewritten, and its rewritten and added pages go to its writers by weight. That
   its sources are the ones named is only tested.
-- **Payments.** They equal the royalty to the cent, for each product and in all, and an author's
-  total is the sum of their own payments. Each product that was sold has one line, which adds up its
-  own sales. Its royalty is those receipts at the rate that its edition holds for it, to the nearest
-  cent, and each payment is less than a cent from that author's share of it. No sale is settled
-  whose copies and receipts have opposite signs.
+- **Payments.** They equal the royalty to the cent, in all and for each product (a whole edition or
+  a single chapter). An author's total is the sum of their own payments. Each product that was sold
+  has one line, which adds up its own sales. Its royalty is those receipts at the product's rate, to
+  the nearest cent, and each payment is less than a cent from that author's share of it. A sale
+  whose copies and receipts have opposite signs is never accepted.
 - **Moving and splitting.** If an entry only moves, splits or merges the previous edition's
   chapters, with or without `by`, and is accepted, everyone has the contribution to the edition that
   they had, even if the contracts change. That it's accepted is only tested, and so is a move in an
   edition that also writes, cuts or restores.
 - **Taking pages.** No chapter gives more pages than it has, in all or of any one author's. A source
-  takes the number of `pages` that it gives, and with `by` none of them is anyone else's. That the
-  sources without `by` take in proportion from what's left, in any order, is only tested.
-- **Every page is credited once.** A trace credits each author, from each origin, with just what
-  the sources took of theirs and rewriting left, and what they wrote. A product's credits add up to
-  its length, its contributions total one, and the pages in an author's ancestry are their
-  contribution's part of that length. Which chapters they passed through is only tested.
+  with `pages` takes exactly that many, and with `by` they're all that author's. That the sources
+  without `by` take in proportion from what's left, in any order, is only tested.
+- **Every page is credited once.** An author's contribution to an edition counts just what they
+  wrote for it, and their earlier pages that it took and didn't rewrite. The contributions to an
+  edition or a chapter total one, and the pages in an author's ancestry add up to their
+  contribution. Where the ancestry says that those pages were written, and which chapters they
+  passed through, is only tested.
 - **Contracts.** A contract carries on until it's replaced, and time in retirement counts from the
   edition in which the author retired. Nobody's share of an edition is below their floor. A retired
   author's is their floor or their contribution at that edition's step, whichever is more. The
@@ -199,21 +201,23 @@ Proved, for every call that returns:
 - **New authors.** After the first edition, each new author is in that edition's `joining` or is one
   of its writers. Everyone in `joining` is new.
 - **Single chapters.** A retired author gets just their stepped-down contribution. An active one
-  gets their own contribution, and a part of what was given up that goes by their contribution to
-  the edition, or an equal part if no active author has any.
+  gets their own contribution, and a part of what was given up. That part goes by their contribution
+  to the edition, or is equal if no active author has any. That a chapter's contributions are
+  counted from its own pages is only tested.
 - **Accounts.** Each period's sales are settled as under Payments, every row follows the table of
   columns above, and the Total adds up all the authors' rows. After every period, an author's
   earnings so far equal all that's been paid and recouped, plus what's now held and carried. No
-  payment is negative. Adding a period never alters an earlier one's figures, and one that's refused
-  alters none. That adding an edition doesn't is only tested, and so is who is listed in a table.
+  payment is negative. Adding a period never alters an earlier one's figures, and a period that's
+  refused changes no figures. That a new edition leaves earlier periods alone is only tested, and so
+  is who is listed in a table.
 - **Paying out.** A list that's accepted names only the book's authors, each once. They have nothing
-  held in that period, and carry nothing but a debt. Given an author's last figures and the period's
-  settled sales, their new figures are the same whoever else is paid out. That two whole ledgers
-  agree in this way is only tested.
+  held in that period, and carry nothing but a debt. Once a period's sales are divided, paying one
+  author out changes nobody else's figures in that period. That it changes nobody else's anywhere in
+  the ledger is only tested.
 - **Advances.** Each one that's accepted is above zero, is under a contract in its edition, and
   comes no later than that edition's first sales. What's earned back of it comes from that author's
-  earnings on that edition alone. No period recoups more on an edition than the edition brings in
-  for them then, counting what's released and held.
+  earnings on that edition alone. A period never takes more for it than they earned on that edition
+  then, plus what's released and less what's held on it.
 
 No proof says that a valid book, sale or period is accepted, or that a call never panics.
 
@@ -229,7 +233,8 @@ Only tested:
   the rules, that later periods and editions don't change a period's printed accounts, that paying
   an author out changes nobody else's account in any period, and that an author's own accounts have
   their statements' entries and name nobody else.
-- On generated spellings: that names which look the same are refused.
+- On generated spellings: that names which look the same are refused. That misses some, such as
+  "J. R. Lee" beside "J.R. Lee" (see REVIEWS.md).
 - On generated files: that a row with opposite signs is refused with its line, and any fifth column
   with its name.
 - By examples: reading the files, the other refusals and the exit codes. Who gets a spare cent is

@@ -69,3 +69,52 @@ example book and ledger unless a line says otherwise.
 - Two slips in a copy of src/products.stet, and `stet prove` passed with each. One pays a chapter by
   the pages of the chapter before it, if they're equally long. The other has every ancestry name the
   book's first chapter as its origin. The committed code has neither.
+
+## 2027-01-08, at 950ee04 (second review)
+
+No new bug. The one above is still there, as the code hasn't changed.
+
+### For the owner to decide
+
+These carry on from the list above. Each was tried on the example book and ledger, and exits with 0.
+
+9. **A forgotten source moves money, and only `shares` says so.** Leave "Bottom-Up" out of edition
+   4's "Algorithms", and Bo's statement pays 252.69 and not 600.93. Neither `statements` nor
+   `accounts` mentions the 36 pages that were cut.
+10. **A reprint steps a retired author down.** Enter a paperback of edition 4 as an edition, with the
+    same chapters, and Bo goes from 8.125% to 4.0625%.
+11. **`chapter_royalty` doesn't carry on,** though contracts do. If that paperback gives only
+    `royalty`, 424.15 of "Tools" earns 63.62 and not 106.04.
+12. **A new contract drops the floor too,** as it does the step-down in item 1. Give edition 4
+    `{"author": "Cy", "step_down": ["60%"]}`, meaning to raise his 50%, and he falls from 5% to 2.25%.
+13. **A period that's added just to pay one author out releases everyone's reserve.** Put
+    `{"name": "X", "reserve": "20%", "pay_out": ["Bo"]}` after H1. Ann is paid her 606.27 and Cy his
+    78.97 before H2's returns come in, and then all four authors are in debt. The ticket's case 4
+    asks for such a release, but the ticket's aim was to keep the others' reserve.
+14. **A ledger that's reached through a link takes its sales from the link's folder.** With
+    current.json linked to 2026/ledger.json, and other sales files of the same names beside the link,
+    H3 earned 1.50 and not 5,998.50.
+15. **Someone who has written nothing can get a large share.** Let edition 4 rewrite nothing, retire
+    Ann, Cy and Di, and have Ed join. Ed has no pages, and gets 20.2083%.
+16. **Selling by the chapter gets around a floor.** Sell all four chapters of edition 4 at 10.00 a
+    page, and Cy gets 7.50 of 400.00. His floor of 5% would be 20.00.
+17. **A fraction without its % sign is refused only above 1.** `"royalty": "1"` pays out all of
+    edition 4's 47,388.15.
+18. **A ledger's amount may have an exponent, and receipts may not,** though NOTES.md says that
+    they're read alike. An advance of "1.23457E+06", as a spreadsheet rounds it, is 1,234,570.00. It
+    isn't counted as a bug, since the amount is just what was written.
+
+### What was tried
+
+- 44 names that resemble syntax, such as "null", "--help", "#include", "Total" and "=1+1", or are in
+  other scripts. Each was the title, edition, chapter, author and period at once, in all three
+  commands. All were paid correctly, or refused for a control character.
+- Every value in the book and the ledger, replaced in turn by 33 others of every JSON type. None of
+  the 5,511 runs panicked, or printed accounts along with a refusal.
+- Amounts and rows as spreadsheets write them, UTF-16, each file joined to itself, the output piped
+  back in as sales, and a sales file that's replaced during 500 runs.
+- Repeated, empty and misplaced options. A repeated `--author` takes the last. Ledgers in linked
+  folders with "../" paths, and in a folder whose name isn't UTF-8.
+- The library from another project, with entries built in code, a book with no editions, and `Ledger`.
+- Other large shapes: 60 editions, 300 authors, 1,000 periods, and words for pages, with merges and
+  `by`. The slowest run took 20 s, to print 850 MB of one author's accounts.

@@ -223,6 +223,47 @@ test "a contract under a name that looks like another author's is refused" with 
   })
 }
 
+// Lee has a floor in both editions, and is named `first` in one and `second` in the other.
+fn statements_for_lee(first: Str, second: Str) -> CommandResult {
+  write_file(
+    "book.json",
+    """
+      \{"title": "T", "editions": [
+        \{"name": "1", "royalty": "10%",
+         "contracts": [\{"author": "Bo"}, \{"author": "{first}", "floor": "20%"}],
+         "chapters": [\{"title": "A", "added": 90, "writers": \{"Bo": 8, "{first}": 1}}]},
+        \{"name": "2", "royalty": "10%",
+         "contracts": [\{"author": "{second}", "floor": "25%"}],
+         "chapters": [\{"title": "A", "from": [\{"chapter": "A"}],
+                       "added": 10, "writers": \{"{second}": 1}}]}]}
+      """,
+  )
+  statements_for("edition,chapter,copies,receipts\n2,,100,10000.00\n")
+}
+
+test "one author can't draw two floors under two spellings" with scenarios {
+  with_tool(() => {
+    pairs: List<(Text, Text)> = [
+      ("J. R. Lee", "J.R. Lee"),
+      ("O'Neil", "O\u{b4}Neil"),
+      ("O'Neil", "O`Neil"),
+      ("O'Neil", "O\u{2032}Neil"),
+      ("Ann-Lee", "Ann - Lee"),
+      ("Ann-Lee", "Ann\u{2212}Lee"),
+      ("Jo Ann", "Joann"),
+    ]
+    for (first, second) in pairs {
+      expect statements_for_lee(first, second) == refusal(
+        `book.json: edition "2": `
+          + "a contract's name looks like that of {first}, but is typed differently"
+      )
+    }
+
+    expect statements_for_lee("J. R. Lee", "J. R. Lee").stdout
+      .contains("Bo          750.00\nJ. R. Lee   250.00\n")
+  })
+}
+
 // Gives the example's fourth edition a contract that was meant for Cy, and these other fields.
 fn statements_with_typo(fields: Str) -> CommandResult {
   typo = `"contracts": [{"author": "Cyy", "step_down": ["50%"], "floor": "8%"}], `

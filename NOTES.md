@@ -50,9 +50,8 @@
 - A step-down can't rise from one step to the next.
 - Names are looked up exactly. They can't be blank or invisible, begin or end with any kind of
   space, or hold a control character.
-- Two authors, two editions or two chapters of an edition can't have names that differ only in
-  spacing, in invisible characters, or in how an accent, a ligature, an apostrophe or a dash is
-  typed. Nor can two authors' names differ only in capitals.
+- In telling names apart, a combining acute accent that follows a space or begins the name counts as
+  "´", and so as an apostrophe. One on a letter doesn't, so "René" and "Rene´" can be two authors.
 - A chapter has to have pages, and a title that no other in its edition has. It has writers if, and
   only if, some of it is rewritten or added, and none of them may be retired.
 - A product's sales in one file are added up first. Its royalty is then rounded to the nearest cent,

@@ -50,6 +50,12 @@ would do as well if the whole book counts in them. Fields in bold are required.
 | | `edition` | An older edition, to bring back pages that were cut. |
 | | `by` | An author, active or retired. The source takes that many `pages` of theirs, and nobody else's. |
 
+Two authors, two editions, two chapters of an edition or two periods can't have names that look
+alike. That comparison ignores spaces, invisible characters, and how an accent, a ligature, an
+apostrophe or a dash is typed. The acute accent (´), the backtick and the prime (′) count as
+apostrophes, and the minus sign (−) as a dash. For authors, it ignores capitals too. **Other typos
+aren't caught, and nor are letters from another alphabet,** such as a Cyrillic А for an A.
+
 Sources without `by` take everyone's pages in proportion, from what's left after earlier editions'
 sources and all of this edition's that have `by`. Their order makes no difference. If Ann's 30 pages
 and Bo's 10 were merged into "Both", this splits them as they were:
@@ -233,8 +239,7 @@ Only tested:
   the rules, that later periods and editions don't change a period's printed accounts, that paying
   an author out changes nobody else's account in any period, and that an author's own accounts have
   their statements' entries and name nobody else.
-- On generated spellings: that names which look the same are refused. That misses some, such as
-  "J. R. Lee" beside "J.R. Lee" (see REVIEWS.md).
+- On generated spellings: that names which look the same are refused.
 - On generated files: that a row with opposite signs is refused with its line, and any fifth column
   with its name.
 - By examples: reading the files, the other refusals and the exit codes. Who gets a spare cent is

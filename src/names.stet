@@ -17,13 +17,16 @@ pub fn appearance(name: Name) -> Text {
   var seen = ""
   for char in unicode.nfkd(name).chars {
     match char {
-      '\u{2bc}' | '\u{2018}' | '\u{2019}' => seen.add("'")
-      '\u{2010}'..='\u{2015}' => seen.add("-")
+      '`' | '\u{2bc}' | '\u{2018}' | '\u{2019}' | '\u{2032}' => seen.add("'")
+      '\u{2010}'..='\u{2015}' | '\u{2212}' => seen.add("-")
       else => if not unicode.is_default_ignorable(char) { seen.push_char(char) }
     }
   }
 
-  unicode.words(seen).join(" ")
+  // NFKD has turned each "´" into a space and a combining accent, so it now begins a word.
+  unicode.words(seen)
+    .map(word => word.strip_prefix("\u{301}").map(rest => "'{rest}") else "{word}")
+    .join("")
 }
 
 // Capitals can tell two titles apart, but not two people.

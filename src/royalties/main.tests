@@ -264,12 +264,17 @@ test "one author can't draw two floors under two spellings" with scenarios {
   })
 }
 
-// Gives the example's fourth edition a contract that was meant for Cy, and these other fields.
-fn statements_with_typo(fields: Str) -> CommandResult {
-  typo = `"contracts": [{"author": "Cyy", "step_down": ["50%"], "floor": "8%"}], `
+// Gives the example's fourth edition this contract, and these other fields.
+fn statements_with(contract: Str, fields: Str = "") -> CommandResult {
+  added = `"contracts": [` + contract + "], " + fields
   retiring = `"retiring": ["Cy"]`
-  write_file("book.json", example_book.replace(retiring, typo + fields + retiring))
+  write_file("book.json", example_book.replace(retiring, added + retiring))
   run_command("statements book.json sales.csv")
+}
+
+// The contract was meant for Cy.
+fn statements_with_typo(fields: Str) -> CommandResult {
+  statements_with(`{"author": "Cyy", "step_down": ["50%"], "floor": "8%"}`, fields)
 }
 
 test "a contract under a new name is refused, unless they write or are joining" with scenarios {
@@ -282,6 +287,46 @@ test "a contract under a new name is refused, unless they write or are joining" 
       .contains("statement for Cyy\nPayment: 568.66\n")
     expect statements_with_typo(`"joining": ["Cyy", "Cy"], `)
       == refusal(`book.json: edition "4": Cy is joining, but isn't getting a first contract`)
+  })
+}
+
+test "a new contract that leaves out a term of the old one is refused" with scenarios {
+  with_tool(() => {
+    floor = `"floor" (write "0" to end it)`
+    step_down = `"step_down" (write [] to end it)`
+    start = `book.json: edition "4": the new contract for`
+    expect statements_with(`{"author": "Cy", "step_down": ["60%"]}`)
+      == refusal("{start} Cy leaves out the old one's {floor}")
+    expect statements_with(`{"author": "Bo", "floor": "1%"}`)
+      == refusal("{start} Bo leaves out the old one's {step_down}")
+    expect statements_with(`{"author": "Cy"}`)
+      == refusal("{start} Cy leaves out the old one's {floor} and {step_down}")
+  })
+}
+
+fn payments(outcome: CommandResult) -> Text {
+  outcome.stdout.lines().filter_map(line => line.strip_prefix("Payment: ")).join(" ")
+}
+
+test "a new contract can repeat a term, end it, or leave out one that the old one lacks"
+    with scenarios {
+  with_tool(() => {
+    expect payments(statements_with(`{"author": "Cy", "step_down": ["60%"], "floor": "5%"}`))
+      == "3,030.37 600.93 396.99 3,329.92"
+    expect payments(statements_with(`{"author": "Cy", "step_down": ["60%"], "floor": "0"}`))
+      == "3,123.53 600.93 201.51 3,432.24"
+    expect payments(statements_with(`{"author": "Bo", "floor": "1%", "step_down": []}`))
+      == "2,756.14 1,178.48 394.87 3,028.72"
+    expect payments(statements_with(`{"author": "Ann", "floor": "1%"}`))
+      == "3,031.38 600.93 394.87 3,331.03"
+  })
+}
+
+test "a contract's term can't be null" with scenarios {
+  with_tool(() => {
+    term = each("floor", "step_down")
+    expect statements_with(`{"author": "Ann", "` + term + `": null}`)
+      == refusal("book.json: \"editions[3].contracts[0].{term}\": is null")
   })
 }
 

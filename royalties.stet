@@ -49,6 +49,7 @@ pub type Periods = ledger.Periods
 pub type Book = books.Book
 pub type Edition = books.Edition
 pub type Author = contracts.Author
+pub type Terms = contracts.Terms
 pub type Shares = shares.Shares
 pub type Chapter = lineage.Chapter
 pub type Source = lineage.Source

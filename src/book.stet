@@ -152,6 +152,11 @@ pub fn Book.add_edition(edit self, entry: EditionEntry) fails Refusal {
       and contracts.have_retirements(after, before, entry.retiring, entry.returning)
   }
 
+  // Nobody's floor or step-down ends unless a contract says so.
+  claim if succeeds {
+    contracts.change_as_signed(@authors(), (old self).authors(), entry.contracts)
+  }
+
   // After the first edition, a contract alone never makes an author.
   claim if succeeds {
     entry.admits(@authors()[(old self).authors().size..], (old @editions).is_empty())

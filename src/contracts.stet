@@ -1,15 +1,26 @@
 // Who the authors are, and how their contracts turn contributions into shares. In this module, a
 // list of contributions has one for each author, in the authors' order, and they total one.
+import json { Json }
 import ./fraction { Fraction, Portion }
 import ./names { Name }
 import ./problems { Problem }
 import ./rational { Rational }
 import ./shares { Shares }
 
+// A contract as it's entered. It can leave out only a term that the author doesn't have.
 pub data Contract {
   author: Name,
-  floor: Portion = Fraction.zero(),  // the least share of each edition
-  step_down: StepDown = [],
+  floor: Portion? = none,  // the least share of each edition
+  step_down: StepDown? = none,
+}
+
+pub Contract is Json { null_is_none = false }
+
+// A contract that's in force.
+pub data Terms { author: Name, floor: Portion, step_down: StepDown }
+
+pub fn Contract.terms(self) -> Terms {
+  Terms { author: @author, floor: @floor else Fraction.zero(), step_down: @step_down else [] }
 }
 
 // The part of their contribution that a retired author keeps in the first edition without them, in
@@ -20,7 +31,7 @@ pub type StepDown = List<Portion>
 
 // An author as of one edition.
 pub data Author {
-  contract: Contract,
+  contract: Terms,
   editions_retired: Size = 0,  // 1 in the first edition without them
 }
 
@@ -45,11 +56,24 @@ pub spec fn have_own_names(authors: [Author]) -> Bool {
 // Says that every new contract is in force, and that everyone else's carries on.
 pub spec fn have_contracts(authors: [Author], previous: [Author], signed: [Contract]) -> Bool {
   are_in_force = every contract in signed {
-    any author in authors { author.contract == contract }
+    any author in authors { author.contract == contract.terms() }
   }
 
   are_in_force and every at, author in authors {
-    signed.has(author.contract) or (at < previous.size and author.contract == previous[at].contract)
+    (at < previous.size and author.contract == previous[at].contract)
+      or any contract in signed { author.contract == contract.terms() }
+  }
+}
+
+// Says that nobody's floor or step-down changes, unless a contract of theirs gives its new value.
+pub spec fn change_as_signed(authors: [Author], previous: [Author], signed: [Contract]) -> Bool {
+  previous.size <= authors.size and every at, author in previous {
+    (was, now) = (author.contract, authors[at].contract)
+    now == was or any contract in signed {
+      contract.author == was.author
+        and now.floor.value() == (contract.floor else was.floor).value()
+        and now.step_down == (contract.step_down else was.step_down)
+    }
   }
 }
 
@@ -86,6 +110,7 @@ pub fn next_authors(
     keep_places(previous, result) and have_contracts(result, previous, contracts)
   }
 
+  claim if succeeds { change_as_signed(result, previous, contracts) }
   claim if succeeds and have_own_names(previous) {
     have_own_names(result) and have_retirements(result, previous, retiring, returning)
   }
@@ -102,8 +127,8 @@ pub fn next_authors(
     if signed.has(contract.author) { fail Problem.two_contracts(contract.author) }
     signed.add(contract.author)
     match authors.find_where(author => author.name() == contract.author) {
-      some(at) => authors[at].contract = contract
-      none => authors.push(Author { contract })
+      some(at) => authors[at].contract = contract.terms()
+      none => authors.push(Author { contract: contract.terms() })
     }
   }
 

@@ -4,10 +4,10 @@ fn contract(author: Name, floor: Int = 0) -> Contract {
   Contract { author, floor: ratio(floor, 100), step_down: [ratio(1, 2), ratio(1, 4)] }
 }
 
-fn active(floor: Int = 0) -> Author { Author { contract: contract("Ann", floor) } }
+fn active(floor: Int = 0) -> Author { Author { contract: contract("Ann", floor).terms() } }
 
 fn retired(floor: Int = 0) -> Author {
-  Author { contract: contract("Bo", floor), editions_retired: 1 }
+  Author { contract: contract("Bo", floor).terms(), editions_retired: 1 }
 }
 
 fn listed(found: Shares) -> List<Fraction> { List.filled_by(found.parts.size, at => found.get(at)) }
@@ -29,7 +29,7 @@ test "a step-down advances with each edition, and its last step stays" {
 }
 
 test "with no steps, a retired author keeps it all" {
-  expect Author { contract: Contract { author: "Bo" }, editions_retired: 3 }.keeps()
+  expect Author { contract: Contract { author: "Bo" }.terms(), editions_retired: 3 }.keeps()
     == Fraction.one()
 }
 

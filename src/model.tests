@@ -63,8 +63,8 @@ pub fn Model.new() -> Model { Model {} }
 pub fn Model.add_edition(edit self, entry: EditionEntry) {
   for contract in entry.contracts {
     @people[contract.author] = Person {
-      floor: exact(contract.floor),
-      steps: contract.step_down.map(step => exact(step)),
+      floor: contract.floor.map(floor => exact(floor)) else int(0),
+      steps: (contract.step_down else []).map(step => exact(step)),
       retired_in: @people.get(contract.author)?.retired_in,
     }
   }

@@ -29,6 +29,7 @@
 12. Adding a period or an edition never alters an earlier period's accounts.
 13. Paying one author out changes no other author's figures, in any period.
 14. A ledger without `pay_out` gives just the accounts that it gave before there was such a field.
+15. Nobody's floor or step-down ends unless a contract says so.
 
 ## Other rules
 
@@ -45,8 +46,8 @@
 - An ancestry lists only the chapters that those pages passed through.
 - A source without `pages` asks for the whole chapter, so it's refused if any of that is taken by
   another. To take or bring back what's left, give its number of pages.
-- A new contract replaces the whole of the old one, and doesn't start a step-down again. An author
-  who returns and retires again does start again.
+- A new contract doesn't start a step-down again. An author who returns and retires again does start
+  again.
 - A step-down can't rise from one step to the next.
 - Names are looked up exactly. They can't be blank or invisible, begin or end with any kind of
   space, or hold a control character.

@@ -50,6 +50,10 @@ would do as well if the whole book counts in them. Fields in bold are required.
 | | `edition` | An older edition, to bring back pages that were cut. |
 | | `by` | An author, active or retired. The source takes that many `pages` of theirs, and nobody else's. |
 
+A new contract replaces the whole of the old one. It's refused if it leaves out `floor` when the old
+one has a floor above zero, or `step_down` when the old one has steps. To end a term, write
+`"floor": "0"` or `"step_down": []`. The same goes for a `Contract` that's given to the library.
+
 Two authors, two editions, two chapters of an edition or two periods can't have names that look
 alike. That comparison ignores spaces, invisible characters, and how an accent, a ligature, an
 apostrophe or a dash is typed. The acute accent (´), the backtick and the prime (′) count as
@@ -200,10 +204,11 @@ tested. Proved, for every call that returns:
   contribution. Where the ancestry says that those pages were written, and which chapters they
   passed through, is only tested.
 - **Contracts.** A contract carries on until it's replaced, and time in retirement counts from the
-  edition in which the author retired. Nobody's share of an edition is below their floor. A retired
-  author's is their floor or their contribution at that edition's step, whichever is more. The
-  active authors divide the rest by contribution, or equally if none has any, except that whoever
-  would fall below their floor gets exactly that.
+  edition in which the author retired. Nobody's floor or step-down ends or changes, unless a new
+  contract of theirs gives its new value. Nobody's share of an edition is below their floor. A
+  retired author's is their floor or their contribution at that edition's step, whichever is more.
+  The active authors divide the rest by contribution, or equally if none has any, except that
+  whoever would fall below their floor gets exactly that.
 - **New authors.** After the first edition, each new author is in that edition's `joining` or is one
   of its writers. Everyone in `joining` is new.
 - **Single chapters.** A retired author gets just their stepped-down contribution. An active one

@@ -72,6 +72,7 @@ pub type Credit = lineage.Credit
 pub type Settlement = sales.Settlement
 pub type Line = sales.Line
 pub type Problem = problems.Problem
+pub type Term = problems.Term
 pub type Refusal = problems.Refusal
 pub type PeriodRefusal = problems.PeriodRefusal
 pub type LedgerError = ledger.LedgerError

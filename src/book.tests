@@ -1,8 +1,9 @@
 import random { Rng }
 import ./accounts { Accounts, PeriodEntry }
-import ./contracts { Contract }
+import ./contracts { Contract, StepDown }
 import ./entries { Weight }
 import ./helpers { fractions, ratio }
+import ./problems { Term }
 
 fn by(name: Name) -> Map<Name, Weight> { Map.of_pairs([(name, 1)]) }
 
@@ -131,7 +132,7 @@ test "a later edition's new author has to write or be joining, and only a new on
   }
 
   if signs {
-    entry.contracts.push(Contract { author: name, floor: ratio(1, 10) })
+    entry.contracts.push(Contract { author: name, floor: ratio(1, 10), step_down: [] })
   }
 
   if writes {
@@ -154,6 +155,31 @@ test "a later edition's new author has to write or be joining, and only a new on
   }
 
   expect is_valid
+}
+
+test "a new contract is accepted unless it leaves out a term that its author has" {
+  floors: List<Portion?> = [none, ratio(0, 1), ratio(1, 10)]
+  step_downs: List<StepDown?> = [none, [], [ratio(0, 1)], [ratio(1, 1)]]
+  first = Contract { author: "Ann", floor: each(floors), step_down: each(step_downs) }
+  second = Contract { author: "Ann", floor: each(floors), step_down: each(step_downs) }
+
+  var book = first_edition()
+  book.add_edition(EditionEntry { ..edition("2", [moved("A", "Basics")]), contracts: [first] })
+  book.add_edition(edition("3", [moved("A", "A")]))
+  entry = EditionEntry { ..edition("4", [moved("A", "A")]), contracts: [second] }
+
+  var missing = List<Term>()
+  if floors[2..].has(first.floor) and second.floor is none { missing.push(:floor) }
+  if step_downs[2..].has(first.step_down) and second.step_down is none { missing.push(:step_down) }
+  if missing.is_empty() {
+    expect book.add_edition(entry) succeeds
+  } else {
+    expect book.add_edition(entry) fails Refusal {
+      edition: "4",
+      problem: :left_out("Ann", missing),
+      ..,
+    }
+  }
 }
 
 const gaps: List<Text> = ["", " ", "  ", "\u{a0}", "\u{1680}", "\u{2009}", " \u{2060} "]

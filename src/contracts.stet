@@ -3,7 +3,7 @@
 import json { Json }
 import ./fraction { Fraction, Portion }
 import ./names { Name }
-import ./problems { Problem }
+import ./problems { Problem, Term }
 import ./rational { Rational }
 import ./shares { Shares }
 
@@ -121,13 +121,18 @@ pub fn next_authors(
   }
 
   var signed = Set<Text>()
-  for contract in contracts {
+  for done, contract in contracts {
     invariant if have_own_names(previous) { have_own_names(authors) }
+    invariant every earlier in contracts[..done] { signed.has(earlier.author) }
+    invariant have_contracts(authors, previous, contracts[..done])
 
     if signed.has(contract.author) { fail Problem.two_contracts(contract.author) }
     signed.add(contract.author)
     match authors.find_where(author => author.name() == contract.author) {
-      some(at) => authors[at].contract = contract.terms()
+      some(at) => {
+        refuse_left_out(contract, authors[at].contract)
+        authors[at].contract = contract.terms()
+      }
       none => authors.push(Author { contract: contract.terms() })
     }
   }
@@ -158,6 +163,14 @@ pub fn next_authors(
 
   if authors.all(author => author.is_retired()) { fail Problem.nobody_active }
   authors
+}
+
+// A new contract replaces the whole of the old one, so a term that was forgotten would end.
+fn refuse_left_out(contract: Contract, replaced: Terms) {
+  var missing = List<Term>()
+  if contract.floor is none and not replaced.floor.is_zero() { missing.push(:floor) }
+  if contract.step_down is none and not replaced.step_down.is_empty() { missing.push(:step_down) }
+  if not missing.is_empty() { fail Problem.left_out(contract.author, missing) }
 }
 
 // A changed contract with its name typed another way would otherwise make a second author, who

@@ -3,7 +3,7 @@
 import random { Rng }
 import ./accounts { Advance, PeriodEntry }
 import ./book { Book }
-import ./contracts { Contract }
+import ./contracts { Contract, StepDown, Terms }
 import ./entries { ChapterEntry, EditionEntry, SourceEntry }
 import ./fraction { Portion }
 import ./helpers { fractions, ratio }
@@ -102,11 +102,7 @@ fn change_authors(edit rng: Rng, book: Book, edit entry: EditionEntry) -> List<N
     if known is none and at > 0 and rng.below(3) == 0 { continue }
     if known is none { entry.joining.push(name) }
     if known is none or rng.below(5) == 0 {
-      entry.contracts.push(Contract {
-        author: name,
-        floor: pick(edit rng, fractions("0 0 0 5% 1/6 1/3")),
-        step_down: fractions(pick(edit rng, step_downs)).filter_map(step => Portion.of(step)),
-      })
+      entry.contracts.push(new_contract(edit rng, name, known?.contract))
     }
 
     was_retired = known?.is_retired() else false
@@ -119,6 +115,21 @@ fn change_authors(edit rng: Rng, book: Book, edit entry: EditionEntry) -> List<N
   }
 
   active
+}
+
+// It may leave out a term that the author doesn't have.
+fn new_contract(edit rng: Rng, author: Name, replaced: Terms?) -> Contract {
+  var contract = Contract {
+    author,
+    floor: pick(edit rng, fractions("0 0 0 5% 1/6 1/3")),
+    step_down: StepDown(fractions(pick(edit rng, step_downs)).filter_map(step => Portion.of(step))),
+  }
+
+  if rng.below(2) == 0 { return contract }
+  both = [contract.terms(), replaced else contract.terms()]
+  if both.all(terms => terms.floor.is_zero()) { contract.floor = none }
+  if both.all(terms => terms.step_down.is_empty()) { contract.step_down = none }
+  contract
 }
 
 // Adds up to `count` revisions, and at least one.

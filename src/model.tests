@@ -62,11 +62,9 @@ pub fn Model.new() -> Model { Model {} }
 
 pub fn Model.add_edition(edit self, entry: EditionEntry) {
   for contract in entry.contracts {
-    @people[contract.author] = Person {
-      floor: contract.floor.map(floor => exact(floor)) else int(0),
-      steps: (contract.step_down else []).map(step => exact(step)),
-      retired_in: @people.get(contract.author)?.retired_in,
-    }
+    edit person = @people.get_or_insert(contract.author, Person { floor: int(0), steps: [] })
+    if contract.floor is some(floor) { person.floor = exact(floor) }
+    if contract.step_down is some(steps) { person.steps = steps.map(step => exact(step)) }
   }
 
   for name in entry.retiring { @people[name].retired_in = @editions.size }

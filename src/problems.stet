@@ -5,6 +5,7 @@ import ./names { Name }
 pub type Problem =
   | no_contract(Name)
   | two_contracts(Name)
+  | left_out(author: Name, terms: List<Term>)
   | looks_like(Name)
   | not_joining(Name)
   | not_new(Name)
@@ -40,11 +41,19 @@ pub type Problem =
   | paid_out_twice(Name)
   | total_too_large
 
+// A term of a contract, and the value that ends it.
+pub table Term | ending: Str {
+  floor        | `"0"`
+  step_down    | "[]"
+}
+
 pub Problem is Shown {
   fn text(self) -> Text {
     match self {
       :no_contract(author) => "{author} has no contract"
       :two_contracts(author) => "{author} has two contracts"
+      :left_out(author, terms) => "the new contract for {author} leaves out the old one's "
+        + terms.map(term => "\"{term.name}\" (write {term.ending} to end it)").join(" and ")
       :looks_like(author) =>
         "a contract's name looks like that of {author}, but is typed differently"
       :not_joining(author) => "a contract has the new name {author}, "

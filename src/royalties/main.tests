@@ -510,6 +510,17 @@ test "a mistake anywhere in the ledger is refused with its period" with scenario
   })
 }
 
+test "one sales file can't be paid twice, but a copy of it can" with scenarios {
+  with_ledger(() => {
+    expect refusal_after_edit("autumn.csv", "./sales.csv")
+      == `period "H3": period "H1" has the same sales file`
+
+    write_file("books/ledger.json", example_ledger)
+    write_file("books/autumn.csv", example_sales)
+    expect figures("Total")[2] == "-356.31 7,358.21 242.42 0.00 1,269.08 5,975.24 0.00 0.00"
+  })
+}
+
 test "a mistake in any period's sales is refused with that period" with scenarios {
   with_ledger(() => {
     write_file("books/autumn.csv", concat([example_autumn, "9,,1,1.00\n"]))

@@ -41,6 +41,40 @@ sed "s|sales.csv|../above.csv|; s|autumn.csv|$example/autumn.csv|" "$example/led
 expect_exit 0 "$PROGRAM" accounts "$example/book.json" books/ledger.json --period H3
 expect_text out '1,269.08  4,615.53'
 
+# Prints paths that all lead from books/ to its file $1.
+paths_to() {
+  echo "$1 ./$1 .//$1 ../books/$1 inner/../$1 $scratch/books/$1"
+  echo "../linked/$1 ../deep/../$1 soft-$1 chain-$1 ../hard-$1"
+}
+
+mkdir books/inner
+ln -s books linked
+ln -s books/inner deep
+for file in a.csv b.csv; do
+  cp -p "$example/sales.csv" "books/$file"
+  ln -s "$file" "books/soft-$file"
+  ln -s "$scratch/books/soft-$file" "books/chain-$file"
+  ln "books/$file" "hard-$file"
+done
+
+# Prints H1's accounts, with its sales at $1 and H3's at $2.
+accounts_with() {
+  sed "s|sales.csv|$1|; s|autumn.csv|$2|" "$example/ledger.json" > books/ledger.json
+  "$PROGRAM" accounts "$example/book.json" books/ledger.json --period H1
+}
+
+# Two periods' paths are refused if they lead to one file, and accepted if they lead to equal ones.
+for first in $(paths_to a.csv); do
+  for second in $(paths_to a.csv); do
+    expect_exit 1 accounts_with "$first" "$second"
+    expect_text err 'period "H3": period "H1" has the same sales file'
+    [ ! -s out ]
+  done
+  for second in $(paths_to b.csv); do
+    expect_exit 0 accounts_with "$first" "$second"
+  done
+done
+
 expect_exit 1 "$PROGRAM" shares "$example/book.json" --edition 5
 expect_text err 'no edition "5"'
 

@@ -30,6 +30,7 @@
 13. Paying one author out changes no other author's figures, in any period.
 14. A ledger without `pay_out` gives just the accounts that it gave before there was such a field.
 15. Nobody's floor or step-down ends unless a contract says so.
+16. No sales file is paid twice in one ledger.
 
 ## Other rules
 
@@ -69,8 +70,7 @@
   an adjustment to the floor if it's a gain, and a redistribution limited by their floor if it's a
   loss.
 - A ledger's amounts are read as receipts are, so "1.500" is 1.50. One without quotes is refused.
-- A `sales` path may be absolute, or lead out of the ledger's folder. Two spellings of one path
-  count as two files.
+- A `sales` path may be absolute, or lead out of the ledger's folder.
 - Any sales row ends its edition's advances after that period, even one for a chapter or for 0.00.
   A retired author still has a contract, so they can be given an advance.
 - `pay_out` takes anyone in the book, even in a period before they joined. An ill-formed name in it,

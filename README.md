@@ -107,7 +107,7 @@ alone. An amount is a string with at most two decimals.
 
 | Field | Meaning |
 |-|-|
-| `sales` | A sales file, found from the ledger's folder. No two periods can give the same path. |
+| `sales` | A sales file, found from the ledger's folder. No two periods' paths can lead to one file, however they're spelled, or through a link. A separate copy is accepted. |
 | `advances` | Each has an `author`, an `edition` in which they have a contract, and an `amount` above zero. They add up, and were paid outside the ledger. Enter them no later than the first period with a sales row for that edition. |
 | `reserve` | The fraction to hold against returns, by default 0. |
 | `least_payment` | The smallest balance that's paid, by default 0. |

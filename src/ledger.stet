@@ -1,4 +1,5 @@
-// Reads a ledger file. Its periods name their sales files, which it's for the caller to read.
+// Reads a ledger file. Its periods name their sales files, which it's for the caller to read. A
+// path that's repeated is refused, but only the caller can tell if two others lead to one file.
 import json { Json }
 import ./accounts { Advance, PeriodEntry }
 import ./fraction { Fraction, Portion }

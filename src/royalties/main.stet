@@ -1,7 +1,7 @@
 // The command that drives the library. It's the only module that reads or prints.
 import cli
 import io
-import royalties { Accounts, Book, Ledger, Name, Product, Sale }
+import royalties { Accounts, Book, Ledger, Name, Problem, Product, Sale }
 import settings
 import system
 
@@ -91,7 +91,18 @@ fn in_period(ledger: cli.File, period: Name, failure: Failure) -> Failure {
   Failure { ..failure, message: "{ledger}: period \"{period}\": {failure.message}" }
 }
 
-fn read_sales(path: Path) -> List<Sale> {
+// A file has one of these, whatever the path or the link that leads to it.
+data FileId { device: Int, inode: Int }
+
+// Refuses a file that's in `users`, which has the period of each one that was read so far.
+fn read_sales(path: Path, period: Name, edit users: Map<FileId, Name>) -> List<Sale> {
+  found = io.stat(path) catch e { fail unreadable("{e}") }
+  if found is some(stat) {
+    id = FileId { device: stat.device, inode: stat.inode }
+    if users.get(id) is some(earlier) { fail refused("{Problem.same_sales(earlier)}") }
+    users[id] = period
+  }
+
   contents = io.read(path) catch e { fail unreadable("{e}") }
   text = contents.utf8() else fail refused("{path}: isn't UTF-8")
   royalties.sales_from_csv(text) catch e { fail refused("{path}: {e}") }
@@ -99,9 +110,9 @@ fn read_sales(path: Path) -> List<Sale> {
 
 fn show_accounts(book: Book, file: cli.File, excerpt: Excerpt) -> Text {
   (ledger, paths) = read_ledger()
-  var accounts = Accounts(book)
+  var accounts = Accounts(book), users = Map<FileId, Name>()
   for at, period in ledger.periods {
-    sold = (paths[at].map(path => read_sales(path)) else []) catch e {
+    sold = (paths[at].map(path => read_sales(path, period.name, edit users)) else []) catch e {
       fail in_period(file, period.name, e)
     }
 

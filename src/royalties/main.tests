@@ -510,6 +510,37 @@ test "a mistake anywhere in the ledger is refused with its period" with scenario
   })
 }
 
+test "an amount in the ledger can't have a third decimal, or an exponent" with scenarios {
+  with_ledger(() => {
+    for amount in ["5.000", "1e3", "1.23457E+06"] {
+      expect refusal_after_edit("5000.00", amount)
+        .starts_with(`period "H1": "periods[0].advances[0].amount": must be an amount`)
+    }
+
+    expect refusal_after_edit(`"H1"`, `"H1", "least_payment": "1.500"`)
+      .starts_with(`period "H1": "periods[0].least_payment": must be an amount`)
+
+    for amount in ["5000", "5000.0"] {
+      edited = example_ledger.replace("5000.00", amount).replace("20%", "0.200")
+      write_file("books/ledger.json", edited)
+      expect figures("Di")[0] == "0.00 3,331.03 0.00 666.20 2,635.59 29.24 0.00 2,364.41"
+    }
+  })
+}
+
+test "receipts can't have a third decimal, even a zero" with scenarios {
+  with_ledger(() => {
+    header = "edition,chapter,copies,receipts\n"
+    reason = "sales.csv: receipts: must be a number with at most 2 decimal places, on line 2"
+    expect statements_for("{header}4,,1000,39.990\n") == refusal(reason)
+    write_file("books/sales.csv", "{header}4,,1000,39.990\n")
+    expect accounts("") == refusal(`books/ledger.json: period "H1": books/` + reason)
+
+    expect payments(statements_for("{header}4,,1000,39990\n4,,-1,-39.9\n"))
+      == "2,480.98 486.89 299.63 2,725.02"
+  })
+}
+
 test "one sales file can't be paid twice, but a copy of it can" with scenarios {
   with_ledger(() => {
     expect refusal_after_edit("autumn.csv", "./sales.csv")

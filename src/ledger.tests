@@ -1,3 +1,5 @@
+import csv
+import random
 import ./helpers { ratio }
 
 // Reads a ledger whose second period, "H2", has these other fields.
@@ -47,6 +49,47 @@ test "a mistake in a period is refused with its name" {
   expect refusal_of(
     each(`"least_payment": 5`, `"reserve": "0", "reserve": "1"`, advance_of(`"1", "paid": true`))
   ).starts_with(`period "H2": `)
+}
+
+type Place = receipts | advance | least_payment
+
+// Returns what the text is read as there, or none if it's refused with its line or its period.
+fn read_as(place: Place, text: Str) -> Money? {
+  if place is :receipts {
+    sold = sales.from_csv(
+      "edition,chapter,copies,receipts\n4,,0,1\n\n4,,0, {text}\n"
+    ) catch csv.RecordError { column: "receipts", line: 4, .. } {
+      return none
+    }
+
+    return sold[1].receipts
+  }
+
+  quoted = json.quote(text)
+  fields = if place is :advance { advance_of(quoted) } else { `"least_payment": ` + quoted }
+  ledger = with_fields(fields) catch LedgerError { period: some("H2"), .. } { return none }
+  entry = ledger.periods[1].entry([])
+  if place is :advance { entry.advances[0].amount } else { entry.least_payment }
+}
+
+test "any amount is read as it's written, unless it has a third decimal or an exponent" (
+  whole: u32,
+  seed: u64,
+) {
+  var rng = random.new(seed)
+  digits = List.filled_by(rng.below(6), _ => rng.below(2) * rng.below(10))
+  sign = ["", "+", "-"][rng.below(3)]
+  point = if digits.is_empty() and rng.below(2) == 0 { "" } else { "." }
+  exponent = if rng.below(3) > 0 { "" } else { ["e0", "E3", "e-1", "E+06"][rng.below(4)] }
+  text = "{sign}{whole}{point}{digits.map(digit => "{digit}").join("")}{exponent}"
+
+  found = read_as(each(Place.all), text)
+  if digits.size > 2 or exponent != "" {
+    expect found is none
+  } else {
+    cents = 100 * Int(whole) + 10 * (digits.get(0) else 0) + (digits.get(1) else 0)
+    expect found == Money.units(if sign == "-" { -cents } else { cents })
+  }
 }
 
 test "a sales path can't be given twice, as it's written" {

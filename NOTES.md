@@ -69,7 +69,7 @@
 - If an author's share of an edition is just their floor, the statement calls the whole step to it
   an adjustment to the floor if it's a gain, and a redistribution limited by their floor if it's a
   loss.
-- A ledger's amounts are read as receipts are, so "1.500" is 1.50. One without quotes is refused.
+- A ledger's amounts are read as receipts are. One without quotes is refused.
 - A `sales` path may be absolute, or lead out of the ledger's folder.
 - Any sales row ends its edition's advances after that period, even one for a chapter or for 0.00.
   A retired author still has a contract, so they can be given an advance.

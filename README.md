@@ -74,7 +74,8 @@ in a chapter, `by` can take 10 of them. Taking more than an author has left ther
 
 Sales are a CSV file with the columns `edition`, `chapter` (blank for the whole book), `copies` and
 `receipts` (for all the copies in that row), as in example/sales.csv. They can be in any order, and
-any other column is refused. **All receipts must be in one currency.**
+any other column is refused. **All receipts must be in one currency.** They can't have an exponent,
+or more than two digits after the point, even zeros, since "5.000" may mean five thousand.
 
 A return is negative in both `copies` and `receipts`, and a sale in which they have opposite signs
 is refused. Either may be zero, for free copies or a price correction. Only the receipts decide
@@ -103,7 +104,7 @@ A ledger is a JSON file with a list of `periods`, oldest first. This is example/
 ```
 
 A period needs a `name`, unlike any other's. Its other fields are optional, and are for that period
-alone. An amount is a string with at most two decimals.
+alone. An amount is a string. Like receipts, it has at most two decimals, and no exponent.
 
 | Field | Meaning |
 |-|-|

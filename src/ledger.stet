@@ -36,7 +36,10 @@ Amount is Shown {
 Amount is FromText {
   misfit = "must be an amount with at most two decimals, such as \"12.50\""
 
-  fn read(text: Str) -> Amount? { Amount { value: try Money.read(text) } }
+  fn read(text: Str) -> Amount? {
+    if not money.is_plainly_written(text) { return none }
+    Amount { value: try Money.read(text) }
+  }
 }
 
 // A mistake in the JSON, and the period that it's in, if that has a name.

@@ -5,6 +5,13 @@ import ./shares { Shares }
 
 pub type Money = Decimal(2)
 
+// Money's readers would take "5.000", which may mean five thousand, and "1.23457E+06", which a
+// spreadsheet has rounded. So an amount that's entered has to pass this test too.
+pub fn is_plainly_written(amount: Str) -> Bool {
+  places = amount.cut('.').1 else ""
+  places.size <= 2 and not amount.bytes.any(byte => byte is 'e' | 'E')
+}
+
 // Rounds to the nearest cent, and half a cent away from zero.
 pub fn royalty(receipts: Money, rate: Portion) -> Money {
   claim big.is_rounded_quotient(

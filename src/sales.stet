@@ -28,6 +28,7 @@ pub fn from_csv(text: Str) -> List<Sale> {
 
   // Reading Rows fails with the line. It isn't done first, as a list of them is copied to be Sales.
   if sales.any(sale => sale.has_opposite_signs()) { _ = csv.decode<Row>(text, ',', options) }
+  check_written_receipts(text)
   sales
 }
 
@@ -43,6 +44,21 @@ fn refuse_other_columns(text: Str) {
       column: if name.is_empty() { "column {at + 1}" } else { name },
       line: header.line,
       message: "the only columns allowed are edition, chapter, copies and receipts",
+    }
+  }
+}
+
+// `decode` gives only their values, so this looks at the cells.
+fn check_written_receipts(text: Str) {
+  var reader = csv.named_reader(text, ',')
+  column = reader.names.find_where(name => name.trim_chars(padding) == "receipts")
+    else panic("`decode` found this column")
+  while reader.next() {
+    if money.is_plainly_written(reader.row[column].trim_chars(padding)) { continue }
+    fail csv.RecordError {
+      column: "receipts",
+      line: reader.line,
+      message: "must be a number with at most 2 decimal places",
     }
   }
 }

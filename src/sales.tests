@@ -79,6 +79,22 @@ test "a part of a cent is refused, and so is a file with no chapter column" {
   }
 }
 
+test "receipts can't have an exponent" {
+  receipts = each("1e3", "-0.4e-1", "5E-1")
+  expect settled("4,,0,{receipts}") fails csv.RecordError { column: "receipts", line: 2, .. }
+}
+
+test "only the receipts are held to two decimals, wherever their column is" {
+  header = " receipts ,copies,chapter,edition\n"
+  expect from_csv("{header}1.50 ,2,3.100,1e3\n,,,")
+    == [Sale { edition: "1e3", chapter: "3.100", copies: 2, receipts: 1.50 }]
+  expect from_csv("{header}\"1.500\",2,,4") fails csv.RecordError {
+    column: "receipts",
+    line: 2,
+    ..,
+  }
+}
+
 test "the columns can come in any order" {
   sold = from_csv("receipts,copies,chapter,edition\n424.15,85,Tools,4")
   expect settle(Book.from_json(example_book), sold).payments == [33.33, 0, 10.60, 62.11]

@@ -1,7 +1,8 @@
+import json
 import random { Rng }
 import ./accounts { Advance, PeriodEntry }
 import ./contracts { Contract }
-import ./entries { ChapterEntry, EditionEntry, SourceEntry }
+import ./entries { BookEntry, ChapterEntry, EditionEntry, SourceEntry }
 import ./helpers { fractions, ratio }
 import ./histories
 import ./names { Name }
@@ -180,6 +181,47 @@ test "a settlement can be printed after another author has joined" {
   })
 
   expect all_statements(book, settlement).ends_with("Stet: statement for Flo\nPayment: 0.00\n")
+}
+
+const example_book: [u8] = embed "../example/book.json"
+
+// Settles with the example book. Prints with its first editions, in which Cy has this floor.
+fn printed_with(floor: Str, editions: Size, has_summary: Bool) -> List<Text> {
+  settlement = settled(Book.from_json(example_book), "4,,50,2000.00")
+  entry = json.decode<BookEntry>(example_book.replace(`"5%"`, quoted(floor)))
+  book = book_of(entry.title, entry.editions[..editions])
+  if has_summary { [all_statements(book, settlement)] } else { statements(book, settlement) }
+}
+
+fn book_of(title: Name, editions: [EditionEntry]) -> Book {
+  var book = Book(title)
+  for edition in editions { book.add_edition(edition) }
+  book
+}
+
+test "a settlement can't be printed with a corrected book, or one that lacks an edition" {
+  has_summary = each(false, true)
+  expect printed_with("5%", 4, has_summary) succeeds
+  expect printed_with("20%", 4, has_summary) fails _
+  expect printed_with("5%", 3, has_summary) fails _
+}
+
+test "a settlement can be printed with its book loaded again, even after Ed has joined" {
+  settlement = settled(Book.from_json(example_book), "4,,50,2000.00")
+  var again = Book.from_json(example_book)
+  shown = statements(again, settlement)
+  expect figures<Percentage>(shown[2], "Share") == [5]
+  expect figures<Money>(shown[2], "Payment") == [15.00, 15.00]
+
+  again.add_edition(EditionEntry {
+    name: "5",
+    royalty: ratio(1, 10),
+    contracts: [Contract { author: "Ed" }],
+    chapters: [ChapterEntry { title: "New", added: 9, writers: Map.of_pairs([("Ed", 1)]) }],
+  })
+
+  expect statements(again, settlement)
+    == shown + ["Practical Parsing: statement for Ed\nPayment: 0.00\n"]
 }
 
 test "a chapter's share that happens to equal the floor isn't put down to the floor" {

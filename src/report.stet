@@ -64,6 +64,8 @@ fn summary(book: Book, settlement: Settlement) -> Text {
 
 // Returns a statement for each of the book's authors. None shows another author's terms.
 pub fn statements(book: Book, settlement: Settlement) -> List<Text> {
+  claim before statement_entry(_, line, stake, _, payment) { is_share_of(payment, line, stake) }
+
   var texts = List<Text>()
   for at, author in book.authors() {
     texts.push(
@@ -97,6 +99,8 @@ pub fn accounts_tables(kept: Accounts, only: Size? = none) -> Text {
 
 // One author's own accounts for the same periods, which show nobody else's figures.
 pub fn author_accounts(kept: Accounts, author: Size, only: Size? = none) -> Text {
+  claim before statement_entry(_, line, stake, _, payment) { is_share_of(payment, line, stake) }
+
   book = kept.book
   var stakes = Map<Product, Stake?>()  // Each is traced once, however many periods have it.
   var texts = List<Text>()
@@ -164,6 +168,12 @@ fn figures_table(rows: [List<Text>]) -> Text {
   } else {
     :right
   }))
+}
+
+// Says that the payment is less than a cent from the stake's exact share of the line's royalty.
+spec fn is_share_of(payment: Money, line: Line, stake: Stake) -> Bool {
+  share = stake.share
+  money.is_within_a_cent(payment.units, line.royalty.units, share.numerator, share.denominator)
 }
 
 // Returns nothing if the author has neither a contribution nor a share.

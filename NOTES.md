@@ -31,6 +31,8 @@
 14. A ledger without `pay_out` gives just the accounts that it gave before there was such a field.
 15. Nobody's floor or step-down ends unless a contract says so.
 16. No sales file is paid twice in one ledger.
+17. Every payment on a statement is less than a cent from the author's exact share of that royalty,
+    in the book that the statement describes.
 
 ## Other rules
 
@@ -69,6 +71,9 @@
 - If an author's share of an edition is just their floor, the statement calls the whole step to it
   an adjustment to the floor if it's a gain, and a redistribution limited by their floor if it's a
   loss.
+- A book is different from a settlement's if its title differs, or if it lacks or changes any
+  edition that there was then, even one that wasn't sold. Listing its authors, chapters, sources or
+  writers in another order can make it different too, but writing "1/20" for "5%" doesn't.
 - A ledger's amounts are read as receipts are. One without quotes is refused.
 - A `sales` path may be absolute, or lead out of the ledger's folder.
 - Any sales row ends its edition's advances after that period, even one for a chapter or for 0.00.

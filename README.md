@@ -171,6 +171,10 @@ fn main() {
 }
 ```
 
+`statements` and `all_statements` fail with `Problem.different_book` unless they're given the book
+that the sales were settled with. It may have been loaded again, or have gained editions, whose
+newcomers get 0.00. After correcting a book, settle its sales again.
+
 In src/, `entries` and `book` take the editions in, `extracts` says whose pages a source takes,
 `lineage` traces pages, `contracts` and `shares` turn them into shares, `products` and `sales` give
 the answers, `ledger` and `accounts` carry them from period to period, and `report` lays them out.
@@ -192,6 +196,9 @@ tested. Proved, for every call that returns:
   has one line, which adds up its own sales. Its royalty is those receipts at the product's rate, to
   the nearest cent, and each payment is less than a cent from that author's share of it. A sale
   whose copies and receipts have opposite signs is never accepted.
+- **Statements.** Each product's payment on a statement, or in an author's own accounts, is less than
+  a cent from the exact share that it's shown with. That a different book is always refused, and the
+  same one accepted, is only tested.
 - **Moving and splitting.** If an entry only moves, splits or merges the previous edition's
   chapters, with or without `by`, and is accepted, everyone has the contribution to the edition that
   they had, even if the contracts change. That it's accepted is only tested, and so is a move in an

@@ -48,6 +48,7 @@ pub type Periods = ledger.Periods
 // A book, which is made by `Book.from_json`, or by `Book(title)` and `add_edition`.
 pub type Book = books.Book
 pub type Edition = books.Edition
+pub type Snapshot = books.Snapshot
 pub type Author = contracts.Author
 pub type Terms = contracts.Terms
 pub type Shares = shares.Shares
@@ -99,13 +100,14 @@ pub fn settle(book: Book, sold: [Sale]) -> Settlement fails Problem { sales.sett
 
 pub fn shares_table(book: Book, product: Product) -> Text { report.shares_table(book, product) }
 
-// Returns each author's own statement.
-pub fn statements(book: Book, settlement: Settlement) -> List<Text> {
+// Returns each author's own statement. It fails with `different_book` unless the book is the one
+// that the sales were settled with, perhaps loaded again or with later editions.
+pub fn statements(book: Book, settlement: Settlement) -> List<Text> fails Problem {
   report.statements(book, settlement)
 }
 
-// Returns a summary, followed by every author's statement.
-pub fn all_statements(book: Book, settlement: Settlement) -> Text {
+// Returns a summary, followed by every author's statement. It fails as `statements` does.
+pub fn all_statements(book: Book, settlement: Settlement) -> Text fails Problem {
   report.all_statements(book, settlement)
 }
 

@@ -29,6 +29,7 @@ pub type Accounts {
 }
   claim products.are_shares_of(@book, @known_shares)
   claim every period in @periods { period.accounts.size == @book.authors().size }
+  claim every period in @periods { sales.have_own_shares(period.settlement.lines, @book) }
   // Each author's earnings so far are all that's been paid and recouped, and is now held and
   // carried.
   claim every author in 0..@book.authors().size { is_balanced(@periods, author) }

@@ -18,7 +18,13 @@ pub type Book {
   pub readonly editions: List<Edition> = [],
   pub readonly chapters: List<Chapter> = [],  // of all the editions, oldest first
   untaken: List<Stock> = [],                  // each chapter's pages that no later one has taken
+  pub readonly snapshot: Frozen<Snapshot>,
 }
+  claim identical(@snapshot.value, Snapshot {
+    title: @title,
+    editions: @editions,
+    chapters: @chapters,
+  })
   claim every edition in @editions { edition.first < edition.end <= @chapters.size }
   claim @chapters.size == (@editions.last()?.end else 0)
   // A name means one edition, and a title one chapter of it.
@@ -40,6 +46,24 @@ pub type Book {
   claim every edition in @editions {
     lineage.are_contributions(edition.contributions, @chapters[..edition.end], edition.first)
   }
+
+// A book as it was at one time. Each settlement keeps one, and those of one book all share it.
+pub type Snapshot { title: Name, editions: List<Edition>, chapters: List<Chapter> }
+
+pub Snapshot is Equal  // so that a user can compare settlements
+
+pub spec fn Snapshot.is_continued_by(self, book: Book) -> Bool {
+  @editions.is_prefix_of(book.editions) and @chapters.is_prefix_of(book.chapters)
+}
+
+// Returns true if the book is the one in this snapshot, perhaps with more editions.
+pub fn Snapshot.is_start_of(self, book: Book) -> Bool {
+  claim result == (@title == book.title and @is_continued_by(book))
+
+  @title == book.title
+    and @editions == book.editions.first_items(@editions.size)
+    and every at, chapter in @chapters { book.chapters.get(at)?.is_same_as(chapter) else false }
+}
 
 // The pages of a chapter that are still there to be taken, and whose they are.
 type Stock { pages: Count, extract: Extract }
@@ -96,7 +120,9 @@ pub type Edition {
   // The active authors divide the rest by contribution, as far as their own floors allow.
   claim contracts.divide_by_weight(@authors, @contributions, @shares)
 
-pub fn Book.new(title: Name) -> Book { Book { title } }
+pub fn Book.new(title: Name) -> Book {
+  Book { title, snapshot: Frozen.of(Snapshot { title, editions: [], chapters: [] }) }
+}
 
 // Reads a BookEntry. An unknown field is refused, since a misspelled "floor" would cost someone.
 pub fn Book.from_json(text: [u8]) -> Book fails Refusal | json.Error {
@@ -235,6 +261,12 @@ pub fn Book.add_edition(edit self, entry: EditionEntry) fails Refusal {
   proof restocks(@chapters, added, @untaken, untaken, fresh)
   @untaken = untaken + fresh
   @chapters = chapters
+
+  // A settlement keeps the snapshot as it was. If nothing shares it, it isn't copied.
+  @snapshot.edit_value(snapshot => {
+    snapshot.editions.push(@editions[@editions.size - 1])
+    snapshot.chapters.extend(added)
+  })
 }
 
 // A typo in a changed contract would otherwise make a new author, who would draw its floor.

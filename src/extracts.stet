@@ -9,12 +9,22 @@ pub type Extract {
   own: Map<Size, Fraction> = Map(),  // for the authors whose part isn't the common one
 }
 
+pub Extract is Equal
+
 pub spec fn Extract.value(self, author: Size) -> Rational { @part_of(author).value() }
 
 pub fn Extract.part_of(self, author: Size) -> read Fraction { @own.get(author) else @common }
 
 // Returns the authors whose part differs from everyone else's.
 pub fn Extract.exceptions(self) -> List<Size> { @own.keys() }
+
+// `==` alone ignores the order of the exceptions, so a proof couldn't use one for the other.
+pub fn Extract.is_same_as(self, other: Extract) -> Bool {
+  claim result == identical(self, other)
+
+  proof maps_go_by_entries()
+  self == other and @exceptions() == other.exceptions()
+}
 
 pub fn Extract.nothing() -> Extract {
   claim every author: Size { result.value(author) == rational.whole(0) }

@@ -26,6 +26,13 @@ pub data Chapter {
   writings: List<Writing>,
 }
 
+pub fn Chapter.is_same_as(self, other: Chapter) -> Bool {
+  claim result == identical(self, other)
+
+  self == other
+    and every at, source in @sources { source.extract.is_same_as(other.sources[at].extract) }
+}
+
 // Says that each of the chapter's pages was either kept from a source or written for it.
 pub spec fn Chapter.is_accounted_for(self) -> Bool {
   pages_taken(@sources).times(@kept.value()).plus(pages_written(@writings))

@@ -30,6 +30,7 @@ pub type Problem =
   | retired_writer(Name)
   | opposite_signs(sale: Size)
   | sales_too_large
+  | different_book
   | two_periods
   | unknown_period(Name)
   | same_sales(period: Name)
@@ -85,6 +86,7 @@ pub Problem is Shown {
       :retired_writer(author) => "{author} has retired, and can't be one of its writers"
       :opposite_signs(sale) => "the copies and receipts of sale {sale + 1} have opposite signs"
       :sales_too_large => "the sales add up to more than can be counted"
+      :different_book => "the sales were settled with a different book"
       :two_periods => "an earlier period has this name"
       :unknown_period(name) => "there's no period \"{name}\""
       :same_sales(period) => "period \"{period}\" has the same sales file"

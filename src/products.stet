@@ -114,6 +114,8 @@ pub fn stakes(book: Book, product: Product) -> List<Stake> {
     stake.author == sold.authors[at] and stake.share.value() == shares_of(book, product).value(at)
   }
 
+  claim every at, stake in result { shares_of(book, product).is_exactly(at, stake.share) }
+
   // Every page is credited once: the contributions total one, and an ancestry's pages are just that
   // part of the product's length.
   claim rational.sum(result, stake => stake.contribution.value()) == rational.whole(1)

@@ -5,6 +5,7 @@ import ./book { Book }
 import ./contracts { Author }
 import ./fraction { Fraction }
 import ./money { Money }
+import ./problems { Problem }
 import ./products { Origin, Product, Stake }
 import ./sales { Line, Settlement }
 
@@ -37,7 +38,8 @@ pub fn shares_table(book: Book, product: Product) -> Text {
 
 // What each product earned and what each author is paid, followed by every author's statement.
 pub fn all_statements(book: Book, settlement: Settlement) -> Text {
-  ([summary(book, settlement)] + statements(book, settlement)).join("\n")
+  texts = statements(book, settlement)  // This goes first, as it checks the book.
+  ([summary(book, settlement)] + texts).join("\n")
 }
 
 fn summary(book: Book, settlement: Settlement) -> Text {
@@ -65,6 +67,8 @@ fn summary(book: Book, settlement: Settlement) -> Text {
 // Returns a statement for each of the book's authors. None shows another author's terms.
 pub fn statements(book: Book, settlement: Settlement) -> List<Text> {
   claim before statement_entry(_, line, stake, _, payment) { is_share_of(payment, line, stake) }
+
+  if not settlement.book.is_start_of(book) { fail Problem.different_book }
 
   var texts = List<Text>()
   for at, author in book.authors() {
@@ -105,13 +109,19 @@ pub fn author_accounts(kept: Accounts, author: Size, only: Size? = none) -> Text
   var stakes = Map<Product, Stake?>()  // Each is traced once, however many periods have it.
   var texts = List<Text>()
   for period in chosen(kept, only) {
+    invariant are_stakes_of(book, author, stakes)
+
     account = period.accounts[author]
     var text = period_table(book, period, [(book.authors()[author].name(), account.row)])
     text += editions_table(book, account.editions)
     for line in period.settlement.lines {
+      invariant are_stakes_of(book, author, stakes)
+
       known =
         stakes.get_or_insert_by(line.product, () => products.stakes(book, line.product).get(author))
       if known is some(stake) {
+        prove line.has_own_shares(book)
+        prove products.shares_of(book, line.product).is_exactly(author, stake.share)
         text += statement_entry(book, line, stake, "Earned", line.payments[author])
       }
     }
@@ -120,6 +130,14 @@ pub fn author_accounts(kept: Accounts, author: Size, only: Size? = none) -> Text
   }
 
   texts.join("\n")
+}
+
+spec fn are_stakes_of(book: Book, author: Size, stakes: Map<Product, Stake?>) -> Bool {
+  every product, known in stakes {
+    if known is some(stake) and products.shares_of(book, product) returns shares {
+      shares.is_exactly(author, stake.share)
+    }
+  }
 }
 
 // Returns nothing if all of the figures are zero.

@@ -6,7 +6,7 @@ import ./entries { BookEntry, ChapterEntry, EditionEntry, SourceEntry }
 import ./helpers { fractions, ratio }
 import ./histories
 import ./names { Name }
-import ./problems { Refusal }
+import ./problems { Problem, Refusal }
 import ./sales { Sale }
 
 // Bo, Cy and Di have retired by the second edition. Bo keeps nothing, Cy has a floor but no pages
@@ -202,8 +202,8 @@ fn book_of(title: Name, editions: [EditionEntry]) -> Book {
 test "a settlement can't be printed with a corrected book, or one that lacks an edition" {
   has_summary = each(false, true)
   expect printed_with("5%", 4, has_summary) succeeds
-  expect printed_with("20%", 4, has_summary) fails _
-  expect printed_with("5%", 3, has_summary) fails _
+  expect printed_with("20%", 4, has_summary) fails Problem.different_book
+  expect printed_with("5%", 3, has_summary) fails Problem.different_book
 }
 
 test "a settlement can be printed with its book loaded again, even after Ed has joined" {
@@ -391,6 +391,48 @@ test "later editions never change the statements of sales that were settled" (se
     expect statements(book, settlement).first_items(printed.size) == printed
     expect all_statements(book, settlement) == all_statements(book, sales.settle(book, sold))
   }
+}
+
+type Correction = name | royalty | chapter_royalty | contract | chapter_title | pages
+
+// Each new value is one that `histories` never draws.
+fn correct(edit entry: EditionEntry, correction: Correction) {
+  match correction {
+    :name => entry.name = "Corrected"
+    :royalty => entry.royalty = ratio(1, 97)
+    :chapter_royalty => entry.chapter_royalty = ratio(1, 97)
+    :contract => {
+      entry.contracts.retain(contract => contract.author != "Ann")
+      entry.contracts.insert(0, Contract { author: "Ann", floor: ratio(1, 97), step_down: [] })
+    }
+    :chapter_title => entry.chapters[0].title = "Corrected"
+    :pages => entry.chapters[0].added = 97
+  }
+}
+
+test "a settlement is printed with its own book and later editions, and no other book" (seed: u64) {
+  set_time_limit(120s)
+  var rng = random.new(seed), book = Book("Stet"), entries = List<EditionEntry>()
+  while entries.size < 3 {
+    entry = histories.revision(edit rng, book)
+    book.add_edition(entry) catch Refusal { problem: :overpromised(_), .. } { continue }
+    entries.push(entry)
+  }
+
+  count = 1 + rng.below(3)
+  own = book_of("Stet", entries[..count])
+  settlement = sales.settle(own, generated_sales(edit rng, own).filter(_ => rng.below(2) == 0))
+  expect statements(book, settlement) succeeds
+  expect statements(
+    book_of("Stet", entries[..rng.below(count)]),
+    settlement,
+  ) fails Problem.different_book
+  expect statements(book_of("Other", entries), settlement) fails Problem.different_book
+
+  // Later editions may not fit the corrected one, and then there's no book to try.
+  correct(edit entries[rng.below(count)], Correction.all[rng.below(Correction.all.size)])
+  corrected = book_of("Stet", entries) catch _ { return }
+  expect statements(corrected, settlement) fails Problem.different_book
 }
 
 // Ann's 30 pages and Bo's 10 are merged into "Both". Each later edition is given by its chapters.

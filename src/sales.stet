@@ -1,7 +1,7 @@
 // Turns sales into payments.
 import big
 import csv
-import ./book { Book }
+import ./book { Book, Snapshot }
 import ./money { Money }
 import ./names { Name }
 import ./problems { Problem }
@@ -82,6 +82,7 @@ pub type Settlement {
   pub readonly lines: List<Line>,  // in the book's order, with an edition before its chapters
   pub readonly royalty: Money,
   pub readonly payments: List<Money>,  // one for each author that the book had then
+  pub readonly book: Frozen<Snapshot>,
 }
   // The payments equal the royalty to the cent.
   claim @royalty.units == @lines.sum(line => line.royalty.units)
@@ -89,6 +90,10 @@ pub type Settlement {
   // An author's total is the sum of that author's own payments.
   claim every line in @lines { line.payments.size <= @payments.size }
   claim every author, total in @payments { total.units == paid_to(author, @lines) }
+  // It was paid by the shares of its own book, which later editions don't alter.
+  claim every later: Book {
+    if @book.is_continued_by(later) { have_own_shares(@lines, later) }
+  }
 
 // An author who has joined the book since the settlement has no part in it.
 pub fn Settlement.payment_to(self, author: Size) -> Money { @payments.get(author) else 0 }
@@ -121,6 +126,10 @@ pub spec fn Line.has_own_shares(self, book: Book) -> Bool {
   @payments.size == shares.parts.size and every at, payment in @payments {
     money.is_within_a_cent(payment.units, @royalty.units, shares.parts[at], shares.whole)
   }
+}
+
+pub spec fn have_own_shares(lines: [Line], book: Book) -> Bool {
+  every line in lines { line.has_own_shares(book) }
 }
 
 pub spec fn Sale.is_of(self, book: Book, product: Product) -> Bool {
@@ -202,7 +211,13 @@ pub fn settle_with(book: Book, sales: [Sale], edit known: KnownShares) -> Settle
     lines.push(line)
   }
 
-  Settlement { lines, royalty, payments }
+  prove every at in 0..lines.size, later: Book {
+    if book.snapshot.is_continued_by(later) { lines[at].has_own_shares(later) }
+  } by {
+    products.older_shares_stay(book, later, lines[at].product)
+  }
+
+  Settlement { lines, royalty, payments, book: book.snapshot }
 }
 
 // Sales are added up before anything is rounded, so it doesn't matter how they're split into rows.

@@ -29,3 +29,33 @@ Cy         0.00   15.00      0.00  0.00      0.00   15.00     0.00      0.00
 Di         0.00  136.42      0.00  0.00    100.00   36.42     0.00      0.00
 Total      0.00  300.00      0.00  0.00    100.00  200.00     0.00      0.00
 END
+
+# A user can enter contracts as values, compare settlements, and handle the refusals.
+cat > src/main.stet <<'END'
+import press/royalties { Book, Contract, EditionEntry, Fraction, Sale }
+
+const book_json: [u8] = embed "book.json"
+
+fn main() {
+  var book = Book.from_json(book_json)
+  sold = [Sale { edition: "4", copies: 50, receipts: 2000.00 }]
+  settlement = royalties.settle(book, sold)
+  Console.print("{settlement == royalties.settle(Book.from_json(book_json), sold)}")
+
+  corrected = Book.from_json(book_json.replace(`"5%"`, `"20%"`))
+  Console.print("{corrected.authors()[2].contract.floor}")
+  Console.print(royalties.all_statements(corrected, settlement) catch e { "{e}" })
+
+  contracts = [Contract { author: "Cy", step_down: [] }]
+  entry = EditionEntry { name: "5", royalty: Fraction.one(), contracts, chapters: [] }
+  book.add_edition(entry) catch e { Console.print("{e}") }
+}
+END
+stet run > printed
+
+diff - printed <<END
+true
+1/5
+the sales were settled with a different book
+edition "5": the new contract for Cy leaves out the old one's "floor" (write "0" to end it)
+END

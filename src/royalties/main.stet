@@ -62,9 +62,13 @@ fn show_statements(book: Book, file: cli.File, recipient: Recipient) -> Text {
     fail refused("{file}: {e}")
   }
 
-  name = recipient.author else return royalties.all_statements(book, settlement)
-  author = royalties.find_author(book, name) catch e { fail refused("{e}") }
-  royalties.statements(book, settlement)[author]
+  {
+    name = recipient.author else return royalties.all_statements(book, settlement)
+    author = royalties.find_author(book, name)
+    royalties.statements(book, settlement)[author]
+  } catch e {
+    fail refused("{e}")
+  }
 }
 
 // Returns the ledger, and where each period's sales are. Reading it as a config lets the program

@@ -1,13 +1,5 @@
 # Notes
 
-## Open questions about the spec
-
-- What should paying out do for an author whose balance is a debt? The ticket for `pay_out` says
-  that the whole balance is paid and 0.00 is carried. That would take a negative payment or a debt
-  that vanishes, and rule 10 forbids both. So nothing is held, nothing is paid, and the debt is
-  still carried. Cy, paid out in the example's H2, carries -77.48. Writing a debt off, or having it
-  repaid, would need a change to rule 10.
-
 ## Rules that must always hold
 
 1. The shares of each edition, and of each chapter, total exactly one.
@@ -28,11 +20,13 @@
 11. An advance is recouped only from that author's earnings on that edition.
 12. Adding a period or an edition never alters an earlier period's accounts.
 13. Paying one author out changes no other author's figures, in any period.
-14. A ledger without `pay_out` gives just the accounts that it gave before there was such a field.
+14. A ledger without `pay_out`, unless it's refused, gives just the accounts that it gave before
+    there was such a field.
 15. Nobody's floor or step-down ends unless a contract says so.
 16. No sales file is paid twice in one ledger.
 17. Every payment on a statement is less than a cent from the author's exact share of that royalty,
     in the book that the statement describes.
+18. Paying out an author in debt holds nothing, pays nothing and carries the debt.
 
 ## Other rules
 

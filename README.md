@@ -143,6 +143,15 @@ ledger. An author is listed from their first advance or earnings.
 `--author` prints one author's own accounts, with nobody else's figures. Each period has their row,
 their figures on each edition, and their statement's entries.
 
+## What gives no warning
+
+- A reprint that's entered as an edition advances the step-downs.
+- `chapter_royalty` doesn't carry on to the next edition.
+- The fraction `"1"` means 100%, and not 1%.
+- A period that's added just to pay someone out releases everyone's reserve.
+- If a ledger is reached through a link, its sales are found from the link's folder.
+- Editing an old period changes what it shows as paid, since nothing records what really was.
+
 ## Using the library
 
 Run `stet add DIR press/royalties` in your project, where DIR is this folder and `press` is any
@@ -174,6 +183,9 @@ fn main() {
 `statements` and `all_statements` fail with `Problem.different_book` unless they're given the book
 that the sales were settled with. It may have been loaded again, or have gained editions, whose
 newcomers get 0.00. After correcting a book, settle its sales again.
+
+The library reads no files, so `Ledger.from_json` refuses only a sales path that's repeated exactly.
+It's the command that finds two paths to one file.
 
 In src/, `entries` and `book` take the editions in, `extracts` says whose pages a source takes,
 `lineage` traces pages, `contracts` and `shares` turn them into shares, `products` and `sales` give
@@ -254,7 +266,9 @@ Only tested:
   their statements' entries and name nobody else.
 - On generated spellings: that names which look the same are refused.
 - On generated files: that a row with opposite signs is refused with its line, and any fifth column
-  with its name.
+  with its name. So are receipts, advances and least payments that have a third decimal or an
+  exponent, with their line or their period.
+- That no sales file is paid twice. A script tries every pair of 11 kinds of path and link to one.
 - By examples: reading the files, the other refusals and the exit codes. Who gets a spare cent is
   also compared with the standard library.
 - A script adds the library to a new project, and runs the example above.

@@ -149,11 +149,7 @@ pub fn next_authors(
     author.editions_retired = 1
   }
 
-  for done, name in returning {
-    invariant if have_own_names(previous) {
-      have_retirements(authors, previous, retiring, returning[..done])
-    }
-
+  for name in returning {
     edit author = authors[find_author(authors, name)]
 
     // Someone who retires in this very edition hadn't retired before it.

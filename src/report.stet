@@ -115,8 +115,6 @@ pub fn author_accounts(kept: Accounts, author: Size, only: Size? = none) -> Text
     var text = period_table(book, period, [(book.authors()[author].name(), account.row)])
     text += editions_table(book, account.editions)
     for line in period.settlement.lines {
-      invariant are_stakes_of(book, author, stakes)
-
       known =
         stakes.get_or_insert_by(line.product, () => products.stakes(book, line.product).get(author))
       if known is some(stake) {

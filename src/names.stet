@@ -14,19 +14,20 @@ fn is_name(text: Str) -> Bool {
 // Names that a reader wouldn't tell apart have the same appearance. It doesn't know about letters
 // of different alphabets that look alike.
 pub fn appearance(name: Name) -> Text {
-  var seen = ""
+  var seen = "", begins_word = true
   for char in unicode.nfkd(name).chars {
+    if unicode.is_default_ignorable(char) { continue }
     match char {
       '`' | '\u{2bc}' | '\u{2018}' | '\u{2019}' | '\u{2032}' => seen.add("'")
+      '\u{301}' if begins_word => seen.add("'")  // NFKD turns "´" into a space and this accent.
       '\u{2010}'..='\u{2015}' | '\u{2212}' => seen.add("-")
-      else => if not unicode.is_default_ignorable(char) { seen.push_char(char) }
+      else => if not char.is_space() { seen.push_char(char) }
     }
+
+    begins_word = char.is_space()
   }
 
-  // NFKD has turned each "´" into a space and a combining accent, so it now begins a word.
-  unicode.words(seen)
-    .map(word => word.strip_prefix("\u{301}").map(rest => "'{rest}") else "{word}")
-    .join("")
+  seen
 }
 
 // Capitals can tell two titles apart, but not two people.

@@ -208,9 +208,9 @@ tested. Proved, for every call that returns:
   has one line, which adds up its own sales. Its royalty is those receipts at the product's rate, to
   the nearest cent, and each payment is less than a cent from that author's share of it. A sale
   whose copies and receipts have opposite signs is never accepted.
-- **Statements.** Each product's payment on a statement, or in an author's own accounts, is less than
-  a cent from the exact share that it's shown with. That a different book is always refused, and the
-  same one accepted, is only tested.
+- **Statements.** Each product's payment on a statement, or in an author's own accounts, is less
+  than a cent from the exact share that it's shown with. How those are then printed is only tested,
+  and so is that a different book is always refused, and the same one accepted.
 - **Moving and splitting.** If an entry only moves, splits or merges the previous edition's
   chapters, with or without `by`, and is accepted, everyone has the contribution to the edition that
   they had, even if the contracts change. That it's accepted is only tested, and so is a move in an

@@ -3,36 +3,30 @@
 ## Rules that must always hold
 
 1. The shares of each edition, and of each chapter, total exactly one.
-2. The payments equal the royalty to the cent, and nobody is a cent or more from their exact share
-   of a product's royalty. In the accounts, those payments are what's Earned.
+2. The payments equal the royalty to the cent. Each is less than a cent from the author's exact
+   share of that product's royalty, in the book that the statement describes. In the accounts, those
+   payments are what's Earned.
 3. Moving or splitting a chapter without rewriting it never changes anyone's contribution to the
    edition, with or without `by`.
-4. A new edition never alters the shares of an older one.
-5. Nobody's share of an edition is below their floor.
-6. A retired author gets their stepped-down contribution or their floor, whichever is more, and
-   never pays for someone else's floor.
-7. Every page is credited once, and the ancestry on a statement adds up to the contribution.
+4. A new edition never alters the shares of an older one, and neither a new edition nor a new period
+   alters an earlier period's accounts.
+5. Nobody's share of an edition is below their floor. A retired author gets their stepped-down
+   contribution or their floor, whichever is more, and never pays for someone else's floor.
+6. Nobody's floor or step-down ends unless a contract says so.
+7. Every page is credited once, and none of any author's is taken twice. Pages taken `by` one author
+   never come from another's. The ancestry on a statement adds up to the contribution.
 8. After the first edition, a contract alone never makes a new author.
-9. No page of any author's is taken twice, and pages taken `by` one author never come from
-   another's.
-10. After every period, each author's earnings so far equal, to the cent, all that's been paid and
-    recouped, plus what's now held and carried. No payment in the accounts is negative.
-11. An advance is recouped only from that author's earnings on that edition.
-12. Adding a period or an edition never alters an earlier period's accounts.
-13. Paying one author out changes no other author's figures, in any period.
-14. A ledger without `pay_out`, unless it's refused, gives just the accounts that it gave before
-    there was such a field.
-15. Nobody's floor or step-down ends unless a contract says so.
-16. No sales file is paid twice in one ledger.
-17. Every payment on a statement is less than a cent from the author's exact share of that royalty,
-    in the book that the statement describes.
-18. Paying out an author in debt holds nothing, pays nothing and carries the debt.
+9. After every period, each author's earnings so far equal, to the cent, all that's been paid and
+   recouped, plus what's now held and carried. No payment in the accounts is negative, so paying out
+   an author in debt holds nothing, pays nothing and carries the debt.
+10. An advance is recouped only from that author's earnings on that edition.
+11. Paying one author out changes no other author's figures, in any period.
+12. No sales file is paid twice in one ledger.
 
 ## Other rules
 
 - An edition needs at least one active author.
-- A floor doesn't cover sales of single chapters. It outlasts the author's material, until a later
-  edition replaces the contract.
+- A floor outlasts the author's material, until a later edition replaces the contract.
 - Active authors share the difference by their contributions to the whole edition, for a single
   chapter's sale too. If none of them has any, they share it equally, even one who has never
   written.
@@ -68,12 +62,11 @@
 - A book is different from a settlement's if its title differs, or if it lacks or changes any
   edition that there was then, even one that wasn't sold. Listing its authors, chapters, sources or
   writers in another order can make it different too, but writing "1/20" for "5%" doesn't.
-- A ledger's amounts are read as receipts are. One without quotes is refused.
 - A `sales` path may be absolute, or lead out of the ledger's folder.
 - Any sales row ends its edition's advances after that period, even one for a chapter or for 0.00.
   A retired author still has a contract, so they can be given an advance.
-- `pay_out` takes anyone in the book, even in a period before they joined. An ill-formed name in it,
-  such as a blank one, is refused by its period and its position in the list.
+- `pay_out` can name an author in a period before they joined. An ill-formed name in it, such as a
+  blank one, is refused by its period and its position in the list.
 - Paying an author out doesn't cancel what's unearned of their advances.
 - An author is listed once they earn on any one product, even if their products cancel out.
 - `--author` takes anyone in the book, and shows zeros for periods before they joined. It has no

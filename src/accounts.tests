@@ -1,8 +1,6 @@
 import random
-import ./helpers { ratio }
+import ./helpers { accounts_of, example_book, ratio, sales_of, verdict }
 import ./histories
-
-const example_book: [u8] = embed "../example/book.json"
 
 // The second edition keeps Ann's 30 pages and Bo's 10 as they are.
 fn small_book(royalty: Str = "10%") -> Book {
@@ -21,30 +19,17 @@ const ann = 0
 const bo = 1
 const cy = 2
 
-fn selling(name: Name, rows: Str) -> PeriodEntry {
-  PeriodEntry { name, sales: sales.from_csv("edition,chapter,copies,receipts\n{rows}") }
-}
-
-fn periods_of(book: Book, entries: [PeriodEntry]) -> List<Period> {
-  var accounts = Accounts(book)
-  for entry in entries { accounts.add_period(entry) }
-  accounts.periods
-}
+fn selling(name: Name, rows: Str) -> PeriodEntry { PeriodEntry { name, sales: sales_of(rows) } }
 
 fn rows_of(author: Size, periods: [Period]) -> List<Row> {
   periods.map(period => period.accounts[author].row)
 }
 
-fn refusal_of(book: Book, entries: [PeriodEntry]) -> Text {
-  _ = periods_of(book, entries) catch refusal { return "{refusal}" }
-  "accepted"
-}
-
 test "a debt comes out of later earnings, from any edition" {
-  periods = periods_of(Book.from_json(example_book), [
+  periods = accounts_of(example_book(), [
     selling("H1", "3,,-300,-8997.00\n4,,200,7998.00\n4,Basics,10,49.90"),
     selling("H2", "4,,1000,39990.00"),
-  ])
+  ]).periods
 
   expect periods[0].accounts.map(account => account.row.paid) == [95.55, 0, 0, 271.40]
   expect periods[0].accounts.map(account => account.row.carried) == [0, -77.96, -156.45, 0]
@@ -54,10 +39,10 @@ test "a debt comes out of later earnings, from any edition" {
 }
 
 test "a balance is carried until it reaches the least payment" {
-  periods = periods_of(small_book(), [
+  periods = accounts_of(small_book(), [
     PeriodEntry { ..selling("1", "1,B,1,499.90"), least_payment: 50.00 },
     PeriodEntry { ..selling("2", "1,B,1,0.10"), least_payment: 50.00 },
-  ])
+  ]).periods
 
   expect rows_of(bo, periods)
     == [Row { earned: 49.99, carried: 49.99 }, Row { brought: 49.99, earned: 0.01, paid: 50.00 }]
@@ -66,10 +51,10 @@ test "a balance is carried until it reaches the least payment" {
 
 test "a reserve is held on each edition that earned, and released in the next period" {
   sold = selling("1", "1,B,1,2.00\n2,B,1,2.00\n1,A,-1,-3.00\n2,A,1,9.00")
-  periods = periods_of(small_book(), [
+  periods = accounts_of(small_book(), [
     PeriodEntry { ..sold, reserve: ratio(1, 3) },
     PeriodEntry { name: "2" },
-  ])
+  ]).periods
   expect rows_of(ann, periods)
     == [Row { earned: 0.60, held: 0.30, paid: 0.30 }, Row { released: 0.30, paid: 0.30 }]
   expect rows_of(bo, periods)
@@ -78,8 +63,8 @@ test "a reserve is held on each edition that earned, and released in the next pe
 
 test "an edition's chapters are netted with it before anything is held" {
   sold = selling("1", "1,,1,40.00\n1,B,-1,-4.00")
-  expect rows_of(bo, periods_of(small_book(), [PeriodEntry { ..sold, reserve: ratio(1, 2) }]))
-    == [Row { earned: 0.60, held: 0.30, paid: 0.30 }]
+  periods = accounts_of(small_book(), [PeriodEntry { ..sold, reserve: ratio(1, 2) }]).periods
+  expect rows_of(bo, periods) == [Row { earned: 0.60, held: 0.30, paid: 0.30 }]
 }
 
 fn advancing(take entry: PeriodEntry, author: Name, edition: Name, amount: Money) -> PeriodEntry {
@@ -88,13 +73,13 @@ fn advancing(take entry: PeriodEntry, author: Name, edition: Name, amount: Money
 }
 
 test "advances add up, and are earned back on their own edition alone" {
-  periods = periods_of(small_book(), [
+  periods = accounts_of(small_book(), [
     advancing(advancing(selling("1", "1,,40,400.00"), "Bo", "2", 60.00), "Bo", "2", 40.00),
     selling("2", "2,B,60,600.00"),
     selling("3", "2,B,-10,-100.00"),
     selling("4", "2,B,70,700.00"),
     selling("5", "2,B,-30,-300.00\n1,B,5,50.00"),
-  ])
+  ]).periods
 
   expect rows_of(bo, periods) == [
     Row { earned: 10.00, paid: 10.00, unearned: 100.00 },
@@ -110,7 +95,10 @@ test "advances add up, and are earned back on their own edition alone" {
 
 test "what's held isn't earned back until it's released" {
   first = PeriodEntry { ..selling("1", "1,B,1,100"), reserve: ratio(1, 5) }
-  periods = periods_of(small_book(), [advancing(first, "Bo", "1", 9.00), PeriodEntry { name: "2" }])
+  periods = accounts_of(small_book(), [
+    advancing(first, "Bo", "1", 9.00),
+    PeriodEntry { name: "2" },
+  ]).periods
   expect rows_of(bo, periods) == [
     Row { earned: 10.00, held: 2.00, recouped: 8.00, unearned: 1.00 },
     Row { released: 2.00, recouped: 1.00, paid: 1.00 },
@@ -119,36 +107,32 @@ test "what's held isn't earned back until it's released" {
 
 test "an advance opens an account, even a retired author's" {
   entry = advancing(PeriodEntry { name: "H1" }, "Bo", "4", 0.01)
-  expect periods_of(Book.from_json(example_book), [entry])[0].accounts
-      .map(account => account.is_open)
+  expect accounts_of(example_book(), [entry]).periods[0].accounts.map(account => account.is_open)
     == [false, true, false, false]
 }
 
-fn refusal_of_advance(author: Name, edition: Name, amount: Money) -> Text {
+fn verdict_on_advance(author: Name, edition: Name, amount: Money) -> Text {
   second = advancing(advancing(selling("H2", "4,,1,5"), "Ann", "4", 1.00), author, edition, amount)
-  refusal_of(Book.from_json(example_book), [
-    selling("H1", "3,Tools,0,0"),
-    second,
-    selling("H3", ""),
-  ]).trim_prefix(`period "H2", advance 2: `)
+  entries = [selling("H1", "3,Tools,0,0"), second, selling("H3", "")]
+  verdict(() => accounts_of(example_book(), entries)).trim_prefix(`period "H2", advance 2: `)
 }
 
 test "an advance has to be above zero, under a contract, and no later than the first sales" {
-  expect refusal_of_advance("Di", "4", 0.01) == "accepted"
-  expect refusal_of_advance("Di", "4", each(0, -0.01)) == "the amount has to be above zero"
-  expect refusal_of_advance("Di", "2", 1.00) == `Di has no contract in edition "2"`
-  expect refusal_of_advance("Ed", "4", 1.00) == `Ed has no contract in edition "4"`
-  expect refusal_of_advance("Di", "9", 1.00) == `there's no edition "9"`
-  expect refusal_of_advance("Di", "3", 1.00)
+  expect verdict_on_advance("Di", "4", 0.01) == "accepted"
+  expect verdict_on_advance("Di", "4", each(0, -0.01)) == "the amount has to be above zero"
+  expect verdict_on_advance("Di", "2", 1.00) == `Di has no contract in edition "2"`
+  expect verdict_on_advance("Ed", "4", 1.00) == `Ed has no contract in edition "4"`
+  expect verdict_on_advance("Di", "9", 1.00) == `there's no edition "9"`
+  expect verdict_on_advance("Di", "3", 1.00)
     == `it's too late, as edition "3" had sales in period "H1"`
 }
 
 test "an account opens with earnings on any product, even if they cancel out, and stays open" {
-  periods = periods_of(small_book(), [
+  periods = accounts_of(small_book(), [
     selling("1", "1,A,1,0.04\n1,B,1,5\n1,B,-1,-5"),
     selling("2", "1,,1,4\n1,B,-1,-1"),
     PeriodEntry { name: "3" },
-  ])
+  ]).periods
 
   expect periods.map(period => period.accounts[bo].is_open) == [false, true, true]
   expect rows_of(bo, periods) == [Row {}, Row {}, Row {}]
@@ -156,11 +140,11 @@ test "an account opens with earnings on any product, even if they cancel out, an
 
 test "authors are paid out whatever the least payment, for that period alone" {
   sold = PeriodEntry { ..selling("Q1", "4,,10,400.00"), reserve: ratio(1, 5), least_payment: 50.00 }
-  periods = periods_of(Book.from_json(example_book), [
+  periods = accounts_of(example_book(), [
     sold,
     PeriodEntry { name: "Q2", least_payment: 50.00, pay_out: ["Cy", "Bo"] },
     PeriodEntry { ..sold, name: "Q3" },
-  ])
+  ]).periods
 
   expect periods[1].accounts.map(account => account.row) == [
     Row { brought: 19.88, released: 4.96, carried: 24.84 },
@@ -174,7 +158,7 @@ test "authors are paid out whatever the least payment, for that period alone" {
 
 test "being paid out doesn't open an account" {
   entry = PeriodEntry { ..selling("1", "4,Basics,10,40.00"), reserve: ratio(1, 5), pay_out: ["Bo"] }
-  accounts = periods_of(Book.from_json(example_book), [entry])[0].accounts
+  accounts = accounts_of(example_book(), [entry]).periods[0].accounts
   expect accounts[ann].row == Row { earned: 10.00, held: 2.00, paid: 8.00 }
   expect not accounts[bo].is_open
 }
@@ -184,11 +168,11 @@ fn paying_bo_out(entry: PeriodEntry) -> PeriodEntry {
 }
 
 test "an author who's paid out in debt has nothing held or paid, and still carries the debt" {
-  periods = periods_of(small_book(), [
+  periods = accounts_of(small_book(), [
     paying_bo_out(selling("1", "1,B,-1,-100.00\n2,B,1,40.00")),
     paying_bo_out(selling("2", "2,B,1,59.90")),
     paying_bo_out(selling("3", "2,B,1,0.20")),
-  ])
+  ]).periods
 
   expect rows_of(bo, periods) == [
     Row { earned: -6.00, carried: -6.00 },
@@ -198,10 +182,10 @@ test "an author who's paid out in debt has nothing held or paid, and still carri
 }
 
 test "an advance is earned back before an author is paid out, and the rest of it stands" {
-  periods = periods_of(small_book(), [
+  periods = accounts_of(small_book(), [
     paying_bo_out(advancing(selling("1", "1,B,1,20.00\n2,B,1,60.00"), "Bo", "2", 9.00)),
     selling("2", "2,B,1,40.00"),
-  ])
+  ]).periods
 
   expect rows_of(bo, periods) == [
     Row { earned: 8.00, recouped: 6.00, paid: 2.00, unearned: 3.00 },
@@ -209,26 +193,28 @@ test "an advance is earned back before an author is paid out, and the rest of it
   ]
 }
 
-fn refusal_of_pay_out(pay_out: [Name]) -> Text {
-  refusal_of(Book.from_json(example_book), [PeriodEntry { name: "H1", pay_out }])
+fn verdict_on_pay_out(pay_out: [Name]) -> Text {
+  verdict(() => accounts_of(example_book(), [PeriodEntry { name: "H1", pay_out }]))
 }
 
 test "anyone in the book can be paid out, but only once in a period" {
-  expect refusal_of_pay_out(["Di", "Bo", "Ann", "Cy"]) == "accepted"
-  expect refusal_of_pay_out(["Bo", "Di", "Bo"]) == `period "H1": Bo is in "pay_out" twice`
-  expect refusal_of_pay_out(["Bo", "bo"])
+  expect verdict_on_pay_out(["Di", "Bo", "Ann", "Cy"]) == "accepted"
+  expect verdict_on_pay_out(["Bo", "Di", "Bo"]) == `period "H1": Bo is in "pay_out" twice`
+  expect verdict_on_pay_out(["Bo", "bo"])
     == `period "H1": bo is in "pay_out", but isn't one of the book's authors`
 }
 
+fn verdict_on_second(entry: PeriodEntry) -> Text {
+  verdict(() => accounts_of(small_book(), [PeriodEntry { name: "Jan-Jun" }, entry]))
+}
+
 test "a mistake is refused with its period" {
-  first = PeriodEntry { name: "Jan-Jun" }
-  expect refusal_of(small_book(), [first, PeriodEntry { name: each("Jan-Jun", "Jan\u{2013}Jun") }])
+  expect verdict_on_second(PeriodEntry { name: each("Jan-Jun", "Jan\u{2013}Jun") })
     .ends_with(`Jun": an earlier period has this name`)
-  expect refusal_of(small_book(), [first, PeriodEntry { name: "JAN-JUN" }]) == "accepted"
-  expect refusal_of(small_book(), [first, PeriodEntry { name: "H2", least_payment: -0.01 }])
+  expect verdict_on_second(PeriodEntry { name: "JAN-JUN" }) == "accepted"
+  expect verdict_on_second(PeriodEntry { name: "H2", least_payment: -0.01 })
     == `period "H2": the least payment can't be negative`
-  expect refusal_of(small_book(), [first, selling("H2", "9,,1,1.00")])
-    == `period "H2": there's no edition "9"`
+  expect verdict_on_second(selling("H2", "9,,1,1.00")) == `period "H2": there's no edition "9"`
 }
 
 const most = "92233720368547758.07"
@@ -236,17 +222,19 @@ const most = "92233720368547758.07"
 test "a total that's too large to hold is refused" {
   book = small_book("100%")
   debt = selling("1", "1,A,-1,-{most}")
-  expect refusal_of(book, [debt, selling("2", "2,A,1,{most}")]) == "accepted"
+  expect verdict(() => accounts_of(book, [debt, selling("2", "2,A,1,{most}")])) == "accepted"
 
   // The first is too much for Ann's row, and the second for the Total.
-  expect refusal_of(book, [debt, selling("2", each("2,A,-1,-0.02", "2,B,-1,-0.02"))])
+  more = selling("2", each("2,A,-1,-0.02", "2,B,-1,-0.02"))
+  expect verdict(() => accounts_of(book, [debt, more]))
     == `period "2": a total is too large to hold`
 }
 
 test "advances that are too large to hold are refused" {
   first = advancing(PeriodEntry { name: "1" }, "Ann", "1", Money.units(Int.max_value()))
   second = advancing(PeriodEntry { name: "2" }, each("Ann", "Bo"), each("1", "2"), 0.01)
-  expect refusal_of(small_book(), [first, second]) == `period "2": a total is too large to hold`
+  expect verdict(() => accounts_of(small_book(), [first, second]))
+    == `period "2": a total is too large to hold`
 }
 
 // A plain version of the rules, for one author and in cents. It keeps no running totals, and
@@ -307,7 +295,7 @@ test "every row agrees with the plain version" (seed: u64) {
   var rng = random.new(seed), book = Book("Stet")
   histories.revise(edit rng, edit book, 3)
   entries = histories.periods(edit rng, book, 5)
-  periods = periods_of(book, entries)
+  periods = accounts_of(book, entries).periods
   for author in 0..book.authors().size {
     var brought: Money = 0
     for at, row in rows_of(author, periods) {
@@ -324,7 +312,7 @@ test "an author's advances change nobody else's account, and cost them nothing o
   var rng = random.new(seed), book = Book("Stet")
   histories.revise(edit rng, edit book, 3)
   var entries = histories.periods(edit rng, book, 5)
-  periods = periods_of(book, entries)
+  periods = accounts_of(book, entries).periods
   author = rng.below(book.authors().size)
   edition = rng.below(book.editions.size)
   for edit entry in entries {
@@ -334,7 +322,7 @@ test "an author's advances change nobody else's account, and cost them nothing o
     )
   }
 
-  for at, without in periods_of(book, entries) {
+  for at, without in accounts_of(book, entries).periods {
     for other, account in periods[at].accounts {
       if other != author { expect account == without.accounts[other] }
     }
@@ -354,10 +342,10 @@ test "paying an author out leaves them owed nothing, and changes nobody else's a
   var rng = random.new(seed), book = Book("Stet")
   histories.revise(edit rng, edit book, 3)
   var entries = histories.periods(edit rng, book, 5)
-  without = periods_of(book, entries)
+  without = accounts_of(book, entries).periods
   (author, chosen) = (rng.below(book.authors().size), rng.below(entries.size))
   entries[chosen].pay_out.push_unique(book.authors()[author].name())
-  periods = periods_of(book, entries)
+  periods = accounts_of(book, entries).periods
 
   row = periods[chosen].accounts[author].row
   expect row.held == 0 and row.carried <= 0 and row.paid >= 0

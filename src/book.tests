@@ -2,7 +2,7 @@ import random { Rng }
 import ./accounts { Accounts, PeriodEntry }
 import ./contracts { Contract, StepDown }
 import ./entries { Weight }
-import ./helpers { fractions, ratio }
+import ./helpers { fractions, ratio, verdict }
 import ./problems { Term }
 
 fn by(name: Name) -> Map<Name, Weight> { Map.of_pairs([(name, 1)]) }
@@ -59,42 +59,42 @@ test "cut pages can come back in a later edition, but only once" {
   }
 }
 
-fn refusal(chapters: List<ChapterEntry>) -> Text {
+fn verdict_on(chapters: List<ChapterEntry>) -> Text {
   var book = first_edition()
-  book.add_edition(EditionEntry { ..edition("2", chapters), retiring: ["Bo"] }) catch e {
-    expect book == first_edition()
-    return "{e}".trim_prefix(`edition "2", chapter "A": `)
-  }
-
-  "accepted"
+  entry = EditionEntry { ..edition("2", chapters), retiring: ["Bo"] }
+  words = verdict(() => book.add_edition(entry))
+  expect words == "accepted" or book == first_edition()
+  words.trim_prefix(`edition "2", chapter "A": `)
 }
 
 test "a chapter that makes no sense is refused, and the book stays as it was" {
   empty = ChapterEntry { title: "A" }
   basics = moved("A", "Basics")
-  expect refusal([]) == `edition "2": it has no chapters`
-  expect refusal([empty]) == "it neither takes nor adds any pages"
-  expect refusal([basics, moved("A", "Applets")])
+  expect verdict_on([]) == `edition "2": it has no chapters`
+  expect verdict_on([empty]) == "it neither takes nor adds any pages"
+  expect verdict_on([basics, moved("A", "Applets")])
     == "another chapter of this edition has this title"
-  expect refusal([moved("A", "Basic")]) == `edition "1" has no chapter "Basic"`
-  expect refusal([moved("B", "Basics", 20), moved("A", "Basics", 11)])
+  expect verdict_on([moved("A", "Basic")]) == `edition "1" has no chapter "Basic"`
+  expect verdict_on([moved("B", "Basics", 20), moved("A", "Basics", 11)])
     == `it takes 11 pages from "Basics", which has 10 left`
-  expect refusal([moved("B", "Basics", 20), basics])
+  expect verdict_on([moved("B", "Basics", 20), basics])
     == `it takes 30 pages from "Basics", which has 10 left`
-  expect refusal([
+  expect verdict_on([
     ChapterEntry { ..empty, from: [SourceEntry { chapter: "Basics", edition: "2" }] },
   ]) == `there's no edition "2"`
-  expect refusal([ChapterEntry { ..basics, added: Int.max_value(), writers: by("Ann") }])
+  expect verdict_on([ChapterEntry { ..basics, added: Int.max_value(), writers: by("Ann") }])
     == "it has too many pages to count"
-  expect refusal([ChapterEntry { ..empty, rewritten: ratio(1, 2), added: 5, writers: by("Ann") }])
-    == "it's rewritten, but takes no pages from an earlier chapter"
-  expect refusal([ChapterEntry { ..basics, added: 1 }])
+  expect verdict_on([
+    ChapterEntry { ..empty, rewritten: ratio(1, 2), added: 5, writers: by("Ann") },
+  ]) == "it's rewritten, but takes no pages from an earlier chapter"
+  expect verdict_on([ChapterEntry { ..basics, added: 1 }])
     == "it has rewritten or added pages, but no writers"
-  expect refusal([ChapterEntry { ..basics, writers: by("Ann") }])
+  expect verdict_on([ChapterEntry { ..basics, writers: by("Ann") }])
     == "it has writers, but no rewritten or added pages"
-  expect refusal([ChapterEntry { ..basics, added: 1, writers: by("Bo") }])
+  expect verdict_on([ChapterEntry { ..basics, added: 1, writers: by("Bo") }])
     == "Bo has retired, and can't be one of its writers"
-  expect refusal([ChapterEntry { ..basics, added: 1, writers: by("Cy") }]) == "Cy has no contract"
+  expect verdict_on([ChapterEntry { ..basics, added: 1, writers: by("Cy") }])
+    == "Cy has no contract"
 }
 
 test "an edition needs a name of its own, and the first has nothing to take from" {

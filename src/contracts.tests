@@ -1,4 +1,4 @@
-import ./helpers { fractions, ratio }
+import ./helpers { fractions, listed, ratio }
 
 fn contract(author: Name, floor: Int = 0) -> Contract {
   Contract { author, floor: ratio(floor, 100), step_down: [ratio(1, 2), ratio(1, 4)] }
@@ -9,8 +9,6 @@ fn active(floor: Int = 0) -> Author { Author { contract: contract("Ann", floor).
 fn retired(floor: Int = 0) -> Author {
   Author { contract: contract("Bo", floor).terms(), editions_retired: 1 }
 }
-
-fn listed(found: Shares) -> List<Fraction> { List.filled_by(found.parts.size, at => found.get(at)) }
 
 test "a step-down advances with each edition, and its last step stays" {
   var authors = next_authors([], [contract("Ann"), contract("Bo")], [], [])

@@ -1,6 +1,6 @@
 import csv
 import random
-import ./helpers { ratio }
+import ./helpers { ratio, sales_of, verdict }
 
 // Reads a ledger whose second period, "H2", has these other fields.
 fn with_fields(fields: Str) -> Ledger {
@@ -9,10 +9,7 @@ fn with_fields(fields: Str) -> Ledger {
   )
 }
 
-fn refusal_of(fields: Str) -> Text {
-  _ = with_fields(fields) catch refusal { return "{refusal}" }
-  "accepted"
-}
+fn verdict_on(fields: Str) -> Text { verdict(() => with_fields(fields)) }
 
 fn advance_of(amount: Str) -> Text {
   `"advances": [{"author": "Di", "edition": "4", "amount": ` + amount + "}]"
@@ -35,18 +32,18 @@ test "a period has what was entered for it, and nothing of another's" {
 }
 
 test "a mistake in a period is refused with its name" {
-  expect refusal_of(`"reserves": "1"`)
+  expect verdict_on(`"reserves": "1"`)
     == `period "H2": "periods[1]": line 1: reserves isn't allowed here. Did you mean reserve?`
-  expect refusal_of(`"reserve": "101%"`)
+  expect verdict_on(`"reserve": "101%"`)
     == `period "H2": "periods[1].reserve": can't be more than 100%`
-  expect refusal_of(`"pay_out": ["Bo", ""]`)
+  expect verdict_on(`"pay_out": ["Bo", ""]`)
     .starts_with(`period "H2": "periods[1].pay_out[1]": can't be blank`)
-  expect refusal_of(advance_of("5"))
+  expect verdict_on(advance_of("5"))
     == `period "H2": "periods[1].advances[0].amount": must be a string`
-  expect refusal_of(advance_of(each(`"1.005"`, `"92233720368547758.08"`)))
+  expect verdict_on(advance_of(each(`"1.005"`, `"92233720368547758.08"`)))
     == `period "H2": "periods[1].advances[0].amount": must be an amount `
       + `with at most two decimals, such as "12.50"`
-  expect refusal_of(
+  expect verdict_on(
     each(`"least_payment": 5`, `"reserve": "0", "reserve": "1"`, advance_of(`"1", "paid": true`))
   ).starts_with(`period "H2": `)
 }
@@ -56,11 +53,8 @@ type Place = receipts | advance | least_payment
 // Returns what the text is read as there, or none if it's refused with its line or its period.
 fn read_as(place: Place, text: Str) -> Money? {
   if place is :receipts {
-    sold = sales.from_csv(
-      "edition,chapter,copies,receipts\n4,,0,1\n\n4,,0, {text}\n"
-    ) catch csv.RecordError { column: "receipts", line: 4, .. } {
-      return none
-    }
+    rows = "4,,0,1\n\n4,,0, {text}\n"
+    sold = sales_of(rows) catch csv.RecordError { column: "receipts", line: 4, .. } { return none }
 
     return sold[1].receipts
   }
@@ -93,8 +87,8 @@ test "any amount is read as it's written, unless it has a third decimal or an ex
 }
 
 test "a sales path can't be given twice, as it's written" {
-  expect refusal_of(`"sales": "a.csv"`) == `period "H2": period "H1" has the same sales file`
-  expect refusal_of(`"sales": "./a.csv"`) == "accepted"
+  expect verdict_on(`"sales": "a.csv"`) == `period "H2": period "H1" has the same sales file`
+  expect verdict_on(`"sales": "./a.csv"`) == "accepted"
 }
 
 test "a mistake that's in no named period is refused too" {

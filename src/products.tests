@@ -1,7 +1,7 @@
 import random { Rng }
 import ./contracts { Contract }
 import ./entries { ChapterEntry, EditionEntry, SourceEntry }
-import ./helpers { fractions, ratio }
+import ./helpers { fractions, ratio, shares_in }
 import ./histories
 import ./model { Model }
 import ./problems { Refusal }
@@ -35,18 +35,14 @@ fn two_editions() -> Book {
   book
 }
 
-fn shares_in(edition: Name, chapter: Name?) -> List<Fraction> {
-  book = two_editions()
-  stakes(book, find(book, edition, chapter)).map(stake => stake.share)
-}
-
 test "each edition and each chapter has its own shares" {
-  expect shares_in("1", each(none, "Basics")) == fractions("0 1")
-  expect shares_in("2", none) == fractions("2/3 1/3")
-  expect shares_in("2", "Values") == fractions("1/2 1/2")
-  expect shares_in("2", "Types") == fractions("3/4 1/4")
-  expect shares_in("2", "Basics") fails :unknown_chapter("2", "Basics")
-  expect shares_in("3", none) fails :unknown_edition("3")
+  book = two_editions()
+  expect shares_in(book, "1", each(none, "Basics")) == fractions("0 1")
+  expect shares_in(book, "2", none) == fractions("2/3 1/3")
+  expect shares_in(book, "2", "Values") == fractions("1/2 1/2")
+  expect shares_in(book, "2", "Types") == fractions("3/4 1/4")
+  expect shares_in(book, "2", "Basics") fails :unknown_chapter("2", "Basics")
+  expect shares_in(book, "3", none) fails :unknown_edition("3")
 }
 
 test "an ancestry follows only the chapters that lead to the product" {

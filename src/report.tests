@@ -3,7 +3,9 @@ import random { Rng }
 import ./accounts { Advance, PeriodEntry }
 import ./contracts { Contract }
 import ./entries { BookEntry, ChapterEntry, EditionEntry, SourceEntry }
-import ./helpers { fractions, ratio }
+import ./helpers {
+  accounts_of, example_book, example_json, fractions, ratio, settled, shares_in, verdict,
+}
 import ./histories
 import ./names { Name }
 import ./problems { Problem, Refusal }
@@ -32,10 +34,6 @@ const departures = """
        \{"title": "Records", "from": [\{"chapter": "Types", "pages": 10}]},
        \{"title": "Variants", "from": [\{"chapter": "Types", "pages": 40}]}]}]}
   """
-
-fn settled(book: Book, rows: Str) -> Settlement {
-  sales.settle(book, sales.from_csv("edition,chapter,copies,receipts\n{rows}"))
-}
 
 fn statement_for(name: Str, rows: Str) -> Text {
   book = Book.from_json(departures)
@@ -183,12 +181,10 @@ test "a settlement can be printed after another author has joined" {
   expect all_statements(book, settlement).ends_with("Stet: statement for Flo\nPayment: 0.00\n")
 }
 
-const example_book: [u8] = embed "../example/book.json"
-
 // Settles with the example book. Prints with its first editions, in which Cy has this floor.
 fn printed_with(floor: Str, editions: Size, has_summary: Bool) -> List<Text> {
-  settlement = settled(Book.from_json(example_book), "4,,50,2000.00")
-  entry = json.decode<BookEntry>(example_book.replace(`"5%"`, quoted(floor)))
+  settlement = settled(example_book(), "4,,50,2000.00")
+  entry = json.decode<BookEntry>(example_json.replace(`"5%"`, quoted(floor)))
   book = book_of(entry.title, entry.editions[..editions])
   if has_summary { [all_statements(book, settlement)] } else { statements(book, settlement) }
 }
@@ -207,8 +203,8 @@ test "a settlement can't be printed with a corrected book, or one that lacks an 
 }
 
 test "a settlement can be printed with its book loaded again, even after Ed has joined" {
-  settlement = settled(Book.from_json(example_book), "4,,50,2000.00")
-  var again = Book.from_json(example_book)
+  settlement = settled(example_book(), "4,,50,2000.00")
+  var again = example_book()
   shown = statements(again, settlement)
   expect figures<Percentage>(shown[2], "Share") == [5]
   expect figures<Money>(shown[2], "Payment") == [15.00, 15.00]
@@ -455,10 +451,6 @@ fn from_both(title: Str, fields: Str) -> Text {
   `{"title": ` + quoted(title) + `, "from": [{"chapter": "Both", ` + fields + "}]}"
 }
 
-fn shares_in(book: Book, edition: Str, chapter: Name? = none) -> List<Fraction> {
-  products.stakes(book, products.find(book, edition, chapter)).map(stake => stake.share)
-}
-
 test "merged pages can be split again by their writers" {
   book =
     after_merge([from_both("A", `"pages": 30`) + "," + from_both("B", `"pages": 10, "by": "Bo"`)])
@@ -487,8 +479,9 @@ test "what's left after one author's pages are taken is cut, and can come back" 
   expect shares_table(book, Product { edition: 2 }).ends_with("Cut: 10 pages of Both\n")
   expect shares_in(book, "4", "B") == fractions("0 1")
   expect shares_in(book, "4") == fractions("3/4 1/4")
-  expect refusal_after_merge([third, fourth + from_both("B", restored + `, "by": "Ann"`)])
-    == `it takes 10 pages by Ann from "Both", which has 0 whole pages of theirs left`
+  expect verdict_on([third, fourth + from_both("B", restored + `, "by": "Ann"`)])
+    == `edition "4", chapter "B": `
+      + `it takes 10 pages by Ann from "Both", which has 0 whole pages of theirs left`
 }
 
 test "a source that names no author takes from what the others leave, in either order" {
@@ -500,31 +493,24 @@ test "a source that names no author takes from what the others leave, in either 
   expect shares_in(book, "3") == fractions("15/22 7/22")
 }
 
-fn refusal_after_merge(later: [Str]) -> Text {
-  _ = after_merge(later) catch Refusal(refused) { return "{refused.problem}" }
-  "accepted"
-}
+fn verdict_on(later: [Str]) -> Text { verdict(() => after_merge(later)) }
 
 test "a source can't take pages that its author doesn't have, or that are taken already" {
+  place = `edition "3", chapter "X": `
   for pages in [11, 41] {
-    expect refusal_after_merge([from_both("X", `"by": "Bo", "pages": ` + "{pages}")])
-      == "it takes {pages} " + `pages by Bo from "Both", which has 10 whole pages of theirs left`
+    expect verdict_on([from_both("X", `"by": "Bo", "pages": ` + "{pages}")])
+      == "{place}it takes {pages} "
+        + `pages by Bo from "Both", which has 10 whole pages of theirs left`
   }
 
-  expect refusal_after_merge([from_both("X", `"by": "Bo"`)])
-    == `it takes pages by Bo from "Both", but doesn't say how many`
-  expect refusal_after_merge([from_both("X", `"pages": 1, "by": "Zed"`)]) == "Zed has no contract"
+  expect verdict_on([from_both("X", `"by": "Bo"`)])
+    == place + `it takes pages by Bo from "Both", but doesn't say how many`
+  expect verdict_on([from_both("X", `"pages": 1, "by": "Zed"`)]) == place + "Zed has no contract"
 
   chapters = [from_both("Y", `"edition": "2"`), from_both("X", `"pages": 1, "by": "Bo"`)]
   first = each(0, 1)
-  expect refusal_after_merge(["{chapters[first]}, {chapters[1 - first]}"])
-    == `it takes 40 pages from "Both", which has 39 left`
-}
-
-fn accounts_of(book: Book, entries: [PeriodEntry]) -> Accounts {
-  var kept = Accounts(book)
-  for entry in entries { kept.add_period(entry) }
-  kept
+  expect verdict_on(["{chapters[first]}, {chapters[1 - first]}"])
+    == `edition "3", chapter "Y": it takes 40 pages from "Both", which has 39 left`
 }
 
 fn three_periods() -> Accounts {

@@ -1,7 +1,7 @@
 // These tests run the real main on a simulated machine.
 import server/scenarios { CommandResult, run_command, start_command, write_file }
+import ../helpers { example_json, sales_header }
 
-const example_book: [u8] = embed "../../example/book.json"
 const example_sales: [u8] = embed "../../example/sales.csv"
 const example_ledger: [u8] = embed "../../example/ledger.json"
 const example_returns: [u8] = embed "../../example/returns.csv"
@@ -9,7 +9,7 @@ const example_autumn: [u8] = embed "../../example/autumn.csv"
 
 fn with_tool(scene: fn()) {
   scenarios.run(main, autostart: false, () => {
-    write_file("book.json", example_book)
+    write_file("book.json", example_json)
     write_file("sales.csv", example_sales)
     scene()
   })
@@ -58,7 +58,7 @@ test "shows every edition unless it's told which, and what each one cut" with sc
 
 test "a statement leads from the surviving pages to the payment" with scenarios {
   with_tool(() => {
-    write_file("sales.csv", "edition,chapter,copies,receipts\n4,,50,2000\n4,Errors,1,5\n")
+    write_file("sales.csv", sales_header + "4,,50,2000\n4,Errors,1,5\n")
     expect run_command("statements book.json sales.csv --author Cy") == CommandResult {
       stdout: """
         Practical Parsing: statement for Cy
@@ -116,13 +116,13 @@ test "a mistake in the sales is reported, and no statement is printed" with scen
   with_tool(() => {
     expect run_command("statements book.json sales.csv --author Ed")
       == refusal("Ed has no contract")
-    write_file("sales.csv", "edition,chapter,copies,receipts\n4,,1,5\n4,Lex,1,5\n")
+    write_file("sales.csv", sales_header + "4,,1,5\n4,Lex,1,5\n")
     expect run_command("statements book.json sales.csv")
       == refusal(`sales.csv: edition "4" has no chapter "Lex"`)
-    write_file("sales.csv", "edition,chapter,copies,receipts\n4,,1,1.005\n")
+    write_file("sales.csv", sales_header + "4,,1,1.005\n")
     expect run_command("statements book.json sales.csv")
       == refusal("sales.csv: receipts: must be a number with at most 2 decimal places, on line 2")
-    write_file("sales.csv", concat(["edition,chapter,copies,receipts\n4,Caf", [0xe9], ",1,5\n"]))
+    write_file("sales.csv", concat([sales_header + "4,Caf", [0xe9], ",1,5\n"]))
     expect run_command("statements book.json sales.csv") == refusal("sales.csv: isn't UTF-8")
   })
 }
@@ -135,7 +135,7 @@ fn statements_for(sales: Str) -> CommandResult {
 test "a sale whose copies and receipts have opposite signs is refused" with scenarios {
   with_tool(() => {
     for row in ["4,,-15,599.85", "4,,15,-599.85"] {
-      expect statements_for("edition,chapter,copies,receipts\n4,,1,39.99\n{row}\n")
+      expect statements_for(sales_header + "4,,1,39.99\n{row}\n")
         == refusal("sales.csv: copies and receipts can't have opposite signs, on line 3")
     }
   })
@@ -152,7 +152,7 @@ test "sales with a currency column are refused" with scenarios {
 }
 
 fn shares_after_edit(old_text: Str, new_text: Str) -> CommandResult {
-  write_file("book.json", example_book.replace(old_text, new_text))
+  write_file("book.json", example_json.replace(old_text, new_text))
   run_command("shares book.json")
 }
 
@@ -238,7 +238,7 @@ fn statements_for_lee(first: Str, second: Str) -> CommandResult {
                        "added": 10, "writers": \{"{second}": 1}}]}]}
       """,
   )
-  statements_for("edition,chapter,copies,receipts\n2,,100,10000.00\n")
+  statements_for(sales_header + "2,,100,10000.00\n")
 }
 
 test "one author can't draw two floors under two spellings" with scenarios {
@@ -268,7 +268,7 @@ test "one author can't draw two floors under two spellings" with scenarios {
 fn statements_with(contract: Str, fields: Str = "") -> CommandResult {
   added = `"contracts": [` + contract + "], " + fields
   retiring = `"retiring": ["Cy"]`
-  write_file("book.json", example_book.replace(retiring, added + retiring))
+  write_file("book.json", example_json.replace(retiring, added + retiring))
   run_command("statements book.json sales.csv")
 }
 
@@ -333,7 +333,7 @@ test "a contract's term can't be null" with scenarios {
 // The ledger and its sales are in books/. The working folder has a sales.csv too, with no rows.
 fn with_ledger(scene: fn()) {
   with_tool(() => {
-    write_file("sales.csv", "edition,chapter,copies,receipts\n")
+    write_file("sales.csv", sales_header)
     write_file("books/ledger.json", example_ledger)
     write_file("books/sales.csv", example_sales)
     write_file("books/returns.csv", example_returns)
@@ -412,7 +412,7 @@ test "a period's accounts don't depend on later periods or editions" with scenar
 
     fifth = `, {"name": "5", "royalty": "10%", "contracts": [{"author": "Evangeline"}], `
       + `"chapters": [{"title": "New", "added": 9, "writers": {"Evangeline": 1}}]}]}`
-    write_file("book.json", concat([example_book.cut_last(']').0, fifth]))
+    write_file("book.json", concat([example_json.cut_last(']').0, fifth]))
     write_file("books/ledger.json", example_ledger)
     expect accounts(options) == shown and accounts("--author Evangeline").exit_code == 0
   })
@@ -530,13 +530,12 @@ test "an amount in the ledger can't have a third decimal, or an exponent" with s
 
 test "receipts can't have a third decimal, even a zero" with scenarios {
   with_ledger(() => {
-    header = "edition,chapter,copies,receipts\n"
     reason = "sales.csv: receipts: must be a number with at most 2 decimal places, on line 2"
-    expect statements_for("{header}4,,1000,39.990\n") == refusal(reason)
-    write_file("books/sales.csv", "{header}4,,1000,39.990\n")
+    expect statements_for(sales_header + "4,,1000,39.990\n") == refusal(reason)
+    write_file("books/sales.csv", sales_header + "4,,1000,39.990\n")
     expect accounts("") == refusal(`books/ledger.json: period "H1": books/` + reason)
 
-    expect payments(statements_for("{header}4,,1000,39990\n4,,-1,-39.9\n"))
+    expect payments(statements_for(sales_header + "4,,1000,39990\n4,,-1,-39.9\n"))
       == "2,480.98 486.89 299.63 2,725.02"
   })
 }

@@ -132,13 +132,20 @@ fn new_contract(edit rng: Rng, author: Name, replaced: Terms?) -> Contract {
   contract
 }
 
+// Adds a revision and returns it, or returns none if its contracts promise too much.
+pub fn try_revision(edit rng: Rng, edit book: Book) -> EditionEntry? {
+  entry = revision(edit rng, book)
+  book.add_edition(entry) catch Refusal { problem: :overpromised(_), .. } { return none }
+  entry
+}
+
 // Adds up to `count` revisions, and at least one.
 pub fn revise(edit rng: Rng, edit book: Book, count: Size) {
   var tried = 0
   before = book.editions.size
   while tried < count or book.editions.size == before {
     tried += 1
-    book.add_edition(revision(edit rng, book)) catch Refusal { problem: :overpromised(_), .. } {}
+    _ = try_revision(edit rng, edit book)
   }
 }
 

@@ -143,23 +143,14 @@ test "rearranging changes no contribution, and no edition changes an older one" 
   var rng = random.new(seed), book = Book("Stet")
   var seen = List<(Product, List<Stake>)>()
   for edition in 0..6 {
-    is_rearranged = edition > 0 and rng.below(2) == 0
-    entry = if is_rearranged {
-      histories.rearrangement(edit rng, book)
-    } else {
-      histories.revision(edit rng, book)
-    }
-
-    book.add_edition(entry) catch Refusal { problem: :overpromised(_), .. } {
-      expect not is_rearranged
-      break
-    }
-
-    if is_rearranged {
+    if edition > 0 and rng.below(2) == 0 {
+      expect book.add_edition(histories.rearrangement(edit rng, book)) succeeds
       expect book.editions[edition].contributions == book.editions[edition - 1].contributions
       (previous, first) = (book.editions[edition - 1].first, book.editions[edition].first)
       expect lineage.trace_credits(book.chapters, first)
         == lineage.trace_credits(book.chapters[..first], previous)
+    } else if histories.try_revision(edit rng, edit book) is none {
+      break
     }
 
     for product in products_of(book, edition) { seen.push((product, stakes(book, product))) }
@@ -192,9 +183,8 @@ test "moving or splitting changes nothing in an edition that also rewrites and c
   set_time_limit(120s)
   var rng = random.new(seed), book = Book("Stet")
   for edition in 0..5 {
-    entry = histories.revision(edit rng, book)
     var other = copy book
-    book.add_edition(entry) catch Refusal { problem: :overpromised(_), .. } { break }
+    entry = histories.try_revision(edit rng, edit book) else break
     other.add_edition(split_and_moved(entry))
     expect other.editions[edition].contributions == book.editions[edition].contributions
     expect other.editions[edition].shares == book.editions[edition].shares

@@ -285,10 +285,9 @@ test "every cut is listed, even if its pages come back later" (seed: u64) {
   set_time_limit(120s)
   var rng = random.new(seed), book = Book("Stet"), expected = List<List<Text>>()
   for _ in 0..5 {
-    entry = histories.revision(edit rng, book)
-    cuts = cuts_by(entry, book)
-    book.add_edition(entry) catch Refusal { problem: :overpromised(_), .. } { continue }
-    expected.push(cuts)
+    before = book
+    entry = histories.try_revision(edit rng, edit book) else continue
+    expected.push(cuts_by(entry, before))
   }
 
   for edition, cuts in expected {
@@ -347,11 +346,7 @@ fn expect_entry(entry: Str, line: Line, stake: Stake, payment: Money) {
 test "an author can check the sums on any statement" (seed: u64) {
   set_time_limit(120s)
   var rng = random.new(seed), book = Book("Stet")
-  for _ in 0..4 {
-    entry = histories.revision(edit rng, book)
-    book.add_edition(entry) catch Refusal { problem: :overpromised(_), .. } { continue }
-  }
-
+  histories.revise(edit rng, edit book, 4)
   settlement = sales.settle(book, generated_sales(edit rng, book))
   stakes = settlement.lines.map(line => products.stakes(book, line.product))
   for author, statement in statements(book, settlement) {
@@ -376,8 +371,7 @@ test "later editions never change the statements of sales that were settled" (se
   var rng = random.new(seed), book = Book("Stet")
   var issued = List<(List<Sale>, Settlement, List<Text>)>()
   for _ in 0..3 {
-    entry = histories.revision(edit rng, book)
-    book.add_edition(entry) catch Refusal { problem: :overpromised(_), .. } { continue }
+    if histories.try_revision(edit rng, edit book) is none { continue }
     sold = generated_sales(edit rng, book)
     settlement = sales.settle(book, sold)
     issued.push((sold, settlement, statements(book, settlement)))
@@ -410,8 +404,7 @@ test "a settlement is printed with its own book and later editions, and no other
   set_time_limit(120s)
   var rng = random.new(seed), book = Book("Stet"), entries = List<EditionEntry>()
   while entries.size < 3 {
-    entry = histories.revision(edit rng, book)
-    book.add_edition(entry) catch Refusal { problem: :overpromised(_), .. } { continue }
+    entry = histories.try_revision(edit rng, edit book) else continue
     entries.push(entry)
   }
 

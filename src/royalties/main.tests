@@ -1,13 +1,14 @@
-// These tests run the real main on a simulated machine.
+// These tests run the real main on a simulated machine. So do those in the files beside this one,
+// which share its helpers.
 import server/scenarios { CommandResult, run_command, start_command, write_file }
 import ../helpers { example_json, sales_header }
 
-const example_sales: [u8] = embed "../../example/sales.csv"
+pub const example_sales: [u8] = embed "../../example/sales.csv"
 const example_ledger: [u8] = embed "../../example/ledger.json"
 const example_returns: [u8] = embed "../../example/returns.csv"
 const example_autumn: [u8] = embed "../../example/autumn.csv"
 
-fn with_tool(scene: fn()) {
+pub fn with_tool(scene: fn()) {
   scenarios.run(main, autostart: false, () => {
     write_file("book.json", example_json)
     write_file("sales.csv", example_sales)
@@ -15,319 +16,22 @@ fn with_tool(scene: fn()) {
   })
 }
 
-fn refusal(message: Str) -> CommandResult {
+pub fn refusal(message: Str) -> CommandResult {
   CommandResult { exit_code: 1, stderr: "royalties: {message}\n" }
 }
 
-test "shows the shares of an edition, and of a chapter" with scenarios {
-  with_tool(() => {
-    expect run_command("shares book.json --edition 4") == CommandResult {
-      stdout: """
-        Practical Parsing, edition 4 (pages: 160)
-        Author  Status              Pages  Contribution     Share  Exactly
-        Ann     active                 61      38.1250%  41.4014%  8479/20480
-        Bo      retired, keeps 50%     26      16.2500%   8.1250%  13/160
-        Cy      retired, keeps 50%      6       3.7500%   5.0000%  1/20
-        Di      active                 67      41.8750%  45.4736%  9313/20480
-
-        """,
-    }
-
-    expect run_command("shares book.json --edition 4 --chapter Tools") == CommandResult {
-      stdout: """
-        Practical Parsing, edition 4, chapter "Tools" (pages: 30)
-        Author  Status              Pages  Contribution     Share  Exactly
-        Ann     active                  8      26.6667%  31.4323%  1207/3840
-        Bo      retired, keeps 50%      0       0.0000%   0.0000%  0
-        Cy      retired, keeps 50%      6      20.0000%  10.0000%  1/10
-        Di      active                 16      53.3333%  58.5677%  2249/3840
-
-        """,
-    }
-  })
-}
-
-test "shows every edition unless it's told which, and what each one cut" with scenarios {
-  with_tool(() => {
-    shown = run_command("shares book.json").stdout
-    expect shown.count("Practical Parsing, edition") == 4
-    expect shown.count("Cut: ") == 1
-    expect shown.contains("Cut: 20 pages of Tools\n\nPractical Parsing, edition 4")
-  })
-}
-
-test "a statement leads from the surviving pages to the payment" with scenarios {
-  with_tool(() => {
-    write_file("sales.csv", sales_header + "4,,50,2000\n4,Errors,1,5\n")
-    expect run_command("statements book.json sales.csv --author Cy") == CommandResult {
-      stdout: """
-        Practical Parsing: statement for Cy
-        Payment: 15.00
-
-          edition 4 (copies: 50)
-            Royalty, 15% of 2,000.00         300.00
-            Contribution (pages: 6)         3.7500%
-            Step-down to 50% of that       -1.8750%
-            Adjustment to the floor of 5%  +3.1250%
-            Share                           5.0000%
-            Payment                           15.00
-            Surviving pages: 2.4 of the 20 that you wrote for edition 1, "Lex"
-              then edition 2, "Tools"
-              then edition 3, "Tools"
-              then edition 4, "Tools"
-            Surviving pages: 3.6 of the 30 that you wrote for edition 1, "Yacc"
-              then edition 2, "Tools"
-              then edition 3, "Tools"
-              then edition 4, "Tools"
-
-        """,
-    }
-  })
-}
-
-test "all the statements come after a summary" with scenarios {
-  with_tool(() => {
-    shown = run_command("statements book.json sales.csv").stdout
-    expect shown.starts_with("""
-      Practical Parsing: royalties
-
-      Product                     Copies   Receipts   Royalty
-      edition 3                       40   1,199.60    143.95
-      edition 4                    1,185  47,388.15  7,108.22
-      edition 4, chapter "Tools"      85     424.15    106.04
-      Total                                          7,358.21
-
-      Author   Payment
-      Ann     3,031.38
-      Bo        600.93
-      Cy        394.87
-      Di      3,331.03
-      """)
-    expect shown.contains("Redistribution             +3.2764%")
-    expect shown.contains(`then edition 2, "Top-Down", "Bottom-Up"`)
-    for name in ["Ann", "Bo", "Cy", "Di"] {
-      own = run_command("statements book.json sales.csv --author {name}").stdout
-      expect own.starts_with("Practical Parsing: statement for {name}\n") and shown.contains(own)
-    }
-  })
-}
-
-test "a mistake in the sales is reported, and no statement is printed" with scenarios {
-  with_tool(() => {
-    expect run_command("statements book.json sales.csv --author Ed")
-      == refusal("Ed has no contract")
-    write_file("sales.csv", sales_header + "4,,1,5\n4,Lex,1,5\n")
-    expect run_command("statements book.json sales.csv")
-      == refusal(`sales.csv: edition "4" has no chapter "Lex"`)
-    write_file("sales.csv", sales_header + "4,,1,1.005\n")
-    expect run_command("statements book.json sales.csv")
-      == refusal("sales.csv: receipts: must be a number with at most 2 decimal places, on line 2")
-    write_file("sales.csv", concat([sales_header + "4,Caf", [0xe9], ",1,5\n"]))
-    expect run_command("statements book.json sales.csv") == refusal("sales.csv: isn't UTF-8")
-  })
-}
-
-fn statements_for(sales: Str) -> CommandResult {
-  write_file("sales.csv", sales)
-  run_command("statements book.json sales.csv")
-}
-
-test "a sale whose copies and receipts have opposite signs is refused" with scenarios {
-  with_tool(() => {
-    for row in ["4,,-15,599.85", "4,,15,-599.85"] {
-      expect statements_for(sales_header + "4,,1,39.99\n{row}\n")
-        == refusal("sales.csv: copies and receipts can't have opposite signs, on line 3")
-    }
-  })
-}
-
-test "sales with a currency column are refused" with scenarios {
-  with_tool(() => {
-    sales = "edition,chapter,copies,receipts,currency\n4,,1,5.00,USD\n4,,1,500,JPY\n"
-    expect statements_for(sales) == refusal(
-      "sales.csv: currency: the only columns allowed are edition, chapter, copies and receipts, "
-        + "on line 1"
-    )
-  })
-}
-
-fn shares_after_edit(old_text: Str, new_text: Str) -> CommandResult {
+pub fn shares_after_edit(old_text: Str, new_text: Str) -> CommandResult {
   write_file("book.json", example_json.replace(old_text, new_text))
   run_command("shares book.json")
 }
 
-test "a chapter that takes one author's pages keeps them through later editions" with scenarios {
-  with_tool(() => {
-    shown =
-      shares_after_edit(`"pages": 24`, `"pages": 24, "by": "Bo"`).stdout.split_text("\n\n").list()
-    expect column(shown[1], 1) == "2/5 4/15 1/3"
-    expect column(shown[3], 1) == "441/1040 3/40 1/20 469/1040"
-    expect column(shown[3], 4) == "63 24 6 67"
-    expect column(run_command("shares book.json --edition 2 --chapter Top-Down").stdout, 4)
-      == "0 24 0"
-    expect column(run_command("shares book.json --edition 2 --chapter Bottom-Up").stdout, 4)
-      == "20 16 0"
-    expect run_command("statements book.json sales.csv").stdout.contains("""
-      Ann     3,104.94
-      Bo        554.71
-      Cy        394.69
-      Di      3,303.87
-      """)
-  })
-}
-
-// Returns a column of a table of shares, counting from the right.
-fn column(table: Str, place: Size) -> Text {
-  rows = table.lines()[2..].map(row => row.words().list())
-  rows.map(cells => cells[cells.size - place]).join(" ")
-}
-
-test "a mistake in the book is reported with its place" with scenarios {
-  with_tool(() => {
-    expect shares_after_edit(`"floor"`, `"flor"`) == refusal(
-      `book.json: "editions[0].contracts[2]": line 10: flor isn't allowed here. Did you mean floor?`
-    )
-    expect shares_after_edit(`"10%"`, `"110%"`)
-      == refusal(`book.json: "editions[0].royalty": can't be more than 100%`)
-    expect shares_after_edit(`"pages": 36`, `"pages": 37`) == refusal(
-      `book.json: edition "2", chapter "Bottom-Up": it takes 37 pages from "Grammars", which has 36 left`
-    )
-  })
-}
-
-test "a mistake in the contracts is reported with its edition" with scenarios {
-  with_tool(() => {
-    expect shares_after_edit(`{"author": "Di"}`, `{"author": "Di"}, {"author": "Di"}`)
-      == refusal(`book.json: edition "3": Di has two contracts`)
-    expect shares_after_edit(`"retiring": ["Cy"]`, `"retiring": ["Bo"]`)
-      == refusal(`book.json: edition "4": Bo has already retired`)
-    expect shares_after_edit(`"retiring": ["Cy"]`, `"returning": ["Cy"]`)
-      == refusal(`book.json: edition "4": Cy is returning, but hadn't retired`)
-    expect shares_after_edit(`"retiring": ["Cy"]`, `"retiring": ["Ann", "Cy", "Di"]`)
-      == refusal(`book.json: edition "4": there has to be an active author`)
-
-    // Bo keeps 75% of 104/3 pages in 160, which is 13/80.
-    expect shares_after_edit(`"floor": "5%"`, `"floor": "90%"`) == refusal(
-      `book.json: edition "3": the floors and the retired authors' shares come to 17/16, `
-        + "which is more than the whole"
-    )
-  })
-}
-
-test "a contract under a name that looks like another author's is refused" with scenarios {
-  with_tool(() => {
-    pasted = `{"author": "Di"}, {"author": "Cy\u200b", "floor": "8%"}`
-    expect shares_after_edit(`{"author": "Di"}`, pasted) == refusal(
-      `book.json: edition "3": a contract's name looks like that of Cy, but is typed differently`
-    )
-  })
-}
-
-// Lee has a floor in both editions, and is named `first` in one and `second` in the other.
-fn statements_for_lee(first: Str, second: Str) -> CommandResult {
-  write_file(
-    "book.json",
-    """
-      \{"title": "T", "editions": [
-        \{"name": "1", "royalty": "10%",
-         "contracts": [\{"author": "Bo"}, \{"author": "{first}", "floor": "20%"}],
-         "chapters": [\{"title": "A", "added": 90, "writers": \{"Bo": 8, "{first}": 1}}]},
-        \{"name": "2", "royalty": "10%",
-         "contracts": [\{"author": "{second}", "floor": "25%"}],
-         "chapters": [\{"title": "A", "from": [\{"chapter": "A"}],
-                       "added": 10, "writers": \{"{second}": 1}}]}]}
-      """,
-  )
-  statements_for(sales_header + "2,,100,10000.00\n")
-}
-
-test "one author can't draw two floors under two spellings" with scenarios {
-  with_tool(() => {
-    pairs: List<(Text, Text)> = [
-      ("J. R. Lee", "J.R. Lee"),
-      ("O'Neil", "O\u{b4}Neil"),
-      ("O'Neil", "O`Neil"),
-      ("O'Neil", "O\u{2032}Neil"),
-      ("Ann-Lee", "Ann - Lee"),
-      ("Ann-Lee", "Ann\u{2212}Lee"),
-      ("Jo Ann", "Joann"),
-    ]
-    for (first, second) in pairs {
-      expect statements_for_lee(first, second) == refusal(
-        `book.json: edition "2": `
-          + "a contract's name looks like that of {first}, but is typed differently"
-      )
-    }
-
-    expect statements_for_lee("J. R. Lee", "J. R. Lee").stdout
-      .contains("Bo          750.00\nJ. R. Lee   250.00\n")
-  })
-}
-
-// Gives the example's fourth edition this contract, and these other fields.
-fn statements_with(contract: Str, fields: Str = "") -> CommandResult {
-  added = `"contracts": [` + contract + "], " + fields
-  retiring = `"retiring": ["Cy"]`
-  write_file("book.json", example_json.replace(retiring, added + retiring))
+pub fn statements_for(sales: Str) -> CommandResult {
+  write_file("sales.csv", sales)
   run_command("statements book.json sales.csv")
 }
 
-// The contract was meant for Cy.
-fn statements_with_typo(fields: Str) -> CommandResult {
-  statements_with(`{"author": "Cyy", "step_down": ["50%"], "floor": "8%"}`, fields)
-}
-
-test "a contract under a new name is refused, unless they write or are joining" with scenarios {
-  with_tool(() => {
-    expect statements_with_typo("") == refusal(
-      `book.json: edition "4": a contract has the new name Cyy, `
-        + `which is neither among this edition's writers nor in "joining"`
-    )
-    expect statements_with_typo(`"joining": ["Cyy"], `).stdout
-      .contains("statement for Cyy\nPayment: 568.66\n")
-    expect statements_with_typo(`"joining": ["Cyy", "Cy"], `)
-      == refusal(`book.json: edition "4": Cy is joining, but isn't getting a first contract`)
-  })
-}
-
-test "a new contract that leaves out a term of the old one is refused" with scenarios {
-  with_tool(() => {
-    floor = `"floor" (write "0" to end it)`
-    step_down = `"step_down" (write [] to end it)`
-    start = `book.json: edition "4": the new contract for`
-    expect statements_with(`{"author": "Cy", "step_down": ["60%"]}`)
-      == refusal("{start} Cy leaves out the old one's {floor}")
-    expect statements_with(`{"author": "Bo", "floor": "1%"}`)
-      == refusal("{start} Bo leaves out the old one's {step_down}")
-    expect statements_with(`{"author": "Cy"}`)
-      == refusal("{start} Cy leaves out the old one's {floor} and {step_down}")
-  })
-}
-
-fn payments(outcome: CommandResult) -> Text {
+pub fn payments(outcome: CommandResult) -> Text {
   outcome.stdout.lines().filter_map(line => line.strip_prefix("Payment: ")).join(" ")
-}
-
-test "a new contract can repeat a term, end it, or leave out one that the old one lacks"
-    with scenarios {
-  with_tool(() => {
-    expect payments(statements_with(`{"author": "Cy", "step_down": ["60%"], "floor": "5%"}`))
-      == "3,030.37 600.93 396.99 3,329.92"
-    expect payments(statements_with(`{"author": "Cy", "step_down": ["60%"], "floor": "0"}`))
-      == "3,123.53 600.93 201.51 3,432.24"
-    expect payments(statements_with(`{"author": "Bo", "floor": "1%", "step_down": []}`))
-      == "2,756.14 1,178.48 394.87 3,028.72"
-    expect payments(statements_with(`{"author": "Ann", "floor": "1%"}`))
-      == "3,031.38 600.93 394.87 3,331.03"
-  })
-}
-
-test "a contract's term can't be null" with scenarios {
-  with_tool(() => {
-    term = each("floor", "step_down")
-    expect statements_with(`{"author": "Ann", "` + term + `": null}`)
-      == refusal("book.json: \"editions[3].contracts[0].{term}\": is null")
-  })
 }
 
 // The ledger and its sales are in books/. The working folder has a sales.csv too, with no rows.

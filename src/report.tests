@@ -202,6 +202,11 @@ test "a settlement can't be printed with a corrected book, or one that lacks an 
   expect printed_with("5%", 3, has_summary) fails Problem.different_book
 }
 
+test "writing a floor another way doesn't make a different book" {
+  shown = printed_with(each("1/20", "0.05"), 4, has_summary: false)
+  expect figures<Money>(shown.join("\n"), "Payment:") == [124.20, 24.38, 15.00, 136.42]
+}
+
 test "a settlement can be printed with its book loaded again, even after Ed has joined" {
   settlement = settled(example_book(), "4,,50,2000.00")
   var again = example_book()

@@ -41,6 +41,20 @@ sed "s|sales.csv|../above.csv|; s|autumn.csv|$example/autumn.csv|" "$example/led
 expect_exit 0 "$PROGRAM" accounts "$example/book.json" books/ledger.json --period H3
 expect_text out '1,269.08  4,615.53'
 
+# A ledger that's reached through a link takes its sales from the link's folder.
+mkdir real other
+echo '{"periods": [{"name": "H1", "sales": "sales.csv"}]}' > real/ledger.json
+ln -s ../real/ledger.json other/ledger.json
+cp "$example/sales.csv" real/sales.csv
+cp "$example/autumn.csv" other/sales.csv
+
+total_paid() {
+  "$PROGRAM" accounts "$example/book.json" "$1" | awk '$1 == "Total" { print $7 }'
+}
+
+[ "$(total_paid real/ledger.json)" = 7,358.21 ]
+[ "$(total_paid other/ledger.json)" = 5,998.50 ]
+
 # Prints paths that all lead from books/ to its file $1.
 paths_to() {
   echo "$1 ./$1 .//$1 ../books/$1 inner/../$1 $scratch/books/$1"

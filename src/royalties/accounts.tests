@@ -1,7 +1,7 @@
 // The command `accounts`, and how it reports a mistake in the ledger or its sales.
 import server/scenarios { CommandResult, run_command, write_file }
 import ../helpers { example_json, sales_header }
-import ./main { example_sales, payments, refusal, statements_for, with_tool }
+import ./main { add_editions, example_sales, payments, refusal, statements_for, with_tool }
 
 const example_ledger: [u8] = embed "../../example/ledger.json"
 const example_returns: [u8] = embed "../../example/returns.csv"
@@ -87,9 +87,9 @@ test "a period's accounts don't depend on later periods or editions" with scenar
     write_file("books/ledger.json", concat([example_ledger.cut_bytes("]},").0, "]}]}"]))
     expect accounts(options) == shown and accounts("--period H2").exit_code == 1
 
-    fifth = `, {"name": "5", "royalty": "10%", "contracts": [{"author": "Evangeline"}], `
-      + `"chapters": [{"title": "New", "added": 9, "writers": {"Evangeline": 1}}]}]}`
-    write_file("book.json", concat([example_json.cut_last(']').0, fifth]))
+    fifth = `{"name": "5", "royalty": "10%", "contracts": [{"author": "Evangeline"}], `
+      + `"chapters": [{"title": "New", "added": 9, "writers": {"Evangeline": 1}}]}`
+    add_editions([fifth])
     write_file("books/ledger.json", example_ledger)
     expect accounts(options) == shown and accounts("--author Evangeline").exit_code == 0
   })

@@ -1,7 +1,42 @@
 // What the command makes of changes to a book's contracts.
 import server/scenarios { CommandResult, run_command, write_file }
 import ../helpers { example_json, sales_header }
-import ./main { payments, refusal, shares_after_edit, statements_for, with_tool }
+import ./main {
+  add_editions, column, payments, refusal, shares_after_edit, statements_for, with_tool,
+}
+
+// An edition that takes each of the example's latest chapters whole, and has these other fields.
+fn reprint(name: Str, fields: Str = "") -> Text {
+  """
+    \{"name": "{name}", "royalty": "10%", {fields} "chapters": [
+      \{"title": "Basics", "from": [\{"chapter": "Basics"}]},
+      \{"title": "Algorithms", "from": [\{"chapter": "Algorithms"}]},
+      \{"title": "Tools", "from": [\{"chapter": "Tools"}]},
+      \{"title": "Errors", "from": [\{"chapter": "Errors"}]}]}
+    """
+}
+
+test "a reprint advances a step-down, and leaves an older edition's payments alone" with scenarios {
+  with_tool(() => {
+    add_editions([reprint("5")])
+    shown = run_command("shares book.json --edition 5").stdout
+    expect shown.contains("Bo      retired, keeps 25%")
+    expect column(shown, 1) == "17751/40960 13/320 1/20 19497/40960"
+    expect payments(statements_for(sales_header + "5,Tools,10,100.00")) == "3.14 0.00 1.00 5.86"
+    expect payments(statements_for(sales_header + "4,Tools,10,100.00")) == "7.86 0.00 2.50 14.64"
+  })
+}
+
+test "an author who returns and retires again starts their step-down again" with scenarios {
+  with_tool(() => {
+    add_editions([reprint("5", `"returning": ["Bo"],`), reprint("6", `"retiring": ["Bo"],`)])
+    expect column(run_command("shares book.json --edition 5").stdout, 1)
+      == "1159/3080 247/1540 1/20 1273/3080"
+    shown = run_command("shares book.json --edition 6").stdout
+    expect shown.contains("Bo      retired, keeps 75%")
+    expect column(shown, 1) == "3233/8192 39/320 1/20 3551/8192"
+  })
+}
 
 test "a mistake in the contracts is reported with its edition" with scenarios {
   with_tool(() => {

@@ -17,9 +17,20 @@ pub fn refusal(message: Str) -> CommandResult {
   CommandResult { exit_code: 1, stderr: "royalties: {message}\n" }
 }
 
+// Writes the example book, with these editions after its own.
+pub fn add_editions(editions: [Text]) {
+  write_file("book.json", concat([example_json.cut_last(']').0, ",", editions.join(","), "]}"]))
+}
+
 pub fn shares_after_edit(old_text: Str, new_text: Str) -> CommandResult {
   write_file("book.json", example_json.replace(old_text, new_text))
   run_command("shares book.json")
+}
+
+// Returns a column of a table of shares, counting from the right.
+pub fn column(table: Str, place: Size) -> Text {
+  rows = table.lines()[2..].map(row => row.words().list())
+  rows.map(cells => cells[cells.size - place]).join(" ")
 }
 
 pub fn statements_for(sales: Str) -> CommandResult {

@@ -1,6 +1,6 @@
 // The command `shares`, and how it reports a mistake in the book.
 import server/scenarios { CommandResult, run_command, write_file }
-import ./main { refusal, shares_after_edit, with_tool }
+import ./main { column, refusal, shares_after_edit, with_tool }
 
 test "shows the shares of an edition, and of a chapter" with scenarios {
   with_tool(() => {
@@ -57,12 +57,6 @@ test "a chapter that takes one author's pages keeps them through later editions"
       Di      3,303.87
       """)
   })
-}
-
-// Returns a column of a table of shares, counting from the right.
-fn column(table: Str, place: Size) -> Text {
-  rows = table.lines()[2..].map(row => row.words().list())
-  rows.map(cells => cells[cells.size - place]).join(" ")
 }
 
 test "a mistake in the book is reported with its place" with scenarios {

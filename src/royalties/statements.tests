@@ -1,7 +1,7 @@
 // The command `statements`, and how it reports a mistake in the sales.
 import server/scenarios { CommandResult, run_command, write_file }
 import ../helpers { sales_header }
-import ./main { refusal, statements_for, with_tool }
+import ./main { example_sales, payments, refusal, statements_for, with_tool }
 
 test "a statement leads from the surviving pages to the payment" with scenarios {
   with_tool(() => {
@@ -59,6 +59,39 @@ test "all the statements come after a summary" with scenarios {
   })
 }
 
+test "a tied cent goes to the author whose first contract was entered earlier" with scenarios {
+  book = """
+    \{"title": "T", "editions": [
+      \{"name": "1", "royalty": "10%", "contracts": [\{"author": "Zed"}, \{"author": "Ann"}],
+       "chapters": [\{"title": "A", "added": 10, "writers": \{"Ann": 1, "Zed": 1}}]},
+      \{"name": "2", "royalty": "10%",
+       "contracts": [\{"author": "Ann", "floor": "1%"}, \{"author": "Zed", "floor": "1%"}],
+       "chapters": [\{"title": "A", "from": [\{"chapter": "A"}]}]}]}
+    """
+  with_tool(() => {
+    write_file("book.json", book)
+    expect statements_for(sales_header + "2,,1,10.10").stdout
+      .contains("Zed        0.51\nAnn        0.50\n")
+  })
+}
+
+test "a product's total copies and receipts may differ in sign" with scenarios {
+  with_tool(() => {
+    outcome = statements_for(sales_header + "4,,10,100.00\n4,,-1,-300.00\n")
+    expect outcome.stdout.contains("edition 4       9   -200.00   -30.00\n")
+    expect payments(outcome) == "-12.42 -2.44 -1.50 -13.64"
+  })
+}
+
+test "sales can have a byte order mark, and CRLF at the end of each line" with scenarios {
+  with_tool(() => {
+    saved = "\u{feff}" + example_sales.utf8_lossy().replace("\n", "\r\n")
+    expect payments(statements_for(saved)) == "3,031.38 600.93 394.87 3,331.03"
+    expect statements_for(saved + "4,,1,5.000\r\n")
+      == refusal("sales.csv: receipts: must be a number with at most 2 decimal places, on line 6")
+  })
+}
+
 test "a mistake in the sales is reported, and no statement is printed" with scenarios {
   with_tool(() => {
     expect run_command("statements book.json sales.csv --author Ed")
@@ -90,5 +123,22 @@ test "sales with a currency column are refused" with scenarios {
       "sales.csv: currency: the only columns allowed are edition, chapter, copies and receipts, "
         + "on line 1"
     )
+  })
+}
+
+test "of several mistakes, the one that's reported goes by its kind, and not its line"
+    with scenarios {
+  with_tool(() => {
+    mistakes: List<(Text, Text)> = [
+      ("9,,1,1.00", `there's no edition "9"`),
+      ("4,,1,5.000", "receipts: must be a number with at most 2 decimal places, on line 3"),
+      ("4,,-1,5.00", "copies and receipts can't have opposite signs, on line 4"),
+      ("4,,x,5.00", "copies: must be a whole number, on line 5"),
+    ]
+    var sales: Text = sales_header
+    for (row, reason) in mistakes {
+      sales += "{row}\n"
+      expect statements_for(sales) == refusal("sales.csv: {reason}")
+    }
   })
 }

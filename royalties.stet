@@ -18,6 +18,7 @@ import ./src/products
 import ./src/rational
 import ./src/report
 import ./src/sales
+import ./src/sales_file
 import ./src/shares
 import ./src/scraps
 
@@ -92,7 +93,7 @@ pub fn find_author(book: Book, name: Name) -> Size fails Problem {
 pub fn stakes(book: Book, product: Product) -> List<Stake> { products.stakes(book, product) }
 
 pub fn sales_from_csv(text: Str) -> List<Sale> fails csv.ParseError | csv.RecordError {
-  sales.from_csv(text)
+  sales_file.parse(text)
 }
 
 // Turns sales into payments.

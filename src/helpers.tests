@@ -5,6 +5,7 @@ import ./fraction { Fraction }
 import ./names { Name }
 import ./products
 import ./sales { Sale, Settlement }
+import ./sales_file
 import ./shares { Shares }
 
 pub const example_json: [u8] = embed "../example/book.json"
@@ -28,7 +29,7 @@ pub fn shares_in(book: Book, edition: Name, chapter: Name? = none) -> List<Fract
 }
 
 // Reads the rows of a sales file, which are given without their header.
-pub fn sales_of(rows: Str) -> List<Sale> { sales.from_csv(sales_header + rows) }
+pub fn sales_of(rows: Str) -> List<Sale> { sales_file.parse(sales_header + rows) }
 
 pub fn settled(book: Book, rows: Str) -> Settlement { sales.settle(book, sales_of(rows)) }
 

@@ -17,53 +17,7 @@ pub data Sale {
 
 pub Sale is csv.Csv
 
-fn Sale.has_opposite_signs(self) -> Bool { @copies.sign() * @receipts.units.sign() < 0 }
-
-type Row = Sale where not it.has_opposite_signs(), "copies and receipts can't have opposite signs"
-
-pub fn from_csv(text: Str) -> List<Sale> {
-  refuse_other_columns(text)
-  options = csv.RecordOptions { trim_cells: true }
-  sales = csv.decode<Sale>(text, ',', options)
-
-  // Reading Rows fails with the line. It isn't done first, as a list of them is copied to be Sales.
-  if sales.any(sale => sale.has_opposite_signs()) { _ = csv.decode<Row>(text, ',', options) }
-  check_written_receipts(text)
-  sales
-}
-
-// `decode` would ignore another column, even one that changes what the receipts mean.
-fn refuse_other_columns(text: Str) {
-  var header = csv.reader(text, ',')
-  if not header.next() { return }
-  allowed = csv.column_names<Sale>()
-  for at, cell in header.row {
-    name = cell.trim_chars(padding)
-    if allowed.has(name) { continue }
-    fail csv.RecordError {
-      column: if name.is_empty() { "column {at + 1}" } else { name },
-      line: header.line,
-      message: "the only columns allowed are edition, chapter, copies and receipts",
-    }
-  }
-}
-
-// `decode` gives only their values, so this looks at the cells.
-fn check_written_receipts(text: Str) {
-  var reader = csv.named_reader(text, ',')
-  column = reader.names.find_where(name => name.trim_chars(padding) == "receipts")
-    else panic("`decode` found this column")
-  while reader.next() {
-    if money.is_plainly_written(reader.row[column].trim_chars(padding)) { continue }
-    fail csv.RecordError {
-      column: "receipts",
-      line: reader.line,
-      message: "must be a number with at most 2 decimal places",
-    }
-  }
-}
-
-const padding = ascii_set(" \t")  // what `trim_cells` removes
+internal fn Sale.has_opposite_signs(self) -> Bool { @copies.sign() * @receipts.units.sign() < 0 }
 
 // All the sales of one product.
 pub type Line {

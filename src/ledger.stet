@@ -58,14 +58,14 @@ pub fn Ledger.from_json(text: [u8]) -> Ledger fails LedgerError | PeriodRefusal 
     fail LedgerError { period: period_with(error, text), error }
   }
 
-  var users = Map<Text, Name>()
+  var periods_by_path = Map<Text, Name>()
   for period in ledger.periods {
     path = period.sales else continue
-    if users.get(path) is some(earlier) {
+    if periods_by_path.get(path) is some(earlier) {
       fail PeriodRefusal { period: period.name, problem: :same_sales(earlier) }
     }
 
-    users[path] = period.name
+    periods_by_path[path] = period.name
   }
 
   ledger

@@ -35,13 +35,20 @@ type Failure { exit_code: u8, message: Text }
 fn refused(message: Str) -> Failure { Failure { exit_code: 1, message } }
 fn unreadable(message: Str) -> Failure { Failure { exit_code: 2, message } }
 
-fn read_file(file: cli.File) -> List<u8> {
-  io.read(file.path()) catch e { fail unreadable("{e}") }
+fn read_file(path: Path) -> List<u8> {
+  io.read(path) catch e { fail unreadable("{e}") }
 }
 
 fn read_book(file: cli.File) -> Book {
-  text = read_file(file)
+  text = read_file(file.path())
   Book.from_json(text) catch e { fail refused("{file}: {e}") }
+}
+
+// `label` is what a refusal calls the file.
+fn read_sales(path: Path, label: Str) -> List<Sale> {
+  contents = read_file(path)
+  text = contents.utf8() else fail refused("{label}: isn't UTF-8")
+  royalties.sales_from_csv(text) catch e { fail refused("{label}: {e}") }
 }
 
 fn show_shares(book: Book, selection: Selection) -> Text {
@@ -56,11 +63,8 @@ fn show_shares(book: Book, selection: Selection) -> Text {
 }
 
 fn show_statements(book: Book, file: cli.File, recipient: Recipient) -> Text {
-  contents = read_file(file)
-  text = contents.utf8() else fail refused("{file}: isn't UTF-8")
-  settlement = royalties.settle(book, royalties.sales_from_csv(text)) catch e {
-    fail refused("{file}: {e}")
-  }
+  sold = read_sales(file.path(), "{file}")
+  settlement = royalties.settle(book, sold) catch e { fail refused("{file}: {e}") }
 
   {
     name = recipient.author else return royalties.all_statements(book, settlement)
@@ -98,29 +102,27 @@ fn in_period(ledger: cli.File, period: Name, failure: Failure) -> Failure {
 // A file has one of these, whatever the path or the link that leads to it.
 data FileId { device: Int, inode: Int }
 
-// Refuses a file that's in `users`, which has the period of each one that was read so far.
-fn read_sales(path: Path, period: Name, edit users: Map<FileId, Name>) -> List<Sale> {
+// Refuses a sales file that an earlier period has, and otherwise records it as this period's.
+fn check_not_repeated(path: Path, period: Name, edit periods_by_file: Map<FileId, Name>) {
   found = io.stat(path) catch e { fail unreadable("{e}") }
-  if found is some(stat) {
-    id = FileId { device: stat.device, inode: stat.inode }
-    if users.get(id) is some(earlier) { fail refused("{Problem.same_sales(earlier)}") }
-    users[id] = period
-  }
-
-  contents = io.read(path) catch e { fail unreadable("{e}") }
-  text = contents.utf8() else fail refused("{path}: isn't UTF-8")
-  royalties.sales_from_csv(text) catch e { fail refused("{path}: {e}") }
+  stat = found else return  // Reading it will say that it's missing.
+  id = FileId { device: stat.device, inode: stat.inode }
+  if periods_by_file.get(id) is some(earlier) { fail refused("{Problem.same_sales(earlier)}") }
+  periods_by_file[id] = period
 }
 
 fn show_accounts(book: Book, file: cli.File, excerpt: Excerpt) -> Text {
   (ledger, paths) = read_ledger()
-  var accounts = Accounts(book), users = Map<FileId, Name>()
+  var accounts = Accounts(book), periods_by_file = Map<FileId, Name>()
   for at, period in ledger.periods {
-    sold = (paths[at].map(path => read_sales(path, period.name, edit users)) else []) catch e {
+    sold = paths[at].map(path => {
+      check_not_repeated(path, period.name, edit periods_by_file)
+      read_sales(path, "{path}")
+    }) catch e {
       fail in_period(file, period.name, e)
     }
 
-    accounts.add_period(period.entry(sold)) catch e { fail refused("{file}: {e}") }
+    accounts.add_period(period.entry(sold else [])) catch e { fail refused("{file}: {e}") }
   }
 
   period = excerpt.period.map(name => accounts.find_period(name)) catch e { fail refused("{e}") }

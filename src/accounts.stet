@@ -201,8 +201,8 @@ fn next_period(
   claim products.are_shares_of(book, known_shares)
   claim if succeeds { result.follows(earlier, book, entry) }
 
-  appearance = names.appearance(entry.name)
-  if earlier.any(period => names.appearance(period.name) == appearance) { fail Problem.two_periods }
+  known = earlier.map(period => period.name[..])
+  if names.find_look_alike(:title, [entry.name], known) is not none { fail Problem.two_periods }
   if entry.least_payment < 0 { fail Problem.negative_least_payment }
   check_pay_out(book, entry.pay_out)
 

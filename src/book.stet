@@ -195,7 +195,8 @@ pub fn Book.add_edition(edit self, entry: EditionEntry) fails Refusal {
     }
   }
 
-  if @editions.any(edition => names.appearance(edition.name) == names.appearance(entry.name)) {
+  known = @editions.map(edition => edition.name[..])
+  if names.find_look_alike(:title, [entry.name], known) is not none {
     fail Refusal { edition: entry.name, problem: :two_editions }
   }
 
@@ -338,10 +339,11 @@ fn Book.make_chapters(
     picked.push(sources)
   }
 
-  var chapters = List<Chapter>(), titles = Set<Text>()
+  look_alike = names.find_look_alike(:title, entry.chapters.map(chapter => chapter.title[..]))
+  var chapters = List<Chapter>()
   for done, chapter in entry.chapters {
     invariant chapters.size == done and have_own_titles(chapters)
-    invariant every made in chapters { titles.has(names.appearance(made.title)) }
+    invariant every at, made in chapters { made.title == entry.chapters[at].title }
     invariant is_left(
       untaken,
       old untaken,
@@ -353,7 +355,7 @@ fn Book.make_chapters(
     }
 
     {
-      if not titles.add(names.appearance(chapter.title)) { fail Problem.two_chapters }
+      if look_alike?.at == done { fail Problem.two_chapters }
       spec before = untaken
       others = @take_sources(chapter.other_sources(), authors, edit untaken)
       spec more = others

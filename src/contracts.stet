@@ -130,14 +130,18 @@ pub fn next_authors(
     signed.add(contract.author)
     match authors.find_where(author => author.name() == contract.author) {
       some(at) => {
-        refuse_left_out(contract, authors[at].contract)
+        check_nothing_left_out(contract, authors[at].contract)
         authors[at].contract = contract.terms()
       }
       none => authors.push(Author { contract: contract.terms() })
     }
   }
 
-  refuse_look_alikes(authors)
+  // A changed contract with its name typed another way would otherwise make a second author, who
+  // would draw a floor of their own.
+  if names.find_look_alike(:person, authors.map(author => author.name())) is some(found) {
+    fail Problem.looks_like(found.earlier)
+  }
 
   for done, name in retiring {
     invariant if have_own_names(previous) {
@@ -162,22 +166,11 @@ pub fn next_authors(
 }
 
 // A new contract replaces the whole of the old one, so a term that was forgotten would end.
-fn refuse_left_out(contract: Contract, replaced: Terms) {
+fn check_nothing_left_out(contract: Contract, replaced: Terms) {
   var missing = List<Term>()
   if contract.floor is none and not replaced.floor.is_zero() { missing.push(:floor) }
   if contract.step_down is none and not replaced.step_down.is_empty() { missing.push(:step_down) }
   if not missing.is_empty() { fail Problem.left_out(contract.author, missing) }
-}
-
-// A changed contract with its name typed another way would otherwise make a second author, who
-// would draw a floor of their own.
-fn refuse_look_alikes(authors: [Author]) {
-  var seen = Map<Text, Name>()
-  for author in authors {
-    key = names.person_key(author.contract.author)
-    if seen.get(key) is some(earlier) { fail Problem.looks_like(earlier) }
-    seen[key] = author.contract.author
-  }
 }
 
 // The part of their contribution that the author keeps in this edition.

@@ -11,9 +11,44 @@ fn is_name(text: Str) -> Bool {
     and not text.chars.any(char => char.is_unsafe_to_print())
 }
 
+// Capitals can tell two titles apart, but not two people. Editions and periods have titles.
+pub type Kind = title | person
+
+// A new name's position, and the earlier name that it looks like.
+pub data LookAlike { at: Size, earlier: Text }
+
+// Finds the first of the `added` names that looks like a `known` one, or like one added before it.
+pub fn find_look_alike(kind: Kind, added: [Str], known: [Str] = []) -> LookAlike? {
+  claim if result is some(found) { found.at < added.size }
+
+  // Until that one, no name is repeated.
+  claim every at in 0..(result?.at else added.size) {
+    not known.has(added[at]) and every other in 0..at { added[other] != added[at] }
+  }
+
+  var seen = Map<Text, Size>()
+  for at, name in added {
+    key = kind.key(name)
+    if known.first_where(other => kind.key(other) == key) is some(earlier) {
+      return LookAlike { at, earlier }
+    }
+
+    if seen.put(key, at) is some(other) { return LookAlike { at, earlier: added[other] } }
+  }
+
+  none
+}
+
+fn Kind.key(self, name: Str) -> Text {
+  match self {
+    :title => appearance(name)
+    :person => unicode.name_key(appearance(name))
+  }
+}
+
 // Names that a reader wouldn't tell apart have the same appearance. It doesn't know about letters
 // of different alphabets that look alike.
-pub fn appearance(name: Name) -> Text {
+fn appearance(name: Str) -> Text {
   var seen = "", begins_word = true
   for char in unicode.nfkd(name).chars {
     if unicode.is_default_ignorable(char) { continue }
@@ -29,9 +64,6 @@ pub fn appearance(name: Name) -> Text {
 
   seen
 }
-
-// Capitals can tell two titles apart, but not two people.
-pub fn person_key(name: Name) -> Text { unicode.name_key(appearance(name)) }
 
 expect Name.of(each("Zoë Ngô", "4", "Types, Part 2")) is not none
 expect Name.of(each("", " ", "Ann ", "Ann\nBo", "\u{1b}[2J")) is none

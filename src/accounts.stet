@@ -2,6 +2,7 @@
 part proofs/accounts
 
 import ./book { Book }
+import ./contracts
 import ./fraction { Fraction, Portion }
 import ./money { Money }
 import ./names { Name }
@@ -172,7 +173,7 @@ fn Accounts.check_advance(self, advance: Advance) {
 
   if advance.amount <= 0 { fail Problem.not_above_zero }
   edition = @book.find_edition(advance.edition)
-  if not @book.editions[edition].authors.any(author => author.name() == advance.author) {
+  if contracts.position_of(@book.editions[edition].authors, advance.author) is none {
     fail Problem.no_contract_in(advance.author, advance.edition)
   }
 
@@ -228,7 +229,7 @@ fn check_pay_out(book: Book, pay_out: [Name]) {
   claim if succeeds { are_distinct_authors(pay_out, book) }
 
   for at, name in pay_out {
-    if not book.authors().any(author => author.name() == name) { fail Problem.unknown_payee(name) }
+    if contracts.position_of(book.authors(), name) is none { fail Problem.unknown_payee(name) }
     if pay_out[..at].has(name) { fail Problem.paid_out_twice(name) }
   }
 }
@@ -242,7 +243,7 @@ fn Account.next(
 ) -> Account {
   claim if succeeds { result.follows(self, book, author, entry, settlement) }
 
-  name = book.authors()[author].contract.author
+  name = book.authors()[author].name()
 
   // A debt is below even a least payment of zero, so an author who's paid out still carries it.
   is_paid_out = entry.pay_out.has(name)
@@ -277,7 +278,7 @@ fn earnings(lines: [Line], author: Size, edition: Size) -> Money {
   }))
 }
 
-fn advances_to(author: Name, edition: Name, advances: [Advance]) -> Money {
+fn advances_to(author: Str, edition: Name, advances: [Advance]) -> Money {
   claim if succeeds { result.units == advanced_to(author, edition, advances) }
 
   total(advances.sum(advance => if advance.author == author and advance.edition == edition {

@@ -275,12 +275,12 @@ fn Book.check_newcomers(self, entry: EditionEntry, newcomers: [Author]) {
   claim succeeds == entry.admits(newcomers, @editions.is_empty())
 
   for name in entry.joining {
-    if not newcomers.any(author => author.name() == name) { fail Problem.not_new(name) }
+    if contracts.position_of(newcomers, name) is none { fail Problem.not_new(name) }
   }
 
   if @editions.is_empty() { return }
   for author in newcomers {
-    name = author.contract.author
+    name = author.name()
     is_writer = entry.chapters.any(chapter => chapter.writers.has(name))
     if not is_writer and not entry.joining.has(name) { fail Problem.not_joining(name) }
   }

@@ -38,8 +38,12 @@ pub data Author {
 pub fn Author.name(self) -> Str { @contract.author }
 pub fn Author.is_retired(self) -> Bool { @editions_retired > 0 }
 
+pub fn position_of(authors: [Author], name: Str) -> Size? {
+  authors.find_where(author => author.name() == name)
+}
+
 pub fn find_author(authors: [Author], name: Name) -> Size {
-  authors.find_where(author => author.name() == name) else fail Problem.no_contract(name)
+  position_of(authors, name) else fail Problem.no_contract(name)
 }
 
 pub spec fn keep_places(earlier: [Author], later: [Author]) -> Bool {
@@ -128,7 +132,7 @@ pub fn next_authors(
 
     if signed.has(contract.author) { fail Problem.two_contracts(contract.author) }
     signed.add(contract.author)
-    match authors.find_where(author => author.name() == contract.author) {
+    match position_of(authors, contract.author) {
       some(at) => {
         check_nothing_left_out(contract, authors[at].contract)
         authors[at].contract = contract.terms()

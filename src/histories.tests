@@ -50,7 +50,7 @@ fn sources_by_writers(edit rng: Rng, book: Book, at: Size) -> List<SourceEntry> 
     most = stake.pages().whole_part()
     pages = pick(edit rng, [0, rng.below(most + 1), most])
     if pages == 0 { continue }
-    sources.push(SourceEntry { chapter: chapter.title, pages, by: stake.author.contract.author })
+    sources.push(SourceEntry { chapter: chapter.title, pages, by: stake.author.name() })
   }
 
   sources
@@ -163,7 +163,7 @@ pub fn periods(edit rng: Rng, book: Book, count: Size) -> List<PeriodEntry> {
     for edition in unsold {
       for _ in 0..rng.below(4) {
         entry.advances.push(Advance {
-          author: pick(edit rng, edition.authors).contract.author,
+          author: pick(edit rng, edition.authors).name(),
           edition: edition.name,
           amount: Money.units(1 + rng.below(scale)),
         })

@@ -90,7 +90,7 @@ fn expect_ancestry(book: Book, stake: Stake, plain: Model, title: Text?) {
 fn bring_back_by_author(edit rng: Rng, book: Book, plain: Model, edit entry: EditionEntry) {
   at = rng.below(book.chapters.size)
   (edition, chapter) = place(book, at)
-  by = book.authors()[rng.below(book.authors().size)].contract.author
+  by: Name = book.authors()[rng.below(book.authors().size)].name()
   left = plain.whole_pages_left(by, (edition, chapter))
   source = SourceEntry { chapter, edition, pages: left + 1, by }
 

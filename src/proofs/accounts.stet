@@ -58,7 +58,7 @@ spec fn earned_on(edition: Int, author: Int, lines: [Line]) -> Int {
   })
 }
 
-spec fn advanced_to(author: Name, edition: Name, advances: [Advance]) -> Int {
+spec fn advanced_to(author: Str, edition: Name, advances: [Advance]) -> Int {
   advances.sum(advance => if advance.author == author and advance.edition == edition {
     advance.amount.units
   } else {

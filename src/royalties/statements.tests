@@ -107,6 +107,14 @@ test "a mistake in the sales is reported, and no statement is printed" with scen
   })
 }
 
+test "a refusal names the sales file as it was typed" with scenarios {
+  with_tool(() => {
+    write_file("sales.csv", [0xe9])
+    expect run_command("statements book.json ././sales.csv")
+      == refusal("././sales.csv: isn't UTF-8")
+  })
+}
+
 test "a sale whose copies and receipts have opposite signs is refused" with scenarios {
   with_tool(() => {
     for row in ["4,,-15,599.85", "4,,15,-599.85"] {

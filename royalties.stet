@@ -22,15 +22,12 @@ import ./src/sales_file
 import ./src/shares
 import ./src/scraps
 
-pub type Scrap = scraps.Scrap
-
 pub type Name = names.Name
 pub type Money = money.Money
 pub type Fraction = fraction.Fraction
 pub type Portion = fraction.Portion
 pub type Count = fraction.Count
 pub type Pages = lineage.Pages
-pub type Rational = rational.Rational  // only for claims
 
 // What's entered.
 pub type EditionEntry = entries.EditionEntry
@@ -78,6 +75,11 @@ pub type Term = problems.Term
 pub type Refusal = problems.Refusal
 pub type PeriodRefusal = problems.PeriodRefusal
 pub type LedgerError = ledger.LedgerError
+
+// These are only for claims. They have to be exported because the spec methods of the types above
+// mention them, as `Chapter.contents` does.
+pub type Rational = rational.Rational
+pub type Scrap = scraps.Scrap
 
 // Finds a whole edition, or one of its chapters.
 pub fn find_product(book: Book, edition: Name, chapter: Name? = none) -> Product fails Problem {

@@ -221,8 +221,8 @@ fn next_period(
     accounts.push(before.next(book, author, entry, settlement))
   }
 
-  total = total_of(accounts.map(account => account.row))
-  Period { name: entry.name, settlement, accounts, total }
+  rows = accounts.map(account => account.row)
+  Period { name: entry.name, settlement, accounts, total: add_up(rows) }
 }
 
 fn check_pay_out(book: Book, pay_out: [Name]) {
@@ -271,7 +271,7 @@ fn Account.next(
 fn earnings(lines: [Line], author: Size, edition: Size) -> Money {
   claim if succeeds { result.units == earned_on(edition, author, lines) }
 
-  total(lines.sum(line => if line.product.edition == edition {
+  from_cents(lines.sum(line => if line.product.edition == edition {
     cents(line.payment_to(author))
   } else {
     0
@@ -281,7 +281,7 @@ fn earnings(lines: [Line], author: Size, edition: Size) -> Money {
 fn advances_to(author: Str, edition: Name, advances: [Advance]) -> Money {
   claim if succeeds { result.units == advanced_to(author, edition, advances) }
 
-  total(advances.sum(advance => if advance.author == author and advance.edition == edition {
+  from_cents(advances.sum(advance => if advance.author == author and advance.edition == edition {
     cents(advance.amount)
   } else {
     0
@@ -294,8 +294,8 @@ fn Standing.next(self, earned: Money, new_advances: Money, reserve: Portion) -> 
   }
 
   held = money.reserve(earned, reserve)
-  earned_so_far = total(cents(@earned_so_far) + cents(earned))
-  advanced = total(cents(@advanced) + cents(new_advances))
+  earned_so_far = from_cents(cents(@earned_so_far) + cents(earned))
+  advanced = from_cents(cents(@advanced) + cents(new_advances))
   earned_back = (earned_so_far - held).clamp(0, advanced)
   Standing { earned, held, earned_so_far, advanced, earned_back }
 }
@@ -306,11 +306,12 @@ fn Account.next_row(self, earned: Money, editions: [Standing], least_payment: Mo
   }
 
   (brought, released) = (@row.carried, @row.held)
-  held = total(editions.sum(standing => cents(standing.held)))
-  recouped = total(all_earned_back(editions) - all_earned_back(@editions))
-  balance = total(cents(brought) + cents(earned) + cents(released) - cents(held) - cents(recouped))
+  held = from_cents(editions.sum(standing => cents(standing.held)))
+  recouped = from_cents(all_earned_back(editions) - all_earned_back(@editions))
+  balance =
+    from_cents(cents(brought) + cents(earned) + cents(released) - cents(held) - cents(recouped))
   paid: Money = if balance >= least_payment { balance } else { 0 }
-  unearned = total(editions.sum(standing => cents(standing.unearned())))
+  unearned = from_cents(editions.sum(standing => cents(standing.unearned())))
   Row { brought, earned, released, held, recouped, paid, carried: balance - paid, unearned }
 }
 
@@ -318,21 +319,21 @@ fn all_earned_back(editions: [Standing]) -> i128 {
   editions.sum(standing => cents(standing.earned_back))
 }
 
-fn total_of(rows: [Row]) -> Row {
+fn add_up(rows: [Row]) -> Row {
   claim if succeeds { result.is_total_of(rows) }
 
   Row {
-    brought: total(rows.sum(row => cents(row.brought))),
-    earned: total(rows.sum(row => cents(row.earned))),
-    released: total(rows.sum(row => cents(row.released))),
-    held: total(rows.sum(row => cents(row.held))),
-    recouped: total(rows.sum(row => cents(row.recouped))),
-    paid: total(rows.sum(row => cents(row.paid))),
-    carried: total(rows.sum(row => cents(row.carried))),
-    unearned: total(rows.sum(row => cents(row.unearned))),
+    brought: from_cents(rows.sum(row => cents(row.brought))),
+    earned: from_cents(rows.sum(row => cents(row.earned))),
+    released: from_cents(rows.sum(row => cents(row.released))),
+    held: from_cents(rows.sum(row => cents(row.held))),
+    recouped: from_cents(rows.sum(row => cents(row.recouped))),
+    paid: from_cents(rows.sum(row => cents(row.paid))),
+    carried: from_cents(rows.sum(row => cents(row.carried))),
+    unearned: from_cents(rows.sum(row => cents(row.unearned))),
   }
 }
 
 // Sums are worked out in 128 bits, so that only a total can be too large, and never a step to it.
 fn cents(amount: Money) -> i128 { i128(amount.units) }
-fn total(sum: i128) -> Money { Money.units(Int.of(sum) else fail Problem.total_too_large) }
+fn from_cents(sum: i128) -> Money { Money.units(Int.of(sum) else fail Problem.total_too_large) }

@@ -1,4 +1,4 @@
-// A book and its editions. This is where a user of the library starts.
+// A book and its editions.
 part proofs/book, proofs/stocks
 
 import json

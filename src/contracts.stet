@@ -14,6 +14,7 @@ pub data Contract {
   step_down: StepDown? = none,
 }
 
+// A null term is refused, since it could be meant either to keep the old term or to end it.
 pub Contract is Json { null_is_none = false }
 
 // A contract that's in force.

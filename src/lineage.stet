@@ -161,13 +161,7 @@ pub fn count_pages(chapters: [Chapter], extract: Extract) -> Fraction {
   pages = credits.map(credit => credit.surviving)
   proof {
     counts_everyone(credits)
-    rational.sum_scales(
-      credits,
-      pages,
-      rational.whole(1),
-      each => each.surviving.value(),
-      each => each.value(),
-    )
+    rational.sums_agree(credits, pages, each => each.surviving.value(), each => each.value())
   }
 
   fraction.total(pages)

@@ -21,10 +21,9 @@ pub fn Stake.pages(self) -> Fraction {
   claim result.value() == pages_in(@ancestry)
 
   surviving = @ancestry.map(origin => origin.credit.surviving)
-  proof rational.sum_scales(
+  proof rational.sums_agree(
     @ancestry,
     surviving,
-    rational.whole(1),
     origin => origin.credit.surviving.value(),
     each => each.value(),
   )
@@ -164,10 +163,9 @@ pub fn stakes(book: Book, product: Product) -> List<Stake> {
     ancestry: ancestries[at],
   })
 
-  proof rational.sum_scales(
+  proof rational.sums_agree(
     contributions,
     found,
-    rational.whole(1),
     each => each.value(),
     stake => stake.contribution.value(),
   )

@@ -218,20 +218,20 @@ pub proof fn times_cancels(a: Rational, b: Rational, factor: Rational) {
   times_associates(b, factor, inverse)
 }
 
-// One more pass of a loop that adds a multiple of each item to a total.
-pub proof fn scaled_sum_next<T: Exact>(
-  items: [T],
-  done: Int,
-  start: Rational,
-  factor: Rational,
-  value: fn(T) -> Rational,
+pub proof fn sums_agree<A: Exact, B: Exact>(
+  items: [A],
+  others: [B],
+  value: fn(A) -> Rational,
+  other_value: fn(B) -> Rational,
 ) {
-  require 0 <= done < items.size
-  claim start.plus(sum(items[..done + 1], value).times(factor))
-    == start.plus(sum(items[..done], value).times(factor)).plus(value(items[done]).times(factor))
+  require items.size == others.size
+  require every at, item in items { value(item) == other_value(others[at]) }
+  claim sum(items, value) == sum(others, other_value)
 
-  distribute(sum(items[..done], value), value(items[done]), factor)
-  plus_associates(start, sum(items[..done], value).times(factor), value(items[done]).times(factor))
+  if items.size > 0 {
+    last = items.size - 1
+    sums_agree(items[..last], others[..last], value, other_value)
+  }
 }
 
 pub proof fn sum_scales<A: Exact, B: Exact>(

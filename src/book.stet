@@ -1,5 +1,5 @@
 // A book and its editions.
-part proofs/book, proofs/stocks
+part proofs/book
 
 import json
 import ./contracts { Author }
@@ -12,6 +12,7 @@ import ./problems { Problem, Refusal }
 import ./rational { Rational }
 import ./scraps { Scrap, Whose }
 import ./shares { Shares }
+import ./stocks { Shortfall, Stock }
 
 pub type Book {
   pub readonly title: Name,
@@ -36,12 +37,12 @@ pub type Book {
   claim every chapter in @chapters { chapter.is_accounted_for() }
   claim lineage.have_all_pages(@chapters)
   // No page is taken twice, even by different editions.
-  claim takes_only_before(@chapters, @chapters.size) and @untaken.size == @chapters.size
+  claim stocks.takes_only_before(@chapters, @chapters.size) and @untaken.size == @chapters.size
   claim every at, chapter in @chapters {
     lineage.taken_by(@chapters, at) + @untaken[at].pages == chapter.pages
   }
   // Nor is any page of any one author's.
-  claim hold_their_pages(@untaken, @chapters) and are_taken_once(@chapters, @untaken)
+  claim stocks.hold_their_pages(@untaken, @chapters) and stocks.are_taken_once(@chapters, @untaken)
   // The contributions that an edition holds are always those that its chapters give.
   claim every edition in @editions {
     lineage.are_contributions(edition.contributions, @chapters[..edition.end], edition.first)
@@ -63,25 +64,6 @@ pub fn Snapshot.is_start_of(self, book: Book) -> Bool {
   @title == book.title
     and @editions == book.editions.first_items(@editions.size)
     and every at, chapter in @chapters { book.chapters.get(at)?.is_same_as(chapter) else false }
-}
-
-// The pages of a chapter that are still there to be taken, and whose they are.
-type Stock { pages: Count, extract: Extract }
-
-spec fn hold_their_pages(stocks: [Stock], chapters: [Chapter]) -> Bool {
-  stocks.size == chapters.size and every at, stock in stocks {
-    scraps.count_in(stock.extract, lineage.contents_of(chapters)[at], Whose {})
-      == rational.whole(stock.pages)
-  }
-}
-
-// Says that what's left of anyone's pages in a chapter, and what was taken, make up what it had.
-spec fn are_taken_once(chapters: [Chapter], untaken: [Stock]) -> Bool {
-  untaken.size == chapters.size and every at in 0..chapters.size, whose: Whose {
-    own = lineage.contents_of(chapters)[at]
-    taken = lineage.count_taken(lineage.sources_of(chapters), at, own, whose)
-    scraps.count_in(untaken[at].extract, own, whose).plus(taken) == scraps.count(own, whose)
-  }
 }
 
 spec fn hold_pages_of(sources: [Source], chapters: [Chapter]) -> Bool {
@@ -245,7 +227,7 @@ pub fn Book.add_edition(edit self, entry: EditionEntry) fails Refusal {
   })
 
   prove every at in @chapters.size..chapters.size { lineage.taken_by(chapters, at) == 0 } by {
-    takes_nothing_later(chapters, @chapters.size, at)
+    stocks.takes_nothing_later(chapters, @chapters.size, at)
   }
 
   prove every at in 0..@chapters.size {
@@ -258,8 +240,8 @@ pub fn Book.add_edition(edit self, entry: EditionEntry) fails Refusal {
     lineage.taken_by_sources(added, at)
   }
 
-  fresh = added.map(chapter => Stock { pages: chapter.pages, extract: Extract.everything() })
-  proof restocks(@chapters, added, @untaken, untaken, fresh)
+  fresh = added.map(chapter => Stock.all_of(chapter))
+  proof stocks.restocks(@chapters, added, @untaken, untaken, fresh)
   @untaken = untaken + fresh
   @chapters = chapters
 
@@ -292,14 +274,14 @@ fn Book.make_chapters(
   authors: [Author],
   edit untaken: List<Stock>,
 ) -> List<Chapter> {
-  proved require hold_their_pages(untaken, @chapters)
+  proved require stocks.hold_their_pages(untaken, @chapters)
   claim if succeeds { result.size == entry.chapters.size and result.size > 0 }
   claim if succeeds {
-    have_own_titles(result) and takes_only_before(result, @chapters.size)
+    have_own_titles(result) and stocks.takes_only_before(result, @chapters.size)
   }
 
   claim if succeeds {
-    is_left(untaken, old untaken, lineage.sources_of(result), @chapters)
+    stocks.is_left(untaken, old untaken, lineage.sources_of(result), @chapters)
   }
 
   claim if succeeds {
@@ -325,7 +307,8 @@ fn Book.make_chapters(
   // The sources that name an author go first, so that the order of entry makes no difference.
   var picked = List<List<Source>>()
   for done, chapter in entry.chapters {
-    invariant picked.size == done and is_left(untaken, old untaken, flattened(picked), @chapters)
+    invariant picked.size == done
+      and stocks.is_left(untaken, old untaken, flattened(picked), @chapters)
     invariant every at, each in picked {
       @are_taken_as(each, entry.chapters[at].sources_by_author(), authors)
     }
@@ -335,7 +318,15 @@ fn Book.make_chapters(
       fail Refusal { edition: entry.name, chapter: chapter.title, problem }
     }
 
-    proof takes_between(old untaken, before, untaken, flattened(picked), sources, [], @chapters)
+    proof stocks.takes_between(
+      old untaken,
+      before,
+      untaken,
+      flattened(picked),
+      sources,
+      [],
+      @chapters,
+    )
     picked.push(sources)
   }
 
@@ -344,7 +335,7 @@ fn Book.make_chapters(
   for done, chapter in entry.chapters {
     invariant chapters.size == done and have_own_titles(chapters)
     invariant every at, made in chapters { made.title == entry.chapters[at].title }
-    invariant is_left(
+    invariant stocks.is_left(
       untaken,
       old untaken,
       lineage.sources_of(chapters) + flattened(picked[done..]),
@@ -385,35 +376,34 @@ fn Book.take_sources(
   authors: [Author],
   edit untaken: List<Stock>,
 ) -> List<Source> {
-  proved require hold_their_pages(untaken, @chapters)
+  proved require stocks.hold_their_pages(untaken, @chapters)
   claim if succeeds { @are_taken_as(result, wanted, authors) }
-  claim if succeeds { is_left(untaken, old untaken, result, @chapters) }
+  claim if succeeds { stocks.is_left(untaken, old untaken, result, @chapters) }
 
   var sources = List<Source>()
   for entry in wanted {
     spec before = untaken
-    source = @take_pages(entry, authors, edit untaken)
-    proof takes_between(old untaken, before, untaken, sources, [source], [], @chapters)
+    source = @take_source(entry, authors, edit untaken)
+    proof stocks.takes_between(old untaken, before, untaken, sources, [source], [], @chapters)
     sources.push(source)
   }
 
   sources
 }
 
-// A page can be taken only once, or its writer would be credited twice.
-fn Book.take_pages(
+fn Book.take_source(
   self,
   source: SourceEntry,
   authors: [Author],
   edit untaken: List<Stock>,
 ) -> Source {
-  proved require hold_their_pages(untaken, @chapters)
+  proved require stocks.hold_their_pages(untaken, @chapters)
   claim if succeeds {
     @is_meant_by(result, source) and source.describes(result, authors)
   }
 
   claim if succeeds { result.holds_its_pages(lineage.contents_of(@chapters)) }
-  claim if succeeds { is_left(untaken, old untaken, [result], @chapters) }
+  claim if succeeds { stocks.is_left(untaken, old untaken, [result], @chapters) }
 
   edition = match source.edition {
     some(name) => @find_edition(name)
@@ -427,33 +417,10 @@ fn Book.take_pages(
 
   pages = source.pages else @chapters[chapter].pages
   author = source.by.map(name => contracts.find_author(authors, name))
-  stock = untaken[chapter]
-  pool = stock.extract.by(author)
-  available = if author is none {
-    Fraction.whole(stock.pages)
-  } else {
-    lineage.count_pages(@chapters[..chapter + 1], pool)
+  stocks.take_pages(edit untaken, @chapters, chapter, pages, author) catch Shortfall { left } {
+    name = source.by else fail Problem.too_few_pages(source.chapter, pages, left)
+    fail Problem.too_few_pages_by(source.chapter, name, pages, left)
   }
-
-  (extract, left) = stock.extract.split(author, Fraction.whole(pages), available) else {
-    name = source.by else fail Problem.too_few_pages(source.chapter, pages, stock.pages)
-    fail Problem.too_few_pages_by(source.chapter, name, pages, available.whole_part())
-  }
-
-  proof {
-    own = lineage.contents_of(@chapters)[chapter]
-    lineage.contents_stay(@chapters, chapter + 1)
-    if author is none {
-      scraps.extracts_scale(stock.extract, rational.whole(1), pool, own, Whose {})
-    }
-
-    takes_wanted(extract, pool, own, rational.whole(pages))
-  }
-
-  untaken[chapter] = Stock { pages: stock.pages - pages, extract: left }
-  taken = Source { chapter, pages, extract }
-  proof takes_one(old untaken, untaken, taken, @chapters)
-  taken
 }
 
 fn make_chapter(

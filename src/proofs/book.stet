@@ -100,7 +100,12 @@ proof fn makes_rearrangement(
   require entry.only_rearranges(latest.name, book.chapters[latest.first..])
   require chapters.size == first + entry.chapters.size
   require every at, chapter in chapters[first..] { book.is_made_from(chapter, entry.chapters[at]) }
-  require is_left(untaken, book.untaken, lineage.sources_of(chapters[first..]), book.chapters)
+  require stocks.is_left(
+    untaken,
+    book.untaken,
+    lineage.sources_of(chapters[first..]),
+    book.chapters,
+  )
 
   claim lineage.only_rearranges(chapters, latest.first, first)
 
@@ -121,7 +126,7 @@ proof fn makes_rearrangement(
 
 // Sources that take as many pages as a chapter has, take all of each author's.
 proof fn takes_everyones(book: Book, untaken: [Stock], sources: [Source], at: Size, whose: Whose) {
-  require at < book.chapters.size, is_left(untaken, book.untaken, sources, book.chapters)
+  require at < book.chapters.size, stocks.is_left(untaken, book.untaken, sources, book.chapters)
   require lineage.taken_from(at, sources) == book.chapters[at].pages
 
   spec own = lineage.contents_of(book.chapters)[at]
@@ -130,5 +135,32 @@ proof fn takes_everyones(book: Book, untaken: [Stock], sources: [Source], at: Si
   lineage.taken_by_sources(book.chapters, at)
   lineage.takes_nobodys(lineage.sources_of(book.chapters), at, own, whose)
   scraps.nobody_has_any(untaken[at].extract, own, whose)
-  prove adds_up(untaken[at], book.untaken[at], sources, at, own, whose)
+  prove stocks.adds_up(untaken[at], book.untaken[at], sources, at, own, whose)
+}
+
+spec fn flattened(lists: [List<Source>]) -> [Source] { lists.flat_map(list => list) }
+
+// A chapter's other sources go after those that were picked for it, and before the next chapter's.
+proof fn takes_others(
+  start: [Stock],
+  before: [Stock],
+  after: [Stock],
+  done: [Chapter],
+  made: Chapter,
+  picked: [List<Source>],
+  others: [Source],
+  chapters: [Chapter],
+) {
+  require picked.size > 0, identical(made.sources, picked[0] + others)
+  require stocks.is_left(before, start, lineage.sources_of(done) + flattened(picked), chapters)
+  require stocks.is_left(after, before, others, chapters)
+  claim stocks.is_left(
+    after,
+    start,
+    lineage.sources_of(done + [made]) + flattened(picked[1..]),
+    chapters,
+  )
+
+  (front, back) = (lineage.sources_of(done) + picked[0], flattened(picked[1..]))
+  stocks.takes_between(start, before, after, front, others, back, chapters)
 }

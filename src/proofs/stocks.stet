@@ -1,31 +1,5 @@
 // Why no page is taken twice. Whatever a source takes of anyone's leaves its chapter's stock.
-part of book
-
-// Says that `after` is what the sources leave of `before`.
-spec fn is_left(after: [Stock], before: [Stock], sources: [Source], chapters: [Chapter]) -> Bool {
-  if before.size != chapters.size or not hold_their_pages(after, chapters) { return false }
-  pages_add_up = every at, left in after {
-    left.pages + lineage.taken_from(at, sources) == before[at].pages
-  }
-
-  pages_add_up and every at in 0..after.size, whose: Whose {
-    adds_up(after[at], before[at], sources, at, lineage.contents_of(chapters)[at], whose)
-  }
-}
-
-spec fn adds_up(
-  after: Stock,
-  before: Stock,
-  sources: [Source],
-  at: Int,
-  own: [Scrap],
-  whose: Whose,
-) -> Bool {
-  scraps.count_in(after.extract, own, whose).plus(lineage.count_taken(sources, at, own, whose))
-    == scraps.count_in(before.extract, own, whose)
-}
-
-spec fn flattened(lists: [List<Source>]) -> [Source] { lists.flat_map(list => list) }
+part of stocks
 
 proof fn takes_wanted(taken: Extract, pool: Extract, own: [Scrap], wanted: Rational) {
   spec available = scraps.count_in(pool, own, Whose {})
@@ -76,7 +50,7 @@ proof fn takes_one(before: [Stock], after: [Stock], source: Source, chapters: [C
 }
 
 // More sources can go anywhere among those that were taken earlier.
-proof fn takes_between(
+pub proof fn takes_between(
   start: [Stock],
   before: [Stock],
   after: [Stock],
@@ -107,28 +81,8 @@ proof fn takes_between(
   }
 }
 
-// A chapter's other sources go after those that were picked for it, and before the next chapter's.
-proof fn takes_others(
-  start: [Stock],
-  before: [Stock],
-  after: [Stock],
-  done: [Chapter],
-  made: Chapter,
-  picked: [List<Source>],
-  others: [Source],
-  chapters: [Chapter],
-) {
-  require picked.size > 0, identical(made.sources, picked[0] + others)
-  require is_left(before, start, lineage.sources_of(done) + flattened(picked), chapters)
-  require is_left(after, before, others, chapters)
-  claim is_left(after, start, lineage.sources_of(done + [made]) + flattened(picked[1..]), chapters)
-
-  (front, back) = (lineage.sources_of(done) + picked[0], flattened(picked[1..]))
-  takes_between(start, before, after, front, others, back, chapters)
-}
-
 // An edition takes from the earlier chapters, and all of its own are still there to be taken.
-proof fn restocks(
+pub proof fn restocks(
   earlier: [Chapter],
   added: [Chapter],
   before: [Stock],
@@ -179,13 +133,7 @@ proof fn restocks(
   }
 }
 
-spec fn takes_only_before(chapters: [Chapter], end: Int) -> Bool {
-  every chapter in chapters {
-    every source in chapter.sources { source.chapter < end }
-  }
-}
-
-proof fn takes_nothing_later(chapters: [Chapter], end: Int, at: Int) {
+pub proof fn takes_nothing_later(chapters: [Chapter], end: Int, at: Int) {
   require takes_only_before(chapters, end), at >= end
   claim lineage.taken_by(chapters, at) == 0
 }

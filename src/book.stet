@@ -2,6 +2,7 @@
 part proofs/book
 
 import json
+import ./chapters { are_meant_by, have_own_titles, hold_pages_of, is_made_from, make_chapters }
 import ./contracts { Author }
 import ./entries { BookEntry, ChapterEntry, EditionEntry, SourceEntry }
 import ./extracts { Extract }
@@ -64,16 +65,6 @@ pub fn Snapshot.is_start_of(self, book: Book) -> Bool {
   @title == book.title
     and @editions == book.editions.first_items(@editions.size)
     and every at, chapter in @chapters { book.chapters.get(at)?.is_same_as(chapter) else false }
-}
-
-spec fn hold_pages_of(sources: [Source], chapters: [Chapter]) -> Bool {
-  every source in sources { source.holds_its_pages(lineage.contents_of(chapters)) }
-}
-
-spec fn have_own_titles(chapters: [Chapter]) -> Bool {
-  every at, chapter in chapters {
-    every other in 0..at { chapters[other].title != chapter.title }
-  }
 }
 
 pub type Edition {
@@ -196,7 +187,7 @@ pub fn Book.add_edition(edit self, entry: EditionEntry) fails Refusal {
   }
 
   var untaken = copy @untaken
-  added = @make_chapters(entry, authors, edit untaken)
+  added = make_chapters(self, entry, authors, edit untaken)
   chapters = @chapters + added
   contributions =
     lineage.contributions(lineage.trace_credits(chapters, @chapters.size), authors.size)
@@ -266,210 +257,6 @@ fn Book.check_newcomers(self, entry: EditionEntry, newcomers: [Author]) {
     is_writer = entry.chapters.any(chapter => chapter.writers.has(name))
     if not is_writer and not entry.joining.has(name) { fail Problem.not_joining(name) }
   }
-}
-
-fn Book.make_chapters(
-  self,
-  entry: EditionEntry,
-  authors: [Author],
-  edit untaken: List<Stock>,
-) -> List<Chapter> {
-  proved require stocks.hold_their_pages(untaken, @chapters)
-  claim if succeeds { result.size == entry.chapters.size and result.size > 0 }
-  claim if succeeds {
-    have_own_titles(result) and stocks.takes_only_before(result, @chapters.size)
-  }
-
-  claim if succeeds {
-    stocks.is_left(untaken, old untaken, lineage.sources_of(result), @chapters)
-  }
-
-  claim if succeeds {
-    every at, chapter in result {
-      @are_taken_as(chapter.sources, entry.chapters[at].ordered_sources(), authors)
-    }
-  }
-
-  claim if succeeds {
-    every at, chapter in result { @is_made_from(chapter, entry.chapters[at]) }
-  }
-
-  claim if succeeds {
-    every at, chapter in result { entry.chapters[at].describes(chapter, authors) }
-  }
-
-  claim if succeeds {
-    every chapter in result { chapter.is_accounted_for() }
-  }
-
-  if entry.chapters.is_empty() { fail Refusal { edition: entry.name, problem: :no_chapters } }
-
-  // The sources that name an author go first, so that the order of entry makes no difference.
-  var picked = List<List<Source>>()
-  for done, chapter in entry.chapters {
-    invariant picked.size == done
-      and stocks.is_left(untaken, old untaken, flattened(picked), @chapters)
-    invariant every at, each in picked {
-      @are_taken_as(each, entry.chapters[at].sources_by_author(), authors)
-    }
-
-    spec before = untaken
-    sources = @take_sources(chapter.sources_by_author(), authors, edit untaken) catch problem {
-      fail Refusal { edition: entry.name, chapter: chapter.title, problem }
-    }
-
-    proof stocks.takes_between(
-      old untaken,
-      before,
-      untaken,
-      flattened(picked),
-      sources,
-      [],
-      @chapters,
-    )
-    picked.push(sources)
-  }
-
-  look_alike = names.find_look_alike(:title, entry.chapters.map(chapter => chapter.title[..]))
-  var chapters = List<Chapter>()
-  for done, chapter in entry.chapters {
-    invariant chapters.size == done and have_own_titles(chapters)
-    invariant every at, made in chapters { made.title == entry.chapters[at].title }
-    invariant stocks.is_left(
-      untaken,
-      old untaken,
-      lineage.sources_of(chapters) + flattened(picked[done..]),
-      @chapters,
-    )
-    invariant every at, made in chapters {
-      @are_taken_as(made.sources, entry.chapters[at].ordered_sources(), authors)
-    }
-
-    {
-      if look_alike?.at == done { fail Problem.two_chapters }
-      spec before = untaken
-      others = @take_sources(chapter.other_sources(), authors, edit untaken)
-      spec more = others
-      made = make_chapter(chapter, @editions.size, picked[done] + others, authors)
-      proof takes_others(
-        old untaken,
-        before,
-        untaken,
-        chapters,
-        made,
-        picked[done..],
-        more,
-        @chapters,
-      )
-      chapters.push(made)
-    } catch problem {
-      fail Refusal { edition: entry.name, chapter: chapter.title, problem }
-    }
-  }
-
-  chapters
-}
-
-fn Book.take_sources(
-  self,
-  wanted: [SourceEntry],
-  authors: [Author],
-  edit untaken: List<Stock>,
-) -> List<Source> {
-  proved require stocks.hold_their_pages(untaken, @chapters)
-  claim if succeeds { @are_taken_as(result, wanted, authors) }
-  claim if succeeds { stocks.is_left(untaken, old untaken, result, @chapters) }
-
-  var sources = List<Source>()
-  for entry in wanted {
-    spec before = untaken
-    source = @take_source(entry, authors, edit untaken)
-    proof stocks.takes_between(old untaken, before, untaken, sources, [source], [], @chapters)
-    sources.push(source)
-  }
-
-  sources
-}
-
-fn Book.take_source(
-  self,
-  source: SourceEntry,
-  authors: [Author],
-  edit untaken: List<Stock>,
-) -> Source {
-  proved require stocks.hold_their_pages(untaken, @chapters)
-  claim if succeeds {
-    @is_meant_by(result, source) and source.describes(result, authors)
-  }
-
-  claim if succeeds { result.holds_its_pages(lineage.contents_of(@chapters)) }
-  claim if succeeds { stocks.is_left(untaken, old untaken, [result], @chapters) }
-
-  edition = match source.edition {
-    some(name) => @find_edition(name)
-    none => Size.of(@editions.size - 1) else fail Problem.no_earlier_edition
-  }
-
-  chapter = @find_chapter(edition, source.chapter)
-  if source.by is some(name) and source.pages is none {
-    fail Problem.no_page_count(source.chapter, name)
-  }
-
-  pages = source.pages else @chapters[chapter].pages
-  author = source.by.map(name => contracts.find_author(authors, name))
-  stocks.take_pages(edit untaken, @chapters, chapter, pages, author) catch Shortfall { left } {
-    name = source.by else fail Problem.too_few_pages(source.chapter, pages, left)
-    fail Problem.too_few_pages_by(source.chapter, name, pages, left)
-  }
-}
-
-fn make_chapter(
-  entry: ChapterEntry,
-  edition: Size,
-  take sources: List<Source>,
-  authors: [Author],
-) -> Chapter {
-  claim if succeeds {
-    result.is_accounted_for() and identical(result.sources, old sources)
-  }
-
-  claim if succeeds { entry.describes(result, authors) }
-  claim if succeeds and entry.is_unwritten() { result.is_untouched() }
-
-  if sources.is_empty() and not entry.rewritten.is_zero() { fail Problem.nothing_to_rewrite }
-
-  var length: Int = entry.added
-  for source in sources {
-    length = length.checked_add(source.pages) else fail Problem.too_long
-  }
-
-  pages = Pages.of(length) else fail Problem.no_pages
-
-  rewritten = entry.rewritten.times(Fraction.whole(pages - entry.added))
-  writings = divide_writing(rewritten.plus(Fraction.whole(entry.added)), entry, authors)
-  kept = Fraction.one().minus(entry.rewritten) else panic("a portion is at most one")
-  proof lineage.rewriting_keeps_length(sources, kept.value(), entry.rewritten.value(), entry.added)
-  Chapter { edition, title: entry.title, pages, sources, kept, writings }
-}
-
-fn divide_writing(pages: Fraction, entry: ChapterEntry, authors: [Author]) -> List<Writing> {
-  claim if succeeds { lineage.pages_written(result) == pages.value() }
-  claim if succeeds { entry.has_writers_of(result, authors) }
-
-  if entry.writers.is_empty() and not pages.is_zero() { fail Problem.no_writers }
-  if pages.is_zero() and not entry.writers.is_empty() { fail Problem.nothing_written }
-
-  weights = entry.writers.map((_, weight) => Fraction.whole(weight))
-  total_weight = fraction.total(weights)
-  writings = entry.writers.map((name, weight) => {
-    author = contracts.find_author(authors, name)
-    if authors[author].is_retired() { fail Problem.retired_writer(name) }
-    Writing { author, pages: pages.times(Fraction.whole(weight)).over(total_weight) }
-  })
-
-  proof if not writings.is_empty() { lineage.weights_divide_all(pages.value(), weights, writings) }
-
-  writings
 }
 
 pub fn Book.find_edition(self, name: Name) -> Size fails Problem {

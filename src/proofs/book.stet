@@ -2,36 +2,6 @@
 // entry goes by titles and a chapter by positions, and in one edition each title has one position.
 part of book
 
-// This says nothing of an entry that brings back an older edition's pages.
-spec fn Book.is_meant_by(self, source: Source, entry: SourceEntry) -> Bool {
-  latest = @editions.last() else return false
-  chapter = @chapters.get(source.chapter) else return false
-  if not entry.is_from(latest.name) { return true }
-  source.chapter >= latest.first
-    and chapter.title == entry.chapter
-    and source.pages == entry.pages_of(chapter)
-}
-
-spec fn Book.are_meant_by(self, sources: [Source], wanted: [SourceEntry]) -> Bool {
-  sources.size == wanted.size and every at, source in sources { @is_meant_by(source, wanted[at]) }
-}
-
-spec fn Book.are_taken_as(
-  self,
-  sources: [Source],
-  wanted: [SourceEntry],
-  authors: [Author],
-) -> Bool {
-  @are_meant_by(sources, wanted)
-    and entries.describe_sources(wanted, sources, authors)
-    and hold_pages_of(sources, @chapters)
-}
-
-spec fn Book.is_made_from(self, chapter: Chapter, entry: ChapterEntry) -> Bool {
-  @are_meant_by(chapter.sources, entry.ordered_sources())
-    and if entry.is_unwritten() { chapter.is_untouched() }
-}
-
 proof fn sources_agree(
   book: Book,
   latest: Edition,
@@ -40,7 +10,7 @@ proof fn sources_agree(
   at: Size,
 ) {
   require book.editions.last() == latest, at < book.chapters.size
-  require book.are_meant_by(sources, wanted), every entry in wanted { entry.is_from(latest.name) }
+  require are_meant_by(book, sources, wanted), every entry in wanted { entry.is_from(latest.name) }
 
   spec chapter = book.chapters[at]
   claim lineage.taken_from(at, sources)
@@ -74,7 +44,7 @@ proof fn chapters_agree(
   at: Size,
 ) {
   require book.editions.last() == latest, at < book.chapters.size, added.size == wanted.size
-  require every each, chapter in added { book.is_made_from(chapter, wanted[each]) }
+  require every each, chapter in added { is_made_from(book, chapter, wanted[each]) }
   require every entry in wanted { entry.only_takes_from(latest.name) }
   claim lineage.taken_by(added, at)
     == if at < latest.first { 0 } else { entries.pages_wanted(book.chapters[at], wanted) }
@@ -99,7 +69,7 @@ proof fn makes_rearrangement(
   require book.editions.last() == latest, book.chapters.is_prefix_of(chapters)
   require entry.only_rearranges(latest.name, book.chapters[latest.first..])
   require chapters.size == first + entry.chapters.size
-  require every at, chapter in chapters[first..] { book.is_made_from(chapter, entry.chapters[at]) }
+  require every at, chapter in chapters[first..] { is_made_from(book, chapter, entry.chapters[at]) }
   require stocks.is_left(
     untaken,
     book.untaken,
@@ -136,31 +106,4 @@ proof fn takes_everyones(book: Book, untaken: [Stock], sources: [Source], at: Si
   lineage.takes_nobodys(lineage.sources_of(book.chapters), at, own, whose)
   scraps.nobody_has_any(untaken[at].extract, own, whose)
   prove stocks.adds_up(untaken[at], book.untaken[at], sources, at, own, whose)
-}
-
-spec fn flattened(lists: [List<Source>]) -> [Source] { lists.flat_map(list => list) }
-
-// A chapter's other sources go after those that were picked for it, and before the next chapter's.
-proof fn takes_others(
-  start: [Stock],
-  before: [Stock],
-  after: [Stock],
-  done: [Chapter],
-  made: Chapter,
-  picked: [List<Source>],
-  others: [Source],
-  chapters: [Chapter],
-) {
-  require picked.size > 0, identical(made.sources, picked[0] + others)
-  require stocks.is_left(before, start, lineage.sources_of(done) + flattened(picked), chapters)
-  require stocks.is_left(after, before, others, chapters)
-  claim stocks.is_left(
-    after,
-    start,
-    lineage.sources_of(done + [made]) + flattened(picked[1..]),
-    chapters,
-  )
-
-  (front, back) = (lineage.sources_of(done) + picked[0], flattened(picked[1..]))
-  stocks.takes_between(start, before, after, front, others, back, chapters)
 }

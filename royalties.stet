@@ -6,6 +6,7 @@ import csv
 import ./src/accounts
 import ./src/book as books
 import ./src/contracts
+import ./src/editions
 import ./src/entries
 import ./src/extracts
 import ./src/fraction
@@ -45,7 +46,7 @@ pub type Periods = ledger.Periods
 
 // A book, which is made by `Book.from_json`, or by `Book(title)` and `add_edition`.
 pub type Book = books.Book
-pub type Edition = books.Edition
+pub type Edition = editions.Edition
 pub type Snapshot = books.Snapshot
 pub type Author = contracts.Author
 pub type Terms = contracts.Terms

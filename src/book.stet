@@ -4,16 +4,14 @@ part proofs/book
 import json
 import ./chapters { are_meant_by, have_own_titles, hold_pages_of, is_made_from, make_chapters }
 import ./contracts { Author }
+import ./editions { Edition, make_edition }
 import ./entries { BookEntry, ChapterEntry, EditionEntry, SourceEntry }
-import ./extracts { Extract }
-import ./fraction { Count, Fraction, Portion }
-import ./lineage { Chapter, Pages, Source, Writing }
+import ./lineage { Chapter, Pages, Source }
 import ./names { Name }
 import ./problems { Problem, Refusal }
-import ./rational { Rational }
-import ./scraps { Scrap, Whose }
-import ./shares { Shares }
-import ./stocks { Shortfall, Stock }
+import ./rational
+import ./scraps { Whose }
+import ./stocks { Stock }
 
 pub type Book {
   pub readonly title: Name,
@@ -67,32 +65,6 @@ pub fn Snapshot.is_start_of(self, book: Book) -> Bool {
     and every at, chapter in @chapters { book.chapters.get(at)?.is_same_as(chapter) else false }
 }
 
-pub type Edition {
-  pub readonly name: Name,
-  pub readonly royalty: Portion,
-  pub readonly chapter_royalty: Portion,
-  pub readonly first: Size,  // Its chapters are the book's `chapters[first..end]`.
-  pub readonly end: Size,
-  pub readonly authors: List<Author>,
-  pub readonly contributions: List<Fraction>,
-  pub readonly shares: Shares,
-}
-  claim contracts.have_own_names(@authors)
-  // Every author has a share, and none is below that author's floor.
-  claim @shares.parts.size == @authors.size
-  claim every at, author in @authors { @shares.is_at_least(at, author.contract.floor) }
-  // Every author has a contribution, and they total one.
-  claim @contributions.size == @authors.size
-    and fraction.sum_of(@contributions) == rational.whole(1)
-  // A retired author gets their stepped-down contribution or their floor, whichever is more.
-  claim every at, author in @authors {
-    if author.editions_retired > 0 {
-      @shares.value(at) == author.retirement_share(@contributions[at])
-    }
-  }
-  // The active authors divide the rest by contribution, as far as their own floors allow.
-  claim contracts.divide_by_weight(@authors, @contributions, @shares)
-
 pub fn Book.new(title: Name) -> Book {
   Book { title, snapshot: Frozen.of(Snapshot { title, editions: [], chapters: [] }) }
 }
@@ -119,7 +91,7 @@ pub fn Book.add_edition(edit self, entry: EditionEntry) fails Refusal {
   claim @continues(old self)
   claim if succeeds { @editions.size == (old @editions).size + 1 }
 
-  // The new edition has the name, the rates and the chapters that were entered.
+  // The new edition has the name and the rates that were entered.
   claim if succeeds {
     edition = @editions[@editions.size - 1]
     edition.name == entry.name
@@ -127,17 +99,17 @@ pub fn Book.add_edition(edit self, entry: EditionEntry) fails Refusal {
       and edition.chapter_royalty == (entry.chapter_royalty else entry.royalty)
   }
 
-  claim if succeeds {
-    made = @chapters[(old @chapters).size..]
-    made.size == entry.chapters.size
-      and every at, chapter in made { entry.chapters[at].describes(chapter, @authors()) }
-  }
-
-  // A source takes as many pages as it says, and with `by` they're all that author's.
+  // Each chapter is as it was entered. A source takes as many pages as it says, and with `by`
+  // they're all that author's.
   claim if succeeds {
     made = @chapters[(old @chapters).size..]
     made.size == entry.chapters.size and every at, chapter in made {
-      entries.describe_sources(entry.chapters[at].ordered_sources(), chapter.sources, @authors())
+      entry.chapters[at].describes(chapter, @authors())
+        and entries.describe_sources(
+          entry.chapters[at].ordered_sources(),
+          chapter.sources,
+          @authors(),
+        )
         and hold_pages_of(chapter.sources, old @chapters)
     }
   }
@@ -168,79 +140,54 @@ pub fn Book.add_edition(edit self, entry: EditionEntry) fails Refusal {
     }
   }
 
-  known = @editions.map(edition => edition.name[..])
-  if names.find_look_alike(:title, [entry.name], known) is not none {
-    fail Refusal { edition: entry.name, problem: :two_editions }
-  }
+  {
+    @check_edition_name(entry.name)
+    authors = contracts.next_authors(@authors(), entry.contracts, entry.retiring, entry.returning)
+    @check_newcomers(entry, authors[@authors().size..])
 
-  authors = contracts.next_authors(
-    @authors(),
-    entry.contracts,
-    entry.retiring,
-    entry.returning,
-  ) catch problem {
+    var untaken = copy @untaken
+    added = make_chapters(self, entry, authors, edit untaken)
+    edition = make_edition(entry, authors, @chapters + added, @chapters.size)
+    proof rearranging_changes_no_contribution(self, entry, edition, added, untaken)
+    @append(edition, added, untaken)
+  } catch Problem(problem) {
     fail Refusal { edition: entry.name, problem }
   }
+}
 
-  @check_newcomers(entry, authors[@authors().size..]) catch problem {
-    fail Refusal { edition: entry.name, problem }
-  }
-
-  var untaken = copy @untaken
-  added = make_chapters(self, entry, authors, edit untaken)
-  chapters = @chapters + added
-  contributions =
-    lineage.contributions(lineage.trace_credits(chapters, @chapters.size), authors.size)
-  edition_shares = contracts.edition_shares(authors, contributions) catch problem {
-    fail Refusal { edition: entry.name, problem }
-  }
-
-  prove identical(chapters[..@chapters.size], @chapters)
-    and identical(chapters[@chapters.size..], added)
-  proof lineage.later_have_all_pages(chapters, @chapters.size)
-  proof if @editions.last() is some(previous)
-      and entry.only_rearranges(previous.name, @chapters[previous.first..]) {
-    makes_rearrangement(self, previous, entry, chapters, untaken)
-    lineage.moving_changes_no_contribution(
-      chapters, previous.first, @chapters.size, previous.contributions, contributions,
-    )
-  }
-
-  @editions.push(Edition {
-    name: entry.name,
-    royalty: entry.royalty,
-    chapter_royalty: entry.chapter_royalty else entry.royalty,
-    first: @chapters.size,
-    end: chapters.size,
-    authors,
-    contributions,
-    shares: edition_shares,
-  })
-
-  prove every at in @chapters.size..chapters.size { lineage.taken_by(chapters, at) == 0 } by {
-    stocks.takes_nothing_later(chapters, @chapters.size, at)
-  }
-
-  prove every at in 0..@chapters.size {
-    lineage.taken_by(chapters, at) == lineage.taken_by(@chapters, at) + lineage.taken_by(added, at)
-  }
-
-  prove every at in 0..@chapters.size {
-    untaken[at].pages + lineage.taken_by(added, at) == @untaken[at].pages
-  } by {
-    lineage.taken_by_sources(added, at)
-  }
+// This is the only change that's ever made to a book. `untaken` is what the `added` chapters have
+// left of the earlier ones.
+fn Book.append(
+  edit self,
+  take edition: Edition,
+  take added: List<Chapter>,
+  take untaken: List<Stock>,
+) {
+  proved require @can_append(edition, added, untaken)
+  claim identical(@editions, old @editions + [old edition])
+  claim identical(@chapters, old @chapters + old added)
 
   fresh = added.map(chapter => Stock.all_of(chapter))
-  proof stocks.restocks(@chapters, added, @untaken, untaken, fresh)
-  @untaken = untaken + fresh
-  @chapters = chapters
+  proof appending_keeps_count(self, added, untaken, fresh)
 
   // A settlement keeps the snapshot as it was. If nothing shares it, it isn't copied.
   @snapshot.edit_value(snapshot => {
-    snapshot.editions.push(@editions[@editions.size - 1])
+    snapshot.editions.push(edition)
     snapshot.chapters.extend(added)
   })
+
+  @editions.push(edition)
+  @chapters.append(added)
+  @untaken = untaken + fresh
+}
+
+fn Book.check_edition_name(self, name: Name) {
+  claim if succeeds {
+    every edition in @editions { edition.name != name }
+  }
+
+  known = @editions.map(edition => edition.name[..])
+  if names.find_look_alike(:title, [name], known) is not none { fail Problem.two_editions }
 }
 
 // A typo in a changed contract would otherwise make a new author, who would draw its floor.

@@ -1,5 +1,6 @@
 import ./contracts { Contract, StepDown }
 import ./entries { Weight }
+import ./fraction { Portion }
 import ./helpers { fractions, ratio, verdict }
 import ./problems { Term }
 

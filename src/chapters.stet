@@ -74,9 +74,14 @@ pub fn make_chapters(
   }
 
   look_alike = names.find_look_alike(:title, entry.chapters.map(chapter => chapter.title[..]))
+  prove every at in 0..(look_alike?.at else entry.chapters.size) {
+    every other in 0..at { entry.chapters[other].title != entry.chapters[at].title }
+  }
+
   var chapters = List<Chapter>()
   for done, chapter in entry.chapters {
     invariant chapters.size == done and have_own_titles(chapters)
+    invariant done <= (look_alike?.at else entry.chapters.size)
     invariant every at, made in chapters { made.title == entry.chapters[at].title }
     invariant stocks.is_left(
       untaken,

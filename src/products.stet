@@ -1,6 +1,7 @@
 // What can be sold, and each author's stake in it.
-import ./book { Book, Edition }
+import ./book { Book }
 import ./contracts { Author }
+import ./editions { Edition }
 import ./fraction { Fraction, Portion }
 import ./lineage { Chapter, Credit }
 import ./names { Name }

@@ -58,6 +58,13 @@ pub fn take_pages(
   taken
 }
 
+pub spec fn are_all_of(stocks: [Stock], chapters: [Chapter]) -> Bool {
+  stocks.size == chapters.size and every at, stock in stocks {
+    stock.pages == chapters[at].pages
+      and every author: Size { stock.extract.value(author) == rational.whole(1) }
+  }
+}
+
 pub spec fn hold_their_pages(stocks: [Stock], chapters: [Chapter]) -> Bool {
   stocks.size == chapters.size and every at, stock in stocks {
     scraps.count_in(stock.extract, lineage.contents_of(chapters)[at], Whose {})

@@ -1,7 +1,90 @@
-// Why an entry that only rearranges the latest edition gives chapters that only rearrange it. An
-// entry goes by titles and a chapter by positions, and in one edition each title has one position.
+// Why adding an edition keeps the book's claims, and why one that only rearranges the latest
+// changes nobody's contribution.
 part of book
 
+spec fn Book.can_append(self, edition: Edition, added: [Chapter], untaken: [Stock]) -> Bool {
+  has_own_name = every earlier in @editions { earlier.name != edition.name }
+  has_own_name
+    and edition.first == @chapters.size
+    and edition.end == @chapters.size + added.size
+    and edition.end <= Size.max_items()
+    and added.size > 0
+    and have_own_titles(added)
+    and @supplies(added, untaken)
+    and lineage.are_contributions(edition.contributions, @chapters + added, edition.first)
+}
+
+// Says that the `added` chapters have just what was written for them and what they took from this
+// book, which leaves `untaken`.
+spec fn Book.supplies(self, added: [Chapter], untaken: [Stock]) -> Bool {
+  stocks.takes_only_before(added, @chapters.size)
+    and stocks.is_left(untaken, @untaken, lineage.sources_of(added), @chapters)
+    and every chapter in added {
+      chapter.is_accounted_for() and hold_pages_of(chapter.sources, @chapters)
+    }
+}
+
+// Every page is still either in a chapter's stock, or taken once.
+proof fn appending_keeps_count(book: Book, added: [Chapter], left: [Stock], fresh: [Stock]) {
+  spec (chapters, untaken, first) = (book.chapters + added, left + fresh, book.chapters.size)
+
+  require book.supplies(added, left), stocks.are_all_of(fresh, added)
+
+  claim lineage.have_all_pages(chapters)
+  claim stocks.hold_their_pages(untaken, chapters) and stocks.are_taken_once(chapters, untaken)
+  claim every at, chapter in chapters {
+    lineage.taken_by(chapters, at) + untaken[at].pages == chapter.pages
+  }
+
+  prove identical(chapters[..first], book.chapters) and identical(chapters[first..], added)
+  lineage.later_have_all_pages(chapters, first)
+  prove every at in first..chapters.size { lineage.taken_by(chapters, at) == 0 } by {
+    stocks.takes_nothing_later(chapters, first, at)
+  }
+
+  prove every at in 0..first {
+    lineage.taken_by(chapters, at)
+      == lineage.taken_by(book.chapters, at) + lineage.taken_by(added, at)
+  }
+
+  prove every at in 0..first {
+    left[at].pages + lineage.taken_by(added, at) == book.untaken[at].pages
+  } by {
+    lineage.taken_by_sources(added, at)
+  }
+
+  stocks.restocks(book.chapters, added, book.untaken, left, fresh)
+}
+
+proof fn rearranging_changes_no_contribution(
+  book: Book,
+  entry: EditionEntry,
+  edition: Edition,
+  added: [Chapter],
+  untaken: [Stock],
+) {
+  require book.can_append(edition, added, untaken), book.authors().size <= edition.authors.size
+  require added.size == entry.chapters.size
+  require every at, chapter in added { is_made_from(book, chapter, entry.chapters[at]) }
+  claim if book.editions.last() is some(latest) {
+    if entry.only_rearranges(latest.name, book.chapters[latest.first..]) {
+      lineage.are_unchanged(latest.contributions, edition.contributions)
+    }
+  }
+
+  (chapters, first) = (book.chapters + added, book.chapters.size)
+  prove identical(chapters[..first], book.chapters) and identical(chapters[first..], added)
+  if book.editions.last() is some(latest)
+      and entry.only_rearranges(latest.name, book.chapters[latest.first..]) {
+    makes_rearrangement(book, latest, entry, chapters, untaken)
+    lineage.moving_changes_no_contribution(
+      chapters, latest.first, first, latest.contributions, edition.contributions,
+    )
+  }
+}
+
+// An entry goes by titles and a chapter by positions, and in one edition each title has one
+// position.
 proof fn sources_agree(
   book: Book,
   latest: Edition,

@@ -95,11 +95,7 @@ pub proof fn restocks(
     is_left(after, before, lineage.sources_of(added), earlier)
   require lineage.have_all_pages(chapters),
     takes_only_before(chapters, earlier.size),
-    fresh.size == added.size
-  require every at, stock in fresh {
-    stock.pages == added[at].pages
-      and every author: Size { stock.extract.value(author) == rational.whole(1) }
-  }
+    are_all_of(fresh, added)
 
   claim hold_their_pages(untaken, chapters) and are_taken_once(chapters, untaken)
 

@@ -1,5 +1,13 @@
 # Notes
 
+## Open question
+
+May `book.editions` and `book.chapters` become `Frozen` lists? A book still holds a second copy of
+them for its settlements to share, and that change would remove it. But a user's program that
+compares one with a List, joins it with `+` or edits a copy of it would stop compiling. Copying the
+book in each `settle` would remove it too, but a small settlement would take some ten to a hundred
+times as long. So the copy stays, as programs have to keep working and nothing may be slower.
+
 ## Rules that must always hold
 
 1. The shares of each edition, and of each chapter, total exactly one.

@@ -47,7 +47,6 @@ pub type Periods = ledger.Periods
 // A book, which is made by `Book.from_json`, or by `Book(title)` and `add_edition`.
 pub type Book = books.Book
 pub type Edition = editions.Edition
-pub type Snapshot = books.Snapshot
 pub type Author = contracts.Author
 pub type Terms = contracts.Terms
 pub type Shares = shares.Shares

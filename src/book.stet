@@ -18,7 +18,7 @@ pub type Book {
   pub readonly editions: List<Edition> = [],
   pub readonly chapters: List<Chapter> = [],  // of all the editions, oldest first
   untaken: List<Stock> = [],                  // each chapter's pages that no later one has taken
-  pub readonly snapshot: Frozen<Snapshot>,
+  internal readonly snapshot: Frozen<Snapshot>,
 }
   claim identical(@snapshot.value, Snapshot {
     title: @title,
@@ -47,23 +47,11 @@ pub type Book {
     lineage.are_contributions(edition.contributions, @chapters[..edition.end], edition.first)
   }
 
-// A book as it was at one time. Each settlement keeps one, and those of one book all share it.
-pub type Snapshot { title: Name, editions: List<Edition>, chapters: List<Chapter> }
+// A second copy of a book, which its settlements share so that settling copies nothing. They can't
+// share the book's own lists, since a user's code needs those to be Lists, and not Frozen.
+internal type Snapshot { title: Name, editions: List<Edition>, chapters: List<Chapter> }
 
-pub Snapshot is Equal  // so that a user can compare settlements
-
-pub spec fn Snapshot.is_continued_by(self, book: Book) -> Bool {
-  @editions.is_prefix_of(book.editions) and @chapters.is_prefix_of(book.chapters)
-}
-
-// Returns true if the book is the one in this snapshot, perhaps with more editions.
-pub fn Snapshot.is_start_of(self, book: Book) -> Bool {
-  claim result == (@title == book.title and @is_continued_by(book))
-
-  @title == book.title
-    and @editions == book.editions.first_items(@editions.size)
-    and every at, chapter in @chapters { book.chapters.get(at)?.is_same_as(chapter) else false }
-}
+pub Snapshot is Equal
 
 pub fn Book.new(title: Name) -> Book {
   Book { title, snapshot: Frozen.of(Snapshot { title, editions: [], chapters: [] }) }
@@ -85,6 +73,19 @@ pub spec fn Book.continues(self, earlier: Book) -> Bool {
   earlier.editions.is_prefix_of(@editions) and earlier.chapters.is_prefix_of(@chapters)
 }
 
+// Returns true if this book continues the one that the snapshot is of, and has its title.
+internal fn Book.starts_with(self, snapshot: Snapshot) -> Bool {
+  claim every earlier: Book {
+    if identical(earlier.snapshot.value, snapshot) {
+      result == (@title == earlier.title and @continues(earlier))
+    }
+  }
+
+  @title == snapshot.title
+    and @editions.first_items(snapshot.editions.size) == snapshot.editions
+    and every at, chapter in snapshot.chapters { @chapters.get(at)?.is_same_as(chapter) else false }
+}
+
 // Fails if the entry doesn't fit the book.
 pub fn Book.add_edition(edit self, entry: EditionEntry) fails Refusal {
   claim if fails { identical(self, old self) }
@@ -104,12 +105,9 @@ pub fn Book.add_edition(edit self, entry: EditionEntry) fails Refusal {
   claim if succeeds {
     made = @chapters[(old @chapters).size..]
     made.size == entry.chapters.size and every at, chapter in made {
-      entry.chapters[at].describes(chapter, @authors())
-        and entries.describe_sources(
-          entry.chapters[at].ordered_sources(),
-          chapter.sources,
-          @authors(),
-        )
+      entered = entry.chapters[at]
+      entered.describes(chapter, @authors())
+        and entries.describe_sources(entered.ordered_sources(), chapter.sources, @authors())
         and hold_pages_of(chapter.sources, old @chapters)
     }
   }
@@ -140,6 +138,7 @@ pub fn Book.add_edition(edit self, entry: EditionEntry) fails Refusal {
     }
   }
 
+  // `make_chapters` fails with a Refusal of its own, which can name the chapter.
   {
     @check_edition_name(entry.name)
     authors = contracts.next_authors(@authors(), entry.contracts, entry.retiring, entry.returning)

@@ -10,7 +10,7 @@ import ./names
 import ./problems { Problem, Refusal }
 import ./stocks { Shortfall, Stock }
 
-// Their sources' pages come out of `untaken`, even if it then fails.
+// Takes the sources' pages out of `untaken`, and doesn't put them back if it fails.
 pub fn make_chapters(
   book: Book,
   entry: EditionEntry,

@@ -68,7 +68,7 @@ fn summary(book: Book, settlement: Settlement) -> Text {
 pub fn statements(book: Book, settlement: Settlement) -> List<Text> {
   claim before statement_entry(_, line, stake, _, payment) { is_share_of(payment, line, stake) }
 
-  if not settlement.book.is_start_of(book) { fail Problem.different_book }
+  if not book.starts_with(settlement.book) { fail Problem.different_book }
 
   var texts = List<Text>()
   for at, author in book.authors() {

@@ -36,7 +36,7 @@ pub type Settlement {
   pub readonly lines: List<Line>,  // in the book's order, with an edition before its chapters
   pub readonly royalty: Money,
   pub readonly payments: List<Money>,  // one for each author that the book had then
-  pub readonly book: Frozen<Snapshot>,
+  internal readonly book: Frozen<Snapshot>,
 }
   // The payments equal the royalty to the cent.
   claim @royalty.units == @lines.sum(line => line.royalty.units)
@@ -45,9 +45,13 @@ pub type Settlement {
   claim every line in @lines { line.payments.size <= @payments.size }
   claim every author, total in @payments { total.units == paid_to(author, @lines) }
   // It was paid by the shares of its own book, which later editions don't alter.
-  claim every later: Book {
-    if @book.is_continued_by(later) { have_own_shares(@lines, later) }
+  claim any own: Book {
+    identical(own.snapshot.value, @book.value) and every later: Book {
+      if later.continues(own) { have_own_shares(@lines, later) }
+    }
   }
+
+pub Settlement is Equal  // so that a user can compare settlements
 
 // An author who has joined the book since the settlement has no part in it.
 pub fn Settlement.payment_to(self, author: Size) -> Money { @payments.get(author) else 0 }
@@ -166,7 +170,7 @@ pub fn settle_with(book: Book, sales: [Sale], edit known: KnownShares) -> Settle
   }
 
   prove every at in 0..lines.size, later: Book {
-    if book.snapshot.is_continued_by(later) { lines[at].has_own_shares(later) }
+    if later.continues(book) { lines[at].has_own_shares(later) }
   } by {
     products.older_shares_stay(book, later, lines[at].product)
   }

@@ -1,32 +1,63 @@
 # Royalties across book editions
 
-A library, and a small command, that shares a book's royalties among its original writers and later
-revisers. It follows whose pages survive as chapters are rewritten, merged and split, applies
-step-downs and floors, and turns sales into statements that show each share's ancestry. It also
-keeps each author's account from period to period. Shares are exact fractions. NOTES.md has the
-choices that were made where the spec is silent.
+This is a library, with a small command, that shares a book's royalties among its original writers
+and later revisers. You enter each edition's chapters, where their pages came from, how much was
+rewritten, and the authors' contracts. It follows whose pages survive, and turns sales into a
+statement for each author. It can also keep their accounts from period to period.
 
-## Running it
+A contract may have a *step-down*, which lowers an author's share once they retire, and a *floor*,
+which is the least share that they get. Shares are exact fractions. NOTES.md has the rules that
+always hold, and the choices that were made where the spec is silent.
+
+## Turning sales into statements
+
+First build the command, from this folder:
 
     stet build src/royalties/main.stet -o tmp/royalties
-    tmp/royalties shares example/book.json
-    tmp/royalties shares example/book.json --edition 4 --chapter Tools
-    tmp/royalties statements example/book.json example/sales.csv
-    tmp/royalties statements example/book.json example/sales.csv --author Bo
-    tmp/royalties accounts example/book.json example/ledger.json
-    tmp/royalties accounts example/book.json example/ledger.json --period H2 --author Di
 
-The first command after the build ends with:
+Then give it a book and a file of sales. The example book is in its fourth edition, and Bo has
+retired. This prints Bo's statement for the autumn's sales:
 
-    Practical Parsing, edition 4 (pages: 160)
-    Author  Status              Pages  Contribution     Share  Exactly
-    Ann     active                 61      38.1250%  41.4014%  8479/20480
-    Bo      retired, keeps 50%     26      16.2500%   8.1250%  13/160
-    Cy      retired, keeps 50%      6       3.7500%   5.0000%  1/20
-    Di      active                 67      41.8750%  45.4736%  9313/20480
+```console
+$ cat example/autumn.csv
+edition,chapter,copies,receipts
+4,,1000,39990.00
+$ tmp/royalties statements example/book.json example/autumn.csv --author Bo
+Practical Parsing: statement for Bo
+Payment: 487.38
 
-It exits with 1 for a mistake in the book, the sales or the ledger, or a name that isn't in them,
-with 2 for a wrong option or a file that can't be read, and with 3 if output was lost.
+  edition 4 (copies: 1,000)
+    Royalty, 15% of 39,990.00  5,998.50
+    Contribution (pages: 26)   16.2500%
+    Step-down to 50% of that   -8.1250%
+    Share                       8.1250%
+    Payment                      487.38
+    Surviving pages: 26 of the 40 that you wrote for edition 1, "Grammars"
+      then edition 2, "Top-Down", "Bottom-Up"
+      then edition 3, "Top-Down", "Bottom-Up"
+      then edition 4, "Algorithms"
+```
+
+Bo wrote 26 of this edition's 160 pages, and is paid for half of them. The last four lines are the
+share's *ancestry*, which says where those pages were written and how they got here. Without
+`--author`, the command prints a summary and then everyone's statement.
+
+You can also see the shares without any sales. Add `--chapter Tools` for one chapter's shares, or
+leave out `--edition` for every edition's.
+
+```console
+$ tmp/royalties shares example/book.json --edition 4
+Practical Parsing, edition 4 (pages: 160)
+Author  Status              Pages  Contribution     Share  Exactly
+Ann     active                 61      38.1250%  41.4014%  8479/20480
+Bo      retired, keeps 50%     26      16.2500%   8.1250%  13/160
+Cy      retired, keeps 50%      6       3.7500%   5.0000%  1/20
+Di      active                 67      41.8750%  45.4736%  9313/20480
+```
+
+The command exits with 1 for a mistake in the book, the sales or the ledger, or a name that isn't in
+them. It exits with 2 for a wrong option or a file that can't be read, and with 3 if output was
+lost.
 
 ## Entering a book
 
@@ -71,6 +102,12 @@ and Bo's 10 were merged into "Both", this splits them as they were:
 
 Pages are entered whole, so a fraction of an author's page goes with the rest. If Bo has 10.5 pages
 in a chapter, `by` can take 10 of them. Taking more than an author has left there is refused.
+
+Sources with `by` make the exact fractions much longer. Statements for a million sales of a book
+with 20 editions, 100 chapters and 40 authors take about two seconds. They take about seven if every
+tenth chapter has such a source, and 40 if they all do.
+
+## Entering sales
 
 Sales are a CSV file with the columns `edition`, `chapter` (blank for the whole book), `copies` and
 `receipts` (for all the copies in that row), as in example/sales.csv. They can be in any order, and
@@ -121,13 +158,16 @@ carried,** since no payment is negative. Their account stays open for later earn
 `accounts` prints a table for each period, or for `--period` alone, but always checks the whole
 ledger. An author is listed from their first advance or earnings.
 
-    Practical Parsing: accounts for H2
-    Author  Brought   Earned  Released    Held  Recouped    Paid  Carried  Unearned
-    Ann        0.00    95.55    606.27  101.83      0.00  599.99     0.00      0.00
-    Bo         0.00   -77.96    120.17   19.49      0.00   22.72     0.00      0.00
-    Cy         0.00  -156.45     78.97   11.99      0.00    0.00   -89.47      0.00
-    Di         0.00   271.40    666.20  109.11  1,095.33    0.00  -266.84  1,269.08
-    Total      0.00   132.54  1,471.61  242.42  1,095.33  622.71  -356.31  1,269.08
+```console
+$ tmp/royalties accounts example/book.json example/ledger.json --period H2
+Practical Parsing: accounts for H2
+Author  Brought   Earned  Released    Held  Recouped    Paid  Carried  Unearned
+Ann        0.00    95.55    606.27  101.83      0.00  599.99     0.00      0.00
+Bo         0.00   -77.96    120.17   19.49      0.00   22.72     0.00      0.00
+Cy         0.00  -156.45     78.97   11.99      0.00    0.00   -89.47      0.00
+Di         0.00   271.40    666.20  109.11  1,095.33    0.00  -266.84  1,269.08
+Total      0.00   132.54  1,471.61  242.42  1,095.33  622.71  -356.31  1,269.08
+```
 
 | Column | Meaning, where an edition's earnings include its chapters' |
 |-|-|
@@ -148,6 +188,7 @@ their figures on each edition, and their statement's entries.
 - A reprint that's entered as an edition advances the step-downs.
 - `chapter_royalty` doesn't carry on to the next edition.
 - The fraction `"1"` means 100%, and not 1%.
+- A sales file that's cut off in its last number can't be told from a whole one.
 - A period that's added just to pay someone out releases everyone's reserve.
 - If a ledger is reached through a link, its sales are found from the link's folder.
 - Editing an old period changes what it shows as paid, since nothing records what really was.
@@ -180,104 +221,69 @@ fn main() {
 }
 ```
 
-`statements` and `all_statements` fail with `Problem.different_book` unless they're given the book
-that the sales were settled with. It may have been loaded again, or have gained editions, whose
-newcomers get 0.00. After correcting a book, settle its sales again.
+Take care with these:
 
-The library reads no files, so `Ledger.from_json` refuses only a sales path that's repeated exactly.
-It's the command that finds two paths to one file.
+- `statements` and `all_statements` fail with `Problem.different_book` unless they're given the book
+  that the sales were settled with. It may have been loaded again, or have gained editions, whose
+  newcomers get 0.00. After correcting a book, settle its sales again.
+- A `Product`, which is a whole edition or a single chapter, is only for the book that it was found
+  in. With another book it may mean something else, or cause a panic.
+- Sales that aren't read by `sales_from_csv` skip its checks of the file, such as those for another
+  column or a third decimal.
+- The library reads no files, so `Ledger.from_json` refuses only a sales path that's repeated
+  exactly. It's the command that finds two paths to one file.
 
-In src/, `entries` and `book` take the editions in, `extracts` says whose pages a source takes,
-`lineage` traces pages, `contracts` and `shares` turn them into shares, `products` and `sales` give
-the answers, `ledger` and `accounts` carry them from period to period, and `report` lays them out.
-`rational`, `scraps` and proofs/ are only for the claims, and aren't compiled. The command is in
-royalties/.
+## Finding your way in the code
 
-## What's proved, and what's tested
+| In src/ | What it does |
+|-|-|
+| `entries`, `book`, `editions`, `chapters` | They take each edition in, and check it. |
+| `stocks`, `extracts`, `lineage` | They say whose pages a source takes, and trace pages to their writers. |
+| `contracts`, `shares`, `products` | They turn pages into shares. |
+| `sales_file`, `sales` | They read sales, and turn them into payments. |
+| `ledger`, `accounts` | They read a ledger, and carry payments from period to period. |
+| `report`, royalties/ | They lay the answers out, and run the command. |
+| `fraction`, `money`, `names`, `problems` | They have the values and the refusals that the others share. |
+| `rational`, `scraps`, proofs/ | They're only for the claims, and aren't compiled. |
 
-The proofs are about the library's figures. Reading the files and printing the answers are only
-tested. Proved, for every call that returns:
+A module's tests are beside it, and those of `by` are in by_author.tests. They share helpers.tests,
+draw books and periods from histories.tests, and compare with the plain model in model.tests. To
+check everything, run `stet prove --thorough` and then `stet test --thorough --scripts`.
 
-- **Shares.** The shares of each edition and each chapter total exactly one. Adding an edition never
-  alters those of an older one or of its chapters, and an edition that's refused changes nothing.
-- **Entries.** An edition has the rates that were entered. Each chapter keeps just the part of its
-  sources that wasn't rewritten, and its rewritten and added pages go to its writers by weight. That
-  its sources are the ones named is only tested.
-- **Payments.** They equal the royalty to the cent, in all and for each product (a whole edition or
-  a single chapter). An author's total is the sum of their own payments. Each product that was sold
-  has one line, which adds up its own sales. Its royalty is those receipts at the product's rate, to
-  the nearest cent, and each payment is less than a cent from that author's share of it. A sale
-  whose copies and receipts have opposite signs is never accepted.
-- **Statements.** Each product's payment on a statement, or in an author's own accounts, is less
-  than a cent from the exact share that it's shown with. How those are then printed is only tested,
-  and so is that a different book is always refused, and the same one accepted.
-- **Moving and splitting.** If an entry only moves, splits or merges the previous edition's
-  chapters, with or without `by`, and is accepted, everyone has the contribution to the edition that
-  they had, even if the contracts change. That it's accepted is only tested, and so is a move in an
-  edition that also writes, cuts or restores.
-- **Taking pages.** No chapter gives more pages than it has, in all or of any one author's. A source
-  with `pages` takes exactly that many, and with `by` they're all that author's. That the sources
-  without `by` take in proportion from what's left, in any order, is only tested.
-- **Every page is credited once.** An author's contribution to an edition counts just what they
-  wrote for it, and their earlier pages that it took and didn't rewrite. The contributions to an
-  edition or a chapter total one, and the pages in an author's ancestry add up to their
-  contribution. Where the ancestry says that those pages were written, and which chapters they
-  passed through, is only tested.
-- **Contracts.** A contract carries on until it's replaced, and time in retirement counts from the
-  edition in which the author retired. Nobody's floor or step-down ends or changes, unless a new
-  contract of theirs gives its new value. Nobody's share of an edition is below their floor. A
-  retired author's is their floor or their contribution at that edition's step, whichever is more.
-  The active authors divide the rest by contribution, or equally if none has any, except that
-  whoever would fall below their floor gets exactly that.
-- **New authors.** After the first edition, each new author is in that edition's `joining` or is one
-  of its writers. Everyone in `joining` is new.
-- **Single chapters.** A retired author gets just their stepped-down contribution. An active one
-  gets their own contribution, and a part of what was given up. That part goes by their contribution
-  to the edition, or is equal if no active author has any. That a chapter's contributions are
-  counted from its own pages is only tested.
-- **Accounts.** Each period's sales are settled as under Payments, every row follows the table of
-  columns above, and the Total adds up all the authors' rows. After every period, an author's
-  earnings so far equal all that's been paid and recouped, plus what's now held and carried. No
-  payment is negative. Adding a period never alters an earlier one's figures, and a period that's
-  refused changes no figures. That a new edition leaves earlier periods alone is only tested, and so
-  is who is listed in a table.
-- **Paying out.** A list that's accepted names only the book's authors, each once. They have nothing
-  held in that period, and carry nothing but a debt. Once a period's sales are divided, paying one
-  author out changes nobody else's figures in that period. That it changes nobody else's anywhere in
-  the ledger is only tested.
-- **Advances.** Each one that's accepted is above zero, is under a contract in its edition, and
-  comes no later than that edition's first sales. What's earned back of it comes from that author's
-  earnings on that edition alone. A period never takes more for it than they earned on that edition
-  then, plus what's released and less what's held on it.
+## What's proved
 
-No proof says that a valid book, sale or period is accepted, or that a call never panics.
+These hold of the library's figures, for every call that returns.
 
-Only tested:
+- **Shares.** The shares of each edition and each chapter total exactly one, and a new edition never
+  alters an older one's.
+- **Pages.** Every page of an edition is credited once, and no author's page is taken twice. The
+  pages in an ancestry add up to the contribution.
+- **Moving.** An edition that only moves, splits or merges the previous one's chapters changes
+  nobody's contribution to the edition.
+- **Contracts.** Shares follow from contributions by steps 2 to 4 above, so nobody's share of an
+  edition is below their floor. A floor or a step-down changes only as a new contract says. After
+  the first edition, a contract alone never makes a new author.
+- **Payments.** A product's royalty is its own receipts at its own rate, to the nearest cent. The
+  payments equal it to the cent, and each is less than a cent from that author's exact share. A
+  statement gives each payment with that same share, assuming Stet's model of Maps.
+- **Accounts.** Every row follows the table of columns above. An author's earnings so far equal all
+  that's been paid and recouped, plus what's held and carried. No payment there is negative, and a
+  new period never alters an earlier one.
+- **Advances and paying out.** An advance is recouped only from that author's earnings on that
+  edition. An author who is paid out has nothing held, and carries nothing but a debt.
 
-- Against an independent model, on generated histories: each author's pages, share and ancestry,
-  with the chapters that it passed through, that valid editions are accepted, which contracts are
-  refused as promising too much, and that taking more than an author has left is refused.
-- All of the printed text. Statements are compared whole with examples, and those of generated books
-  are read back, to check that they list the right products and that their figures add up. Generated
-  books also check the list of cuts, and that later editions don't change a statement.
-- On generated books and periods: that valid periods are accepted and agree with a plain version of
-  the rules, that later periods and editions don't change a period's printed accounts, that paying
-  an author out changes nobody else's account in any period, and that an author's own accounts have
-  their statements' entries and name nobody else.
-- On generated spellings: that names which look the same are refused.
-- On generated files: that a row with opposite signs is refused with its line, and any fifth column
-  with its name. So are receipts, advances and least payments that have a third decimal or an
-  exponent, with their line or their period.
-- That no sales file is paid twice. A script tries every pair of 11 kinds of path and link to one.
-- By examples: reading the files, the other refusals and the exit codes. Who gets a spare cent is
-  also compared with the standard library.
-- A script adds the library to a new project, and runs the example above.
-- A script runs 20 editions of 100 chapters, 40 authors and a million sales through the command,
-  which takes about two seconds and 120 MB for the statements. It runs them again with 190 sources
-  that have `by`. Those make the exact fractions much longer: the statements then take about seven
-  seconds, or 40 if every chapter has one.
-- It also runs a million sales over 40 periods through `accounts`, on the book with `by`. That takes
-  about two seconds, or seven with `--author`. Without `by` it's under one, or two.
+## What's only tested
 
-Checked at run time: that reducing a fraction divides it exactly, that a portion is at most 100%,
-that a step-down doesn't rise, and that a name is well formed.
+- No proof says that a valid book, sale or period is accepted, or that a call never panics.
+- Reading the files and printing the answers are only tested. That includes how amounts are written,
+  the words of refusals, the exit codes, and that no sales file is paid twice.
+- Generated books are compared with an independent model. Only tests show that a chapter's sources
+  are the ones named, that those without `by` take in proportion, that a single chapter's
+  contributions come from its own pages, and that an ancestry names the right chapters.
+- Generated books and ledgers show that a move changes nothing in an edition that also writes, cuts
+  or restores, that a new edition leaves earlier periods alone, and that paying one author out
+  changes nobody else's figures anywhere in the ledger.
+- Other tests check that look-alike names are refused, that a settlement is printed with its own
+  book and no other, and who gets a spare cent.
+- The scripts in test/ run the commands and the program on this page, and a million sales through
+  both `statements` and `accounts`.

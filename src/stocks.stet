@@ -47,9 +47,6 @@ pub fn take_pages(
   proof {
     own = lineage.contents_of(chapters)[chapter]
     lineage.contents_stay(chapters, chapter + 1)
-    if author is none {
-      scraps.extracts_scale((old untaken)[chapter].extract, rational.whole(1), pool, own, Whose {})
-    }
 
     takes_wanted(taken.extract, pool, own, rational.whole(pages))
     takes_one(old untaken, untaken, taken, chapters)

@@ -36,11 +36,8 @@ proof fn appending_keeps_count(book: Book, added: [Chapter], left: [Stock], fres
     lineage.taken_by(chapters, at) + untaken[at].pages == chapter.pages
   }
 
-  prove identical(chapters[..first], book.chapters) and identical(chapters[first..], added)
   lineage.later_have_all_pages(chapters, first)
-  prove every at in first..chapters.size { lineage.taken_by(chapters, at) == 0 } by {
-    stocks.takes_nothing_later(chapters, first, at)
-  }
+  prove every at in first..chapters.size { lineage.taken_by(chapters, at) == 0 }
 
   prove every at in 0..first {
     lineage.taken_by(chapters, at)
@@ -73,7 +70,6 @@ proof fn rearranging_changes_no_contribution(
   }
 
   (chapters, first) = (book.chapters + added, book.chapters.size)
-  prove identical(chapters[..first], book.chapters) and identical(chapters[first..], added)
   if book.editions.last() is some(latest)
       and entry.only_rearranges(latest.name, book.chapters[latest.first..]) {
     makes_rearrangement(book, latest, entry, chapters, untaken)

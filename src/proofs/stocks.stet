@@ -101,8 +101,6 @@ pub proof fn restocks(
 
   (contents, sources) = (lineage.contents_of(chapters), lineage.sources_of(chapters))
   (old_sources, new_sources) = (lineage.sources_of(earlier), lineage.sources_of(added))
-  prove identical(chapters[..earlier.size], earlier)
-    and identical(sources, old_sources + new_sources)
   lineage.contents_stay(chapters, earlier.size)
   prove every at in earlier.size..chapters.size, whose: Whose {
     scraps.count_in(untaken[at].extract, contents[at], whose) == scraps.count(contents[at], whose)
@@ -129,7 +127,7 @@ pub proof fn restocks(
   }
 }
 
-pub proof fn takes_nothing_later(chapters: [Chapter], end: Int, at: Int) {
+proof fn takes_nothing_later(chapters: [Chapter], end: Int, at: Int) {
   require takes_only_before(chapters, end), at >= end
   claim lineage.taken_by(chapters, at) == 0
 }
